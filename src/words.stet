@@ -1,0 +1,67 @@
+// One line of a site file, read a word at a time.
+import ./units { Grams, Length, Slots }
+
+pub data Mistake { line: Int, message: Text }
+
+pub type Words { line: Int, words: List<Str>, taken: Size = 0 }
+
+// A # starts a comment, which runs to the end of the line.
+pub fn Words.new(line: Int, text: Str) -> Words {
+  (content, _) = text.cut('#')
+  words = Words { line, words: content.words().list() }
+  if content.chars.any(c => c != '\t' and c.is_unsafe_to_print()) {
+    fail words.mistake("the line has a control character in it")
+  }
+
+  words
+}
+
+pub fn Words.mistake(self, message: Str) -> Mistake { Mistake { line: @line, message } }
+
+pub fn Words.is_done(self) -> Bool { @taken >= @words.size }
+
+// Takes the next word. `what` describes it, for the message if it's missing.
+pub fn Words.word(edit self, what: Str) -> Text {
+  word: Text = @words.get(@taken) else fail @mistake("expected {what}, but the line ends")
+  @taken += 1
+  word
+}
+
+// Takes the next word only if it's `keyword`.
+pub fn Words.accept(edit self, keyword: Str) -> Bool {
+  if @words.get(@taken) != keyword { return false }
+  @taken += 1
+  true
+}
+
+// Takes the next word, and has `read` convert it.
+pub fn Words.value<T: Owned>(edit self, what: Str, read: fn(Str) -> T?) -> T {
+  word = @word(what)
+  read(word) else fail @mistake("expected {what}, but found '{word}'")
+}
+
+pub fn Words.length(edit self) -> Length {
+  @value("a length such as 300mm, 1.5m or 7ft, up to 10000m", units.read_length)
+}
+
+pub fn Words.weight(edit self) -> Grams {
+  @value("a weight such as 12.5kg, up to 100000kg", units.read_weight)
+}
+
+pub fn Words.height(edit self) -> Slots { @value("a height from 1U to 100U", units.read_height) }
+
+// A name has no colon, since one separates a device's name from its port's.
+pub fn Words.name(edit self) -> Text {
+  @value("a name with no colon", word => if word.has(':') { none } else { copy word })
+}
+
+// Takes all the words that are left, as one text.
+pub fn Words.rest(edit self) -> Text {
+  rest = @words[@taken..].join(" ")
+  @taken = @words.size
+  rest
+}
+
+pub fn Words.finish(self) {
+  if @words.get(@taken) is some(extra) { fail @mistake("didn't expect '{extra}' here") }
+}
