@@ -2,6 +2,9 @@
 import cli
 import io
 import system
+import ./plan { Plan }
+import ./report
+import ./site { Site }
 import ./site_file
 import ./words
 
@@ -12,26 +15,41 @@ data Options {
 
 Options is cli.Cli { site as "SITE" }
 
-data Failure { exit_code: u8, message: Text }
+table Trouble | exit_code: u8 {
+  no_plan     | 1
+  bad_input   | 2
+  lost_output | 3
+}
 
-fn bad_input(message: Str) -> Failure { Failure { exit_code: 2, message } }
+data Failure { trouble: Trouble, message: Text }
+
+fn read_site(file: cli.File) -> Site {
+  text = io.read_text(file.path()) catch e { fail Failure { trouble: :bad_input, message: "{e}" } }
+  site_file.read(text) catch e {
+    message = match e {
+      words.Mistake(mistake) => "{file.text()}:{mistake.line}: {mistake.message}"
+      site_file.Omission(omission) => "{file.text()}: {omission.message}"
+    }
+
+    fail Failure { trouble: :bad_input, message }
+  }
+}
+
+fn make_plan(take site: Site) -> Plan {
+  plan.make(site) catch no_fit { fail Failure { trouble: :no_plan, message: no_fit.reason } }
+}
 
 fn run(options: Options) {
-  text = io.read_text(options.site.path()) catch e { fail bad_input("{e}") }
-  site = site_file.read(text) catch e {
-    fail match e {
-      words.Mistake(mistake) => bad_input("{options.site.text()}:{mistake.line}: {mistake.message}")
-      site_file.Omission(omission) => bad_input("{options.site.text()}: {omission.message}")
-    }
+  finished = make_plan(read_site(options.site))
+  io.with_stdout(print => print(report.text(finished))) catch e {
+    fail Failure { trouble: :lost_output, message: "the output is incomplete: {e}" }
   }
-
-  Console.print("{site.devices.size.with_noun("device", "devices")} to place")
 }
 
 fn main() -> u8 {
   options = cli.read<Options>("rackplan") catch e { return cli.report(e) }
   run(options) catch failure {
-    return io.report(failure.exit_code, "rackplan: {system.unquoted_line(failure.message)}")
+    return io.report(failure.trouble.exit_code, "rackplan: {system.unquoted_line(failure.message)}")
   }
 
   0

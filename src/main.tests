@@ -12,9 +12,34 @@ fn refusal(exit_code: Int, message: Str) -> CommandResult {
   CommandResult { exit_code, stderr: "rackplan: {message}\n" }
 }
 
-test "a site is read" with scenarios {
+test "each rack is listed from the top down, with the heavy devices low" with scenarios {
   with_tool(() => {
-    expect run_on("rack A 4U 50kg\ndevice ups 2U 30kg").stdout == "1 device to place\n"
+    site = """
+      title Pump house
+      rack A 8U 60kg
+      rack B 4U 60kg depth 300mm
+      device switch 1U 4.5kg depth 400mm
+      device ups 2U 30kg depth 400mm
+      device modem 1U 1kg in A at 8
+      """
+    expect run_on(site).stdout == """
+      Pump house
+
+      RACK A: 4 of 8U, 35.5 kg of 60 kg
+        U8    modem     1 kg
+        U3    switch  4.5 kg
+        U1-2  ups      30 kg
+
+      RACK B: 0 of 4U, 0 kg of 60 kg
+
+      """
+  })
+}
+
+test "equipment that doesn't fit exits with 1" with scenarios {
+  with_tool(() => {
+    expect run_on("rack A 3U 50kg\ndevice a 2U 1kg\ndevice b 2U 1kg")
+      == refusal(1, "the devices need 4U, and the racks have 3U")
   })
 }
 

@@ -1,0 +1,20 @@
+// Makes a whole plan for a site. Everything that's printed or drawn comes from a Plan.
+import ./fit
+import ./layout
+import ./room { Room }
+import ./site { Site, Spot }
+import ./stacking { Stacking }
+
+pub type Plan { pub readonly site: Site, pub readonly spots: List<Spot> }
+  claim layout.is_safe(@site, @spots)
+
+pub fn make(take site: Site) -> Plan {
+  room = Room(site)
+  stacking = Stacking(site, room, fit.share_out(site, room))
+  for_layout(site, stacking.spots)
+}
+
+pub fn for_layout(take site: Site, take spots: List<Spot>) -> Plan {
+  if not layout.obeys_rules(site, spots) { panic("the search only proposes safe layouts") }
+  Plan { site, spots }
+}
