@@ -1,10 +1,16 @@
-// What the technician describes: the racks, and the devices to put in them.
+// What the technician describes: the racks, the devices to put in them, and their connections.
 //
 // Records refer to each other by their positions in the Site's lists.
 import ./units { Grams, Length, Slots }
 
 // Racks stand in one row, in the order listed, from left to right as seen from the front.
-pub data Site { title: Text, racks: List<Rack>, devices: List<Device> }
+pub data Site {
+  title: Text = "",
+  racks: List<Rack> = [],
+  devices: List<Device> = [],
+  cable_types: List<CableType> = [],
+  connections: List<Connection> = [],
+}
 
 pub data Rack { name: Text, slots: Slots, weight_limit: Grams, depth: Length }
 
@@ -14,6 +20,9 @@ pub data Device {
   weight: Grams,
   depth: Length? = none,  // If it's none, the device reaches the rear of whichever rack it's in.
   pin: Pin = :anywhere,
+  ports: List<Port> = [],
+  front_places: Size = 0,  // Each face is divided into equal places, some of which hold ports.
+  rear_places: Size = 0,
 }
 
 // Where the technician says that a device has to go.
@@ -21,3 +30,29 @@ pub type Pin = anywhere | in_rack(Size) | at(Spot)
 
 // A device's rack, and the lowest slot that it takes.
 pub data Spot { rack: Size, slot: Slots }
+
+pub type Face = front | rear
+
+// `place` counts from 0 at the left, as seen by someone looking at that face.
+pub data Port { name: Text, cable_type: Size, face: Face, place: Size }
+
+pub type Kind = power | data
+
+pub data CableType { name: Text, kind: Kind, stock: List<Stock> }
+
+// A length that can be bought. Its label is as the technician wrote it, such as 7ft.
+pub data Stock { length: Length, label: Text }
+
+pub data Connection { from: End, to: End, cable_type: Size, slack: Length }
+
+pub data End { device: Size, port: Size }
+
+pub fn Device.places(self, face: Face) -> Size {
+  if face == :front { @front_places } else { @rear_places }
+}
+
+pub fn Site.port(self, end: End) -> read Port { @devices[end.device].ports[end.port] }
+
+pub fn Site.end_name(self, end: End) -> Text { "{@devices[end.device].name}:{@port(end).name}" }
+
+pub fn Site.kind(self, connection: Connection) -> Kind { @cable_types[connection.cable_type].kind }

@@ -1,17 +1,21 @@
 // Reads a site file, which README.md describes. A name has to be declared above its first use.
-import ./site { Device, Pin, Rack, Site, Spot }
-import ./units { millimeter }
+import ./site { CableType, Connection, Device, End, Face, Kind, Pin, Port, Rack, Site, Spot, Stock }
+import ./units { Length, millimeter }
 import ./words { Mistake, Words }
 
 const usual_depth = 1000 * millimeter
 
-type Statement = title | rack | device
+type Statement = title | rack | stock | device | front | rear | slack | connect
 
 // The site so far, with what's needed to check the lines that follow.
 type Reader {
-  site: Site = Site { title: "", racks: [], devices: [] },
+  site: Site = Site {},
   racks: Map<Text, Size> = Map(),
   devices: Map<Text, Size> = Map(),
+  cable_types: Map<Text, Size> = Map(),
+  ports: Map<(Size, Text), Size> = Map(),  // By the device, and the port's name.
+  taken_on_line: Map<End, Int> = Map(),
+  slack: Length? = none,
 }
 
 // Something that the whole file lacks, and so has no line to blame.
@@ -39,7 +43,12 @@ fn Reader.read_statement(edit self, edit words: Words) {
       @site.title = words.rest()
     }
     :rack => @read_rack(edit words)
+    :stock => @read_stock(edit words)
     :device => @read_device(edit words)
+    :front => @read_ports(edit words, :front)
+    :rear => @read_ports(edit words, :rear)
+    :slack => @slack = words.length()
+    :connect => @read_connections(edit words)
   }
 }
 
@@ -82,4 +91,95 @@ fn Reader.read_pin(self, edit words: Words) -> Pin {
   rack = look_up(words, @racks, "rack", name)
   if not words.accept("at") { return :in_rack(rack) }
   :at(Spot { rack, slot: words.value("a slot from 1 to 100", units.read_slot) })
+}
+
+// stock NAME power|data LENGTH...
+fn Reader.read_stock(edit self, edit words: Words) {
+  name = declare(edit words, edit @cable_types, "cable type")
+  kind = words.value("power or data", Kind.from_name)
+  var stock = List<Stock>()
+  while stock.is_empty() or not words.is_done() {
+    length = words.length()
+    label = words.previous()
+    if length == 0 { fail words.mistake("a cable can't be {label} long") }
+    if stock.any(other => other.length == length) { fail words.mistake("{label} is listed twice") }
+    stock.push(Stock { length, label })
+  }
+
+  @site.cable_types.push(CableType { name, kind, stock: stock.sorted_by(item => item.length) })
+}
+
+// front|rear CABLE_TYPE PORT...
+fn Reader.read_ports(edit self, edit words: Words, face: Face) {
+  if @site.devices.is_empty() { fail words.mistake("ports go below their device's line") }
+  type_name = words.name()
+  cable_type = look_up(words, @cable_types, "cable type", type_name)
+  index = @site.devices.size - 1
+  edit device = @site.devices[index]
+  loop {
+    word = words.name()
+    for name in words.expand(word) {
+      place = device.places(face)
+      if face == :front { device.front_places += 1 } else { device.rear_places += 1 }
+      if name == "_" { continue }
+      if @ports.has((index, name)) {
+        fail words.mistake("{device.name} already has a port named '{name}'")
+      }
+
+      @ports[(index, name)] = device.ports.size
+      device.ports.push(Port { name, cable_type, face, place })
+    }
+
+    if words.is_done() { return }
+  }
+}
+
+// connect DEVICE:PORT DEVICE:PORT [slack LENGTH]
+fn Reader.read_connections(edit self, edit words: Words) {
+  starts = @read_ends(edit words)
+  ends = @read_ends(edit words)
+  if starts.size != ends.size {
+    fail words.mistake("can't connect {starts.size.with_noun("port", "ports")} to {ends.size}")
+  }
+
+  requested: Length? = if words.accept("slack") { words.length() } else { @slack }
+  slack =
+    requested else fail words.mistake("say how much slack to leave first, as in 'slack 300mm'")
+  for i, from in starts { @connect(words, from, ends[i], slack) }
+}
+
+fn Reader.read_ends(self, edit words: Words) -> List<End> {
+  word = words.word("DEVICE:PORT")
+  (device_name, some(ports)) =
+    word.cut(':') else fail words.mistake("expected DEVICE:PORT, but found '{word}'")
+  device = look_up(words, @devices, "device", device_name)
+  var ends = List<End>()
+  for name in words.expand(ports) {
+    port =
+      @ports.get((device, name)) else fail words.mistake("{device_name} has no port named '{name}'")
+    ends.push(End { device, port })
+  }
+
+  ends
+}
+
+fn Reader.connect(edit self, words: Words, from: End, to: End, slack: Length) {
+  cable_type = @site.port(from).cable_type
+  if @site.port(to).cable_type != cable_type {
+    fail words.mistake("{@what_fits(from)}, but {@what_fits(to)}")
+  }
+
+  for end in [from, to] {
+    if @taken_on_line.get(end) is some(line) {
+      fail words.mistake("{@site.end_name(end)} is already connected, on line {line}")
+    }
+
+    @taken_on_line[end] = words.line
+  }
+
+  @site.connections.push(Connection { from, to, cable_type, slack })
+}
+
+fn Reader.what_fits(self, end: End) -> Text {
+  "{@site.end_name(end)} takes {@site.cable_types[@site.port(end).cable_type].name}"
 }

@@ -50,3 +50,64 @@ test "a site needs a rack and a device" {
   expect read("") fails Omission { message: "there are no racks" }
   expect read("rack A 1U 1kg") fails Omission { message: "there are no devices" }
 }
+
+// With `start`, this fills lines 1 to 7.
+const ports = """
+  stock cat6 data 1m
+  stock iec power 1m
+  device switch 1U 4kg
+  front cat6 1..4
+  rear iec psu
+
+  """
+
+test "ports take their places in order, and a range connects them in pairs" {
+  found = read("""
+    rack A 4U 50kg
+    stock cat6 data 7ft 0.5m
+    device panel 1U 1kg
+      front cat6 _ p08..10
+      rear cat6 back
+      front cat6 last
+    device switch 1U 4kg
+      front cat6 1..3
+    slack 200mm
+    connect panel:p09..10 switch:1..2
+    connect panel:last switch:3 slack 1m
+    """)
+  panel = found.devices[0]
+  expect found.cable_types[0].stock.map(stock => stock.label) == ["0.5m", "7ft"]
+  expect panel.ports.map(port => "{port.name} {port.face} {port.place}")
+    == ["p08 front 1", "p09 front 2", "p10 front 3", "back rear 0", "last front 4"]
+  expect panel.places(:front) == 5 and panel.places(:rear) == 1
+  expect found.connections.map(c => "{found.end_name(c.from)} {found.end_name(c.to)} {c.slack}")
+    == ["panel:p09 switch:1 200000", "panel:p10 switch:2 200000", "panel:last switch:3 1000000"]
+}
+
+test "a mistake in the stock or the ports names its line" {
+  expect complaint("stock x fiber 1m") == "3: expected power or data, but found 'fiber'"
+  expect complaint("stock x data").ends_with("but the line ends")
+  expect complaint("stock x data 1m 100cm") == "3: 100cm is listed twice"
+  expect complaint("stock x data 0m") == "3: a cable can't be 0m long"
+  expect complaint("front cat5 a") == "3: no cable type named 'cat5' is listed above"
+  expect complaint("{ports}rear cat6 4") == "8: switch already has a port named '4'"
+  expect complaint("{ports}rear cat6 {each("9..5", "a..b", "5..", "5..10000", "e5..e6")}")
+    .starts_with("8: expected a rising range")
+  expect read("rear x a") fails Mistake { line: 1, message: "ports go below their device's line" }
+}
+
+test "a connection that couldn't be made is refused" {
+  expect complaint("{ports}connect switch:1 switch:2")
+    == "8: say how much slack to leave first, as in 'slack 300mm'"
+
+  connect = "{ports}slack 0m\nconnect"
+  expect complaint("{connect} switch:1 switch") == "9: expected DEVICE:PORT, but found 'switch'"
+  expect complaint("{connect} switch:1 hub:1") == "9: no device named 'hub' is listed above"
+  expect complaint("{connect} switch:1 switch:5") == "9: switch has no port named '5'"
+  expect complaint("{connect} switch:1 switch:2..3") == "9: can't connect 1 port to 2"
+  expect complaint("{connect} switch:1 switch:psu")
+    == "9: switch:1 takes cat6, but switch:psu takes iec"
+  expect complaint("{connect} switch:1 switch:1") == "9: switch:1 is already connected, on line 9"
+  expect complaint("{connect} switch:1 switch:2\nconnect switch:3 switch:2")
+    == "10: switch:2 is already connected, on line 9"
+}

@@ -1,9 +1,13 @@
 // One line of a site file, read a word at a time.
+import unicode
 import ./units { Grams, Length, Slots }
+
+// Stops a slip of the finger in a range from using up all the memory.
+const max_port_number = 9999
 
 pub data Mistake { line: Int, message: Text }
 
-pub type Words { line: Int, words: List<Str>, taken: Size = 0 }
+pub type Words { pub readonly line: Int, words: List<Str>, taken: Size = 0 }
 
 // A # starts a comment, which runs to the end of the line.
 pub fn Words.new(line: Int, text: Str) -> Words {
@@ -26,6 +30,9 @@ pub fn Words.word(edit self, what: Str) -> Text {
   @taken += 1
   word
 }
+
+// The word that was last taken.
+pub fn Words.previous(self) -> Text { @words[@taken - 1] }
 
 // Takes the next word only if it's `keyword`.
 pub fn Words.accept(edit self, keyword: Str) -> Bool {
@@ -53,6 +60,22 @@ pub fn Words.height(edit self) -> Slots { @value("a height from 1U to 100U", uni
 // A name has no colon, since one separates a device's name from its port's.
 pub fn Words.name(edit self) -> Text {
   @value("a name with no colon", word => if word.has(':') { none } else { copy word })
+}
+
+// Spells out a range of ports, such as eth1..4 or 01..24. Any other name stands for itself.
+pub fn Words.expand(self, name: Str) -> List<Text> {
+  (start, some(end)) = name.cut_text("..") else return [name]
+  (prefix, digits) = unicode.split_suffix_where(start, c => c is '0'..='9')
+  if digits.parse_digits(10) is some(first)
+      and end.parse_digits(10) is some(last)
+      and first <= last <= max_port_number {
+    low = Int(first)
+    return List.filled_by(Int(last) - low + 1, i => "{prefix}{(low + i).zero_pad(digits.size)}")
+  }
+
+  fail @mistake(
+    "expected a rising range such as eth1..4, up to {max_port_number}, but found '{name}'"
+  )
 }
 
 // Takes all the words that are left, as one text.
