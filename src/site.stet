@@ -1,7 +1,10 @@
 // What the technician describes: the racks, the devices to put in them, and their connections.
 //
 // Records refer to each other by their positions in the Site's lists.
-import ./units { Grams, Length, Slots }
+import ./units { Grams, Length, Slots, millimeter }
+
+// Devices are all 19 inches wide.
+pub const device_width = 482_600
 
 // Racks stand in one row, in the order listed, from left to right as seen from the front.
 pub data Site {
@@ -10,9 +13,22 @@ pub data Site {
   devices: List<Device> = [],
   cable_types: List<CableType> = [],
   connections: List<Connection> = [],
+  power_tray: Length = 300 * millimeter,  // How far each tray is above the highest slot in the row.
+  data_tray: Length = 600 * millimeter,
 }
 
-pub data Rack { name: Text, slots: Slots, weight_limit: Grams, depth: Length }
+pub data Rack {
+  name: Text,
+  slots: Slots,
+  weight_limit: Grams,
+  width: Length = 600 * millimeter,
+  depth: Length = 1000 * millimeter,
+  gap: Length = 0,  // The space between this rack and the one before it.
+  power_side: Side = :left,
+}
+
+// A side of a rack, as seen from the front.
+pub type Side = left | right
 
 pub data Device {
   name: Text,

@@ -1,11 +1,11 @@
 // Reads a site file, which README.md describes. A name has to be declared above its first use.
-import ./site { CableType, Connection, Device, End, Face, Kind, Pin, Port, Rack, Site, Spot, Stock }
-import ./units { Length, millimeter }
+import ./site {
+  CableType, Connection, Device, End, Face, Kind, Pin, Port, Rack, Side, Site, Spot, Stock,
+}
+import ./units { Length }
 import ./words { Mistake, Words }
 
-const usual_depth = 1000 * millimeter
-
-type Statement = title | rack | stock | device | front | rear | slack | connect
+type Statement = title | rack | tray | stock | device | front | rear | slack | connect
 
 // The site so far, with what's needed to check the lines that follow.
 type Reader {
@@ -15,6 +15,7 @@ type Reader {
   cable_types: Map<Text, Size> = Map(),
   ports: Map<(Size, Text), Size> = Map(),  // By the device, and the port's name.
   taken_on_line: Map<End, Int> = Map(),
+  trays: Set<Kind> = Set(),
   slack: Length? = none,
 }
 
@@ -43,6 +44,7 @@ fn Reader.read_statement(edit self, edit words: Words) {
       @site.title = words.rest()
     }
     :rack => @read_rack(edit words)
+    :tray => @read_tray(edit words)
     :stock => @read_stock(edit words)
     :device => @read_device(edit words)
     :front => @read_ports(edit words, :front)
@@ -68,13 +70,27 @@ fn look_up(words: Words, names: Map<Text, Size>, what: Str, name: Str) -> Size {
   names.get(name) else fail words.mistake("no {what} named '{name}' is listed above")
 }
 
-// rack NAME HEIGHT WEIGHT [depth LENGTH]
+// rack NAME HEIGHT WEIGHT [width LENGTH] [depth LENGTH] [gap LENGTH] [power left|right]
 fn Reader.read_rack(edit self, edit words: Words) {
   name = declare(edit words, edit @racks, "rack")
-  slots = words.height()
-  weight_limit = words.weight()
-  depth = if words.accept("depth") { words.length() } else { usual_depth }
-  @site.racks.push(Rack { name, slots, weight_limit, depth })
+  var rack = Rack { name, slots: words.height(), weight_limit: words.weight() }
+  if words.accept("width") { rack.width = words.length() }
+  if words.accept("depth") { rack.depth = words.length() }
+  if words.accept("gap") { rack.gap = words.length() }
+  if words.accept("power") {
+    rack.power_side = words.value("left or right", Side.from_name)
+  }
+
+  if rack.width < site.device_width { fail words.mistake("a rack is at least 482.6mm wide") }
+  @site.racks.push(rack)
+}
+
+// tray power|data LENGTH
+fn Reader.read_tray(edit self, edit words: Words) {
+  kind = words.value("power or data", Kind.from_name)
+  if @trays.has(kind) { fail words.mistake("there's already a {kind} tray") }
+  @trays.add(kind)
+  if kind == :power { @site.power_tray = words.length() } else { @site.data_tray = words.length() }
 }
 
 // device NAME HEIGHT WEIGHT [depth LENGTH] [in RACK [at SLOT]]

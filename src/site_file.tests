@@ -111,3 +111,20 @@ test "a connection that couldn't be made is refused" {
   expect complaint("{connect} switch:1 switch:2\nconnect switch:3 switch:2")
     == "10: switch:2 is already connected, on line 9"
 }
+
+test "a row's measurements are read and checked" {
+  found = read("{start}rack B 4U 9kg width 0.8m depth 1.2m gap 2m power right\ntray data 1m")
+  expect found.racks[1] == Rack {
+    name: "B",
+    slots: 4,
+    weight_limit: 9000,
+    width: 800_000,
+    depth: 1_200_000,
+    gap: 2_000_000,
+    power_side: :right,
+  }
+
+  expect found.power_tray == 300_000 and found.data_tray == 1_000_000
+  expect complaint("rack B 4U 9kg width 480mm") == "3: a rack is at least 482.6mm wide"
+  expect complaint("tray data 1m\ntray data 2m") == "4: there's already a data tray"
+}
