@@ -1,9 +1,10 @@
 // The command. Only this module touches files and streams.
 import cli
 import io
-import system
+import ./cabling
 import ./plan { Plan }
 import ./report
+import ./room
 import ./site { Site }
 import ./site_file
 import ./words
@@ -35,8 +36,15 @@ fn read_site(file: cli.File) -> Site {
   }
 }
 
-fn make_plan(take site: Site) -> Plan {
-  plan.make(site) catch no_fit { fail Failure { trouble: :no_plan, message: no_fit.reason } }
+fn make_plan(site: Site) -> Plan {
+  plan.make(site) catch e {
+    message = match e {
+      room.NoFit(no_fit) => no_fit.reason
+      cabling.OutOfReach(problem) => report.out_of_reach(site, problem)
+    }
+
+    fail Failure { trouble: :no_plan, message }
+  }
 }
 
 fn run(options: Options) {
@@ -49,7 +57,8 @@ fn run(options: Options) {
 fn main() -> u8 {
   options = cli.read<Options>("rackplan") catch e { return cli.report(e) }
   run(options) catch failure {
-    return io.report(failure.trouble.exit_code, "rackplan: {system.unquoted_line(failure.message)}")
+    io.print_error("rackplan: {failure.message}")
+    return failure.trouble.exit_code
   }
 
   0

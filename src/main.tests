@@ -36,6 +36,49 @@ test "each rack is listed from the top down, with the heavy devices low" with sc
   })
 }
 
+// Every device is fixed, so the routes don't depend on the search.
+const two_racks = """
+  rack A 4U 50kg
+  rack B 4U 50kg
+  stock iec power 3ft 6ft
+  stock cat6 data 1m 3m 5m
+  device ups 2U 30kg in A at 1
+    rear iec out
+  device switch 1U 4kg in A at 3
+    front cat6 1
+    rear iec psu
+  device radio 1U 2kg in B at 4
+    front cat6 eth
+  slack 300mm
+  connect switch:1 radio:eth
+  connect ups:out switch:psu
+  """
+
+test "each run is listed with its ends, its way and its cable" with scenarios {
+  with_tool(() => {
+    expect run_on(two_racks).stdout.contains("""
+      POWER RUNS
+        Label  From                To                     Via     Route    Slack    Cable
+        P1     ups:out  A U1 rear  switch:psu  A U3 rear  A left  0.608 m  0.300 m  iec 3ft
+
+      DATA RUNS
+        Label  From                  To                     Via                          Route    Slack    Cable
+        D1     switch:1  A U3 front  radio:eth  B U4 front  A right, data tray, B right  3.431 m  0.300 m  cat6 5m
+
+      """)
+  })
+}
+
+test "a cable that can't reach stops the plan" with scenarios {
+  with_tool(() => {
+    message = """
+      the search found no layout in which every cable reaches. In its best one:
+        switch:1 to radio:eth needs 3.731 m with its slack, and the longest cat6 is 3m
+      """
+    expect run_on(two_racks.replace(" 5m", "")) == refusal(1, message)
+  })
+}
+
 test "equipment that doesn't fit exits with 1" with scenarios {
   with_tool(() => {
     expect run_on("rack A 3U 50kg\ndevice a 2U 1kg\ndevice b 2U 1kg")

@@ -1,20 +1,27 @@
 // Makes a whole plan for a site. Everything that's printed or drawn comes from a Plan.
+import ./cabling { Run }
 import ./fit
 import ./layout
 import ./room { Room }
 import ./site { Site, Spot }
 import ./stacking { Stacking }
 
-pub type Plan { pub readonly site: Site, pub readonly spots: List<Spot> }
+pub type Plan {
+  pub readonly site: Site,
+  pub readonly spots: List<Spot>,
+  pub readonly runs: List<Run>,
+}
   claim layout.is_safe(@site, @spots)
+  claim cabling.is_well_cabled(@site, @runs)
 
-pub fn make(take site: Site) -> Plan {
+pub fn make(site: Site) -> Plan {
   room = Room(site)
   stacking = Stacking(site, room, fit.share_out(site, room))
   for_layout(site, stacking.spots)
 }
 
-pub fn for_layout(take site: Site, take spots: List<Spot>) -> Plan {
+pub fn for_layout(site: Site, take spots: List<Spot>) -> Plan {
   if not layout.obeys_rules(site, spots) { panic("the search only proposes safe layouts") }
-  Plan { site, spots }
+  runs = cabling.lay(site, spots)
+  Plan { site, spots, runs }
 }

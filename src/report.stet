@@ -1,13 +1,21 @@
 // The plan as text, to print and take along.
 import unicode
+import ./cabling { OutOfReach, Run }
 import ./layout
 import ./plan { Plan }
-import ./units { weight_text }
+import ./route { Channel }
+import ./site { End, Kind, Site }
+import ./units { length_text, weight_text }
 
 pub fn text(plan: Plan) -> Text {
   var sections = List<Text>()
   if not plan.site.title.is_empty() { sections.push("{plan.site.title}\n") }
   for rack in 0..plan.site.racks.size { sections.push(rack_section(plan, rack)) }
+  for kind in Kind.all {
+    runs = plan.runs.filter(run => plan.site.kind(run.connection) == kind)
+    if not runs.is_empty() { sections.push(runs_section(plan, kind, runs)) }
+  }
+
   sections.join("\n")
 }
 
@@ -36,4 +44,58 @@ fn rack_section(plan: Plan, rack: Size) -> Text {
 
   heading = "RACK {plan.site.racks[rack].name}: {rack_usage(plan, rack)}"
   section(heading, rows, [:left, :left, :right])
+}
+
+fn runs_section(plan: Plan, kind: Kind, runs: [Run]) -> Text {
+  var rows: List<List<Text>> = [["Label", "From", "", "To", "", "Via", "Route", "Slack", "Cable"]]
+  for run in runs {
+    connection = run.connection
+    rows.push([
+      run.label,
+      plan.site.end_name(connection.from),
+      whereabouts(plan, connection.from),
+      plan.site.end_name(connection.to),
+      whereabouts(plan, connection.to),
+      way(plan.site, run),
+      length_text(run.route.length),
+      length_text(connection.slack),
+      cable_name(plan.site, run),
+    ])
+  }
+
+  section("{kind.name.upper_ascii()} RUNS", rows, [])
+}
+
+// The cable's type and stock length, as in "cat6 2m".
+pub fn cable_name(site: Site, run: Run) -> Text {
+  cable_type = site.cable_types[run.connection.cable_type]
+  "{cable_type.name} {cable_type.stock[run.stock].label}"
+}
+
+fn whereabouts(plan: Plan, end: End) -> Text {
+  spot = plan.spots[end.device]
+  "{plan.site.racks[spot.rack].name} U{spot.slot} {plan.site.port(end).face}"
+}
+
+fn way(site: Site, run: Run) -> Text {
+  start = channel_name(site, run.route.from)
+  tray = run.route.tray else return start
+  "{start}, {tray} tray, {channel_name(site, run.route.to)}"
+}
+
+fn channel_name(site: Site, channel: Channel) -> Text {
+  "{site.racks[channel.rack].name} {channel.side}"
+}
+
+pub fn out_of_reach(site: Site, problem: OutOfReach) -> Text {
+  var lines = "the search found no layout in which every cable reaches. In its best one:"
+  for shortfall in problem.shortfalls {
+    connection = shortfall.connection
+    cable_type = site.cable_types[connection.cable_type]
+    lines.add("\n  {site.end_name(connection.from)} to {site.end_name(connection.to)}")
+    lines.add(" needs {length_text(shortfall.needed)} with its slack,")
+    lines.add(" and the longest {cable_type.name} is {cable_type.longest().label}")
+  }
+
+  lines
 }

@@ -67,6 +67,10 @@ pub fn Device.places(self, face: Face) -> Size {
   if face == :front { @front_places } else { @rear_places }
 }
 
+pub fn CableType.longest(self) -> read Stock {
+  @stock.max_by(item => item.length) else panic("a cable type has a stock length")
+}
+
 pub fn Site.port(self, end: End) -> read Port { @devices[end.device].ports[end.port] }
 
 pub fn Site.end_name(self, end: End) -> Text { "{@devices[end.device].name}:{@port(end).name}" }

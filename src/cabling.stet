@@ -1,0 +1,102 @@
+// Gives each connection a label, a route and a stock cable.
+import ./route { Route, Row }
+import ./site { Connection, Site, Spot, Stock }
+
+// `stock` is a position in the stock list of the connection's cable type.
+pub data Run { label: Text, connection: Connection, route: Route, stock: Size }
+
+// A connection that none of its stock lengths would reach.
+pub data Shortfall { connection: Connection, needed: Int }
+pub data OutOfReach { shortfalls: List<Shortfall> }
+
+pub spec fn is_shortest_cover(stock: [Stock], chosen: Int, needed: Int) -> Bool {
+  0 <= chosen < stock.size and stock[chosen].length >= needed and every other in stock {
+    other.length < needed or other.length >= stock[chosen].length
+  }
+}
+
+pub spec fn has_right_cable(site: Site, run: Run) -> Bool {
+  run.connection.cable_type < site.cable_types.size
+    and is_shortest_cover(
+      site.cable_types[run.connection.cable_type].stock,
+      run.stock,
+      run.route.length + run.connection.slack,
+    )
+}
+
+// Both of the run's channels are on the side that their rack keeps for its kind of cable.
+spec fn keeps_to_its_side(site: Site, run: Run) -> Bool {
+  run.connection.cable_type < site.cable_types.size
+    and (every channel in [run.route.from, run.route.to] {
+      channel.rack < site.racks.size
+        and (channel.side == site.racks[channel.rack].power_side)
+          == (site.cable_types[run.connection.cable_type].kind == :power)
+    })
+}
+
+pub spec fn share_a_channel(a: Route, b: Route) -> Bool {
+  a.from == b.from or a.from == b.to or a.to == b.from or a.to == b.to
+}
+
+pub spec fn is_well_cabled(site: Site, runs: [Run]) -> Bool {
+  runs.size == site.connections.size
+    and (every i in 0..runs.size { runs[i].connection == site.connections[i] })
+    and (every run in runs { has_right_cable(site, run) })
+    and (every a in runs {
+      every b in runs {
+        if share_a_channel(a.route, b.route) {
+          site.cable_types[a.connection.cable_type].kind
+            == site.cable_types[b.connection.cable_type].kind
+        }
+      }
+    })
+}
+
+pub fn shortest_cover(stock: [Stock], needed: Int) -> Size? {
+  claim (result is none) == every item in stock { item.length < needed }
+  claim if result is some(chosen) { is_shortest_cover(stock, chosen, needed) }
+
+  var best: Size? = none
+  for i, item in stock {
+    invariant if best is some(chosen) {
+      is_shortest_cover(stock[..i], chosen, needed)
+    } else {
+      every earlier in stock[..i] { earlier.length < needed }
+    }
+
+    if item.length < needed { continue }
+    if best is some(chosen) and stock[chosen].length <= item.length { continue }
+    best = i
+  }
+
+  best
+}
+
+// Power cables are labeled P1, P2 and so on, and data cables D1, D2, in the order of the site file.
+pub fn lay(site: Site, spots: [Spot]) -> List<Run> {
+  claim if succeeds { is_well_cabled(site, result) }
+
+  row = Row(site)
+  var runs = List<Run>(), shortfalls = List<Shortfall>(), power_count = 0
+  for i, connection in site.connections {
+    invariant runs.size + shortfalls.size == i
+    invariant if shortfalls.is_empty() {
+      every j in 0..i { runs[j].connection == site.connections[j] }
+    }
+
+    invariant every run in runs { has_right_cable(site, run) and keeps_to_its_side(site, run) }
+
+    is_power = site.kind(connection) == :power
+    if is_power { power_count += 1 }
+    label = if is_power { "P{power_count}" } else { "D{i + 1 - power_count}" }
+    route = row.route(site, spots, connection)
+    needed = route.length + connection.slack
+    match shortest_cover(site.cable_types[connection.cable_type].stock, needed) {
+      some(stock) => runs.push(Run { label, connection, route, stock })
+      none => shortfalls.push(Shortfall { connection, needed })
+    }
+  }
+
+  if not shortfalls.is_empty() { fail OutOfReach { shortfalls } }
+  runs
+}
