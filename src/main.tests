@@ -32,6 +32,8 @@ test "each rack is listed from the top down, with the heavy devices low" with sc
 
       RACK B: 0 of 4U, 0 kg of 60 kg
 
+      PACKING LIST: 0 cables
+
       """
   })
 }
@@ -64,6 +66,27 @@ test "each run is listed with its ends, its way and its cable" with scenarios {
       DATA RUNS
         Label  From                  To                     Via                          Route    Slack    Cable
         D1     switch:1  A U3 front  radio:eth  B U4 front  A right, data tray, B right  3.431 m  0.300 m  cat6 5m
+
+      """)
+  })
+}
+
+test "the packing list counts each stock cable, and says which runs take it" with scenarios {
+  with_tool(() => {
+    // The route from port k is 770.5 - 18.3k mm, so a 1m cable will do from port 4 on.
+    more = """
+      device panel 1U 1kg in A at 4
+        front cat6 1..48
+      connect panel:1..23 panel:25..47
+      connect panel:24 panel:48 slack 4m
+      """
+    expect run_on("{two_racks}\n{more}").stdout.ends_with("""
+      PACKING LIST: 26 cables
+        [ ]   1 x  iec   3ft  P1
+        [ ]  20 x  cat6   1m  D5 D6 D7 D8 D9 D10 D11 D12 D13 D14 D15 D16 D17 D18 D19 D20
+                              D21 D22 D23 D24
+        [ ]   3 x  cat6   3m  D2 D3 D4
+        [ ]   2 x  cat6   5m  D1 D25
 
       """)
   })

@@ -1,7 +1,9 @@
 // The plan as text, to print and take along.
 import unicode
+import unicode/wrapping
 import ./cabling { OutOfReach, Run }
 import ./layout
+import ./packing
 import ./plan { Plan }
 import ./route { Channel }
 import ./site { End, Kind, Site }
@@ -16,6 +18,7 @@ pub fn text(plan: Plan) -> Text {
     if not runs.is_empty() { sections.push(runs_section(plan, kind, runs)) }
   }
 
+  sections.push(packing_section(plan))
   sections.join("\n")
 }
 
@@ -85,6 +88,20 @@ fn way(site: Site, run: Run) -> Text {
 
 fn channel_name(site: Site, channel: Channel) -> Text {
   "{site.racks[channel.rack].name} {channel.side}"
+}
+
+fn packing_section(plan: Plan) -> Text {
+  var rows = List<List<Text>>()
+  for line in packing.list(plan.site.cable_types, plan.runs) {
+    cable_type = plan.site.cable_types[line.cable_type]
+    length = cable_type.stock[line.stock].label
+    labels = wrapping.at_spaces(line.labels.join(" "), 60.0, word => F64(word.size))
+    rows.push(["[ ]", "{line.labels.size} x", cable_type.name, length, labels[0]])
+    for more in labels[1..] { rows.push(["", "", "", "", more]) }
+  }
+
+  heading = "PACKING LIST: {plan.runs.size.with_noun("cable", "cables")}"
+  section(heading, rows, [:left, :right, :left, :right])
 }
 
 pub fn out_of_reach(site: Site, problem: OutOfReach) -> Text {

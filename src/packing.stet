@@ -1,0 +1,76 @@
+// The packing list: how many of each stock cable to take.
+import ./cabling { Run }
+import ./site { CableType }
+
+// The runs that take one stock cable, by their labels.
+pub data Line { cable_type: Size, stock: Size, labels: List<Text> }
+
+fn takes(run: Run, cable_type: Size, stock: Size) -> Bool {
+  run.connection.cable_type == cable_type and run.stock == stock
+}
+
+// Lines are in the order of the cable types, and of their stock.
+pub fn list(cable_types: [CableType], runs: [Run]) -> List<Line> {
+  require every run in runs {
+    run.connection.cable_type < cable_types.size
+      and run.stock < cable_types[run.connection.cable_type].stock.size
+  }
+
+  // Every run's cable is on the list, just once, and in the quantity that the runs need.
+  claim every run in runs { is_listed(result, run) }
+  claim every i in 0..result.size {
+    every j in 0..i { is_before(result[j], result[i]) }
+  }
+
+  claim every line in result { has_right_quantity(line, runs) }
+
+  var lines = List<Line>()
+  for cable_type in 0..cable_types.size {
+    invariant every run in runs {
+      if run.connection.cable_type < cable_type { is_listed(lines, run) }
+    }
+
+    invariant every line in lines {
+      line.cable_type < cable_type and has_right_quantity(line, runs)
+    }
+
+    invariant every i in 0..lines.size {
+      every j in 0..i { is_before(lines[j], lines[i]) }
+    }
+
+    for stock in 0..cable_types[cable_type].stock.size {
+      invariant every run in runs {
+        if (run.connection.cable_type, run.stock) < (cable_type, stock) { is_listed(lines, run) }
+      }
+
+      invariant every line in lines {
+        (line.cable_type, line.stock) < (cable_type, stock) and has_right_quantity(line, runs)
+      }
+
+      invariant every i in 0..lines.size {
+        every j in 0..i { is_before(lines[j], lines[i]) }
+      }
+
+      labels = runs.filter(run => takes(run, cable_type, stock)).map(run => run.label)
+      if not labels.is_empty() { lines.push(Line { cable_type, stock, labels }) }
+    }
+  }
+
+  lines
+}
+
+spec fn is_for(line: Line, run: Run) -> Bool {
+  line.cable_type == run.connection.cable_type and line.stock == run.stock
+}
+
+spec fn is_listed(lines: [Line], run: Run) -> Bool {
+  any line in lines { is_for(line, run) }
+}
+
+spec fn has_right_quantity(line: Line, runs: [Run]) -> Bool {
+  line.labels.size == runs.count(run => is_for(line, run))
+}
+
+spec fn is_before(a: Line, b: Line) -> Bool {
+  a.cable_type < b.cable_type or (a.cable_type == b.cable_type and a.stock < b.stock)
+}
