@@ -5,16 +5,20 @@ import ./cabling
 import ./plan { Plan }
 import ./report
 import ./room
+import ./score { Favor }
+import ./search
 import ./site { Site }
 import ./site_file
 import ./words
 
 // Plans where equipment goes in a row of racks, and which cables to pack for it.
 data Options {
-  site: cli.File,  // the racks, devices and connections
+  site: cli.File,           // the racks, devices and connections
+  favor: Favor = :balance,  // what matters more: low weight, or short cables
+  seed: u32 = 1,            // another seed may find another layout
 }
 
-Options is cli.Cli { site as "SITE" }
+Options is cli.Cli { site as "SITE", favor as "--favor" }
 
 table Trouble | exit_code: u8 {
   no_plan     | 1
@@ -36,8 +40,8 @@ fn read_site(file: cli.File) -> Site {
   }
 }
 
-fn make_plan(site: Site) -> Plan {
-  plan.make(site) catch e {
+fn make_plan(site: Site, options: Options) -> Plan {
+  plan.make(site, search.Options { favor: options.favor, seed: options.seed }) catch e {
     message = match e {
       room.NoFit(no_fit) => no_fit.reason
       cabling.OutOfReach(problem) => report.out_of_reach(site, problem)
@@ -48,7 +52,7 @@ fn make_plan(site: Site) -> Plan {
 }
 
 fn run(options: Options) {
-  finished = make_plan(read_site(options.site))
+  finished = make_plan(read_site(options.site), options)
   io.with_stdout(print => print(report.text(finished))) catch e {
     fail Failure { trouble: :lost_output, message: "the output is incomplete: {e}" }
   }

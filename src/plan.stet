@@ -3,6 +3,7 @@ import ./cabling { Run }
 import ./fit
 import ./layout
 import ./room { Room }
+import ./search
 import ./site { Site, Spot }
 import ./stacking { Stacking }
 
@@ -14,10 +15,10 @@ pub type Plan {
   claim layout.is_safe(@site, @spots)
   claim cabling.is_well_cabled(@site, @runs)
 
-pub fn make(site: Site) -> Plan {
+pub fn make(site: Site, options: search.Options) -> Plan {
   room = Room(site)
   stacking = Stacking(site, room, fit.share_out(site, room))
-  for_layout(site, stacking.spots)
+  for_layout(site, search.best_layout(site, room, stacking, options))
 }
 
 pub fn for_layout(site: Site, take spots: List<Spot>) -> Plan {

@@ -140,3 +140,13 @@ pub fn Stacking.copy_bay(edit self, room: Room, source: Stacking, bay: Size) {
     if item is :device(index) { @spots[index] = source.spots[index] }
   }
 }
+
+// Returns a loose device's bay, and its position in that bay's stack.
+pub fn Stacking.locate(self, room: Room, device: Size) -> (Size, Size) {
+  for bay, stack in @stacks {
+    if room.bays[bay].rack != @spots[device].rack { continue }
+    if stack.find(:device(device)) is some(position) { return (bay, position) }
+  }
+
+  panic("every loose device is in a bay")
+}

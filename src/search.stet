@@ -1,0 +1,184 @@
+// Searches for a layout with a good score, by simulated annealing.
+import parallel
+import random
+import ./room { Room }
+import ./route { Row }
+import ./score { Favor, Score }
+import ./site { Site, Spot }
+import ./stacking { Span, Stacking }
+import ./units { millimeter }
+
+// The same options always give the same layout, on any number of cores.
+pub data Options { favor: Favor = :balance, seed: u32 = 1, moves_per_device: Size = 10_000 }
+
+// Each attempt starts afresh, and weighs a shortfall by one of these. A light penalty lets the
+// search pass through layouts where a cable doesn't reach, and a heavy one makes it leave them.
+const penalties: [F64] = [1.0, 3.0, 10.0, 300.0]
+
+const final_temperature = F64(10 * millimeter)
+const sample_moves = 200
+
+pub fn best_layout(site: Site, room: Room, start: Stacking, options: Options) -> List<Spot> {
+  if room.loose.is_empty() { return start.spots }
+
+  problem = Problem.new(site, room, options.favor)
+  attempts = parallel.filled_by(penalties.size, attempt => {
+    var search = Search.new(problem, start, random.stream(options.seed, attempt))
+    search.anneal(problem, options.moves_per_device * room.loose.size, penalties[attempt])
+    take search.best
+  })
+
+  (attempts.min_by(attempt => attempt.score) else panic("there are attempts")).spots
+}
+
+// What stays the same throughout a search.
+type Problem {
+  site: read Site,
+  room: read Room,
+  row: Row,
+  favor: Favor,
+  connections_of: List<List<Size>>,  // For each device.
+}
+
+fn Problem.new(site: Site, room: Room, favor: Favor) -> Problem {
+  var connections_of = site.devices.map(_ => List<Size>())
+  for index, connection in site.connections {
+    connections_of[connection.from.device].push(index)
+    if connection.to.device != connection.from.device {
+      connections_of[connection.to.device].push(index)
+    }
+  }
+
+  Problem { site, room, row: Row(site), favor, connections_of }
+}
+
+type Candidate { spots: List<Spot>, score: Score }
+
+// A move is tried on `trial`, and then either copied to `current` or undone from it.
+type Search {
+  rng: random.Rng,
+  current: Stacking,
+  trial: Stacking,
+  score: Score,
+  connection_scores: List<Score>,
+  rescored: List<(Size, Score)> = [],  // The connections that the trial moves, with new scores.
+  best: Candidate,
+}
+
+fn Search.new(problem: Problem, start: Stacking, rng: random.Rng) -> Search {
+  total = score.of_layout(problem.site, start.spots, problem.favor)
+  Search {
+    rng,
+    current: start,
+    trial: start,
+    score: total,
+    connection_scores: problem.site.connections.map(connection => {
+      score.of_connection(problem.site, problem.row, start.spots, connection)
+    }),
+    best: Candidate { spots: start.spots, score: total },
+  }
+}
+
+fn Search.anneal(edit self, problem: Problem, moves: Int, penalty: F64) {
+  // It starts as hot as a typical move is large, which a short random walk measures.
+  var total_change = 0.0
+  for _ in 0..sample_moves {
+    total_change += @try_move(problem, F64.infinity(), penalty).abs()
+  }
+
+  var temperature = final_temperature + total_change / F64(sample_moves)
+  cooling = (final_temperature / temperature).pow(1.0 / F64(moves))
+  for _ in 0..moves {
+    tolerance = -temperature * (1.0 - @rng.float()).ln()
+    _ = @try_move(problem, tolerance, penalty)
+    temperature *= cooling
+  }
+}
+
+// Makes a random move, and keeps it unless it does more harm than `tolerance`. Returns the harm.
+fn Search.try_move(edit self, problem: Problem, tolerance: F64, penalty: F64) -> F64 {
+  (a, b) = @propose(problem)
+  if not @trial.exchange(problem.site, problem.room, a, b) { return 0.0 }
+
+  bays = [a.bay, b.bay]
+  touched = bays[..if a.bay == b.bay { 1 } else { 2 }]
+  change = @rescore(problem, touched)
+  harm = F64(change.cost) + penalty * F64(change.shortfall)
+  if harm > tolerance {
+    for bay in touched { @trial.copy_bay(problem.room, @current, bay) }
+    return harm
+  }
+
+  for bay in touched { @current.copy_bay(problem.room, @trial, bay) }
+  for (connection, new_score) in @rescored { @connection_scores[connection] = new_score }
+  @score = @score.plus(change)
+  if @score < @best.score { @best = Candidate { spots: @current.spots, score: @score } }
+  harm
+}
+
+// Returns how much worse the trial's score is, from just the devices that moved.
+fn Search.rescore(edit self, problem: Problem, bays: [Size]) -> Score {
+  site = problem.site
+  var change = Score {}
+  @rescored.clear()
+  for bay in bays {
+    for item in @trial.stacks[bay] {
+      :device(device) = item else continue
+      if not @has_moved(device) { continue }
+      change = change.plus(
+        score.of_device(site.devices[device], @trial.spots[device], problem.favor)
+      ).minus(score.of_device(site.devices[device], @current.spots[device], problem.favor))
+
+      for index in problem.connections_of[device] {
+        connection = site.connections[index]
+
+        // If both ends moved, the connection is counted with the device at its start.
+        if connection.from.device != device and @has_moved(connection.from.device) { continue }
+        new_score = score.of_connection(site, problem.row, @trial.spots, connection)
+        change = change.plus(new_score).minus(@connection_scores[index])
+        @rescored.push((index, new_score))
+      }
+    }
+  }
+
+  change
+}
+
+fn Search.has_moved(self, device: Size) -> Bool { @trial.spots[device] != @current.spots[device] }
+
+// One span begins or ends with a device. The other, which may be empty, is most often beside a
+// device too, since that's where the good places are.
+fn Search.propose(edit self, problem: Problem) -> (Span, Span) {
+  device = problem.room.loose[@rng.below(problem.room.loose.size)]
+  (bay, position) = @current.locate(problem.room, device)
+  first = @span_from(bay, position, 1 + @span_size())
+  (other_bay, other_position) = match @rng.below(4) {
+    0 => (bay, @rng.below(@current.stacks[bay].size))
+    1 => {
+      any_bay = @rng.below(@current.stacks.size)
+      (any_bay, @rng.below(@current.stacks[any_bay].size))
+    }
+    else => @current.locate(problem.room, problem.room.loose[@rng.below(problem.room.loose.size)])
+  }
+
+  (first, @span_from(other_bay, other_position, @span_size()))
+}
+
+// Long spans are rare, but they let a group that's cabled together move as one.
+fn Search.span_size(edit self) -> Int {
+  match @rng.below(16) {
+    0..=8 => 0
+    9..=12 => 1
+    13..=14 => @rng.between(2, 5)
+    else => @rng.between(6, 40)
+  }
+}
+
+// Takes up to `size` items, going either up or down from the one at `position`.
+fn Search.span_from(edit self, bay: Size, position: Size, size: Int) -> Span {
+  if @rng.below(2) == 0 {
+    Span { bay, start: position, end: min(position + size, @current.stacks[bay].size) }
+  } else {
+    Span { bay, start: max(position + 1 - size, 0), end: position + 1 }
+  }
+}

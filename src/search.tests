@@ -1,0 +1,87 @@
+import ./fit
+import ./layout
+import ./site_file
+
+fn start_for(site: Site) -> Stacking { Stacking(site, Room(site), fit.share_out(site, Room(site))) }
+
+fn search_in(site: Site, favor: Favor = :balance) -> List<Spot> {
+  best_layout(site, Room(site), start_for(site), Options { favor, moves_per_device: 1000 })
+}
+
+// Returns each device's place, as in "A1 B3".
+fn places(text: Str, favor: Favor = :balance) -> Text {
+  site = site_file.read(text)
+  search_in(site, favor).map(spot => "{site.racks[spot.rack].name}{spot.slot}").join(" ")
+}
+
+test "with no cables, the heaviest device is lowest" {
+  expect places("rack A 9U 99kg\ndevice a 1U 2kg\ndevice b 1U 30kg\ndevice c 1U 9kg") == "A3 A1 A2"
+}
+
+const hanging = """
+  rack A 20U 99kg
+  stock cat6 data 0.5m 1m 2m
+  device panel 1U 1kg in A at 20
+    front cat6 1..4
+  device switch 1U 5kg
+    front cat6 1..4
+  slack 0m
+  connect panel:1..4 switch:1..4
+  """
+
+test "cables lift a light device, unless weight is favored" {
+  expect places(hanging) == "A20 A19"
+  expect places(hanging, :weight) == "A20 A1"
+}
+
+test "a heavy device is lifted just as far as it takes for its cable to reach" {
+  // The longest cable goes 871.3 mm sideways, which leaves room for two slots of height.
+  expect places(hanging.replace("5kg", "90kg").replace(" 2m", ""), :weight) == "A20 A18"
+}
+
+type Few = Int where 0 <= it <= 3
+type Height = Int where 1 <= it <= 2
+data Small { devices: [(Height, u8); 4], links: [(Few, Few); 5], is_pinned: Bool }
+
+fn small_site(small: Small) -> Site {
+  var text = "rack A 5U 60kg\nrack B 4U 60kg\nstock cat6 data 0.5m 1m 1.5m 3m\nslack 100mm\n"
+  for i, (height, weight) in small.devices {
+    pin = if small.is_pinned and i == 0 { "in A at 3" } else { "" }
+    text.add("device d{i} {height}U {weight % 30}kg {pin}\nfront cat6 0..9\n")
+  }
+
+  for i, (from, to) in small.links { text.add("connect d{from}:{i} d{to}:{i + 5}\n") }
+  site_file.read(text)
+}
+
+test "on a small site, no layout at all scores better than the one found" (small: Small) {
+  set_time_limit(120s)
+  site = small_site(small)
+  var best: Score? = none
+  for choice in 0..9.pow(4) {
+    spots = List.filled_by(4, device => {
+      place = choice / 9.pow(device) % 9
+      Spot { rack: place / 5, slot: place % 5 + 1 }
+    })
+
+    if not layout.obeys_rules(site, spots) { continue }
+    total = score.of_layout(site, spots, :balance)
+    best = min(best else total, total)
+  }
+
+  found = search_in(site)
+  expect layout.obeys_rules(site, found)
+  expect score.of_layout(site, found, :balance) == best
+}
+
+test "the running score stays equal to one that's worked out afresh" (small: Small, seed: u32) {
+  site = small_site(small)
+  room = Room(site)
+  problem = Problem.new(site, room, :balance)
+  var search = Search.new(problem, start_for(site), random.new(seed))
+  for _ in 0..100 {
+    _ = search.try_move(problem, 500_000.0, 1.0)
+    expect search.score == score.of_layout(site, search.current.spots, :balance)
+    expect search.trial == search.current
+  }
+}
