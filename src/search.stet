@@ -17,6 +17,7 @@ const penalties: [F64] = [1.0, 3.0, 10.0, 300.0]
 
 const final_temperature = F64(10 * millimeter)
 const sample_moves = 200
+const moves_per_group_move = 100
 
 pub fn best_layout(site: Site, room: Room, start: Stacking, options: Options) -> List<Spot> {
   if room.loose.is_empty() { return start.spots }
@@ -97,11 +98,14 @@ fn Search.anneal(edit self, problem: Problem, moves: Int, penalty: F64) {
 
 // Makes a random move, and keeps it unless it does more harm than `tolerance`. Returns the harm.
 fn Search.try_move(edit self, problem: Problem, tolerance: F64, penalty: F64) -> F64 {
-  (a, b) = @propose(problem)
-  if not @trial.exchange(problem.site, problem.room, a, b) { return 0.0 }
+  device = @any_device(problem)
+  bays = if @rng.below(moves_per_group_move) == 0 {
+    @move_group(problem, device) else return 0.0
+  } else {
+    @exchange_spans(problem, device) else return 0.0
+  }
 
-  bays = [a.bay, b.bay]
-  touched = bays[..if a.bay == b.bay { 1 } else { 2 }]
+  touched = bays[..if bays[0] == bays[1] { 1 } else { 2 }]
   change = @rescore(problem, touched)
   harm = F64(change.cost) + penalty * F64(change.shortfall)
   if harm > tolerance {
@@ -146,10 +150,13 @@ fn Search.rescore(edit self, problem: Problem, bays: [Size]) -> Score {
 
 fn Search.has_moved(self, device: Size) -> Bool { @trial.spots[device] != @current.spots[device] }
 
-// One span begins or ends with a device. The other, which may be empty, is most often beside a
-// device too, since that's where the good places are.
-fn Search.propose(edit self, problem: Problem) -> (Span, Span) {
-  device = problem.room.loose[@rng.below(problem.room.loose.size)]
+fn Search.any_device(edit self, problem: Problem) -> Size {
+  problem.room.loose[@rng.below(problem.room.loose.size)]
+}
+
+// One span begins or ends with the device. The other, which may be empty, is most often beside a
+// device too, since that's where the good places are. Returns the bays that changed, if any did.
+fn Search.exchange_spans(edit self, problem: Problem, device: Size) -> [Size; 2]? {
   (bay, position) = @current.locate(problem.room, device)
   first = @span_from(bay, position, 1 + @span_size())
   (other_bay, other_position) = match @rng.below(4) {
@@ -158,10 +165,11 @@ fn Search.propose(edit self, problem: Problem) -> (Span, Span) {
       any_bay = @rng.below(@current.stacks.size)
       (any_bay, @rng.below(@current.stacks[any_bay].size))
     }
-    else => @current.locate(problem.room, problem.room.loose[@rng.below(problem.room.loose.size)])
+    else => @current.locate(problem.room, @any_device(problem))
   }
 
-  (first, @span_from(other_bay, other_position, @span_size()))
+  second = @span_from(other_bay, other_position, @span_size())
+  if @trial.exchange(problem.site, problem.room, first, second) { [bay, other_bay] } else { none }
 }
 
 // Long spans are rare, but they let a group that's cabled together move as one.
@@ -180,5 +188,41 @@ fn Search.span_from(edit self, bay: Size, position: Size, size: Int) -> Span {
     Span { bay, start: position, end: min(position + size, @current.stacks[bay].size) }
   } else {
     Span { bay, start: max(position + 1 - size, 0), end: position + 1 }
+  }
+}
+
+// Sends the device, and those most tightly cabled to it, to the bottom of another bay, as far as
+// they fit. Two groups that are interleaved in one rack can't be parted by spans, since each device
+// that leaves alone makes the score far worse.
+fn Search.move_group(edit self, problem: Problem, device: Size) -> [Size; 2]? {
+  (bay, _) = @current.locate(problem.room, device)
+  target = Span { bay: @rng.below(@current.stacks.size), start: 0, end: 0 }
+  if target.bay == bay { return none }
+
+  neighbors = @current.stacks[bay].filter_map(item => if item is :device(i) { i } else { none })
+  group = problem.group_around(device, neighbors, @rng.between(1, neighbors.size))
+  for member in reverse neighbors {
+    if not group.has(member) { continue }
+    (_, position) = @trial.locate(problem.room, member)
+    source = Span { bay, start: position, end: position + 1 }
+    _ = @trial.exchange(problem.site, problem.room, source, target)
+  }
+
+  [bay, target.bay]
+}
+
+// Grows a group from one device, each time adding the candidate with the most cables into it.
+fn Problem.group_around(self, first: Size, candidates: [Size], size: Int) -> List<Size> {
+  var group = List<Size>(), links = List.filled(@site.devices.size, 0), member = first
+  loop {
+    group.push(member)
+    if group.size >= size { return group }
+    for index in @connections_of[member] {
+      links[@site.connections[index].from.device] += 1
+      links[@site.connections[index].to.device] += 1
+    }
+
+    member = candidates.filter(device => not group.has(device)).max_by(device => links[device])
+      else return group
   }
 }

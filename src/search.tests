@@ -85,3 +85,22 @@ test "the running score stays equal to one that's worked out afresh" (small: Sma
     expect search.trial == search.current
   }
 }
+
+test "groups that start out interleaved in one rack get a rack each" {
+  var text = "rack A 20U 900kg\nrack B 20U 900kg\nstock cat6 data 1m 2m 9m\nslack 0m\n"
+  for group in 0..2 { text.add("device hub{group} 1U 5kg\nfront cat6 0..99\n") }
+  for i in 0..16 {
+    text.add("device s{i} 1U {10 + i}kg\nfront cat6 0..5\n")
+    text.add("connect s{i}:0..5 hub{i % 2}:{6 * i}..{6 * i + 5}\n")
+  }
+
+  // The search is kept cold, so that it can't get there by melting everything.
+  site = site_file.read(text)
+  room = Room(site)
+  problem = Problem.new(site, room, :balance)
+  var search = Search.new(problem, start_for(site), random.new(each(1, 2, 3)))
+  for _ in 0..20_000 { _ = search.try_move(problem, 0.0, 1.0) }
+
+  racks = search.best.spots.map(spot => spot.rack)
+  expect racks[0] != racks[1] and every i in 0..16 { racks[2 + i] == racks[i % 2] }
+}
