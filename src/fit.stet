@@ -1,14 +1,13 @@
 // Finds some way to share the loose devices among the bays, with no thought for cables.
 //
 // This is bin packing, by slots and by weight at once, so it can't always be settled quickly.
-import ./room { NoFit, Room, may_go_in }
+import ./room { NoFit, Room, Shares, may_go_in }
 import ./site { Site }
+import ./tight_fit
 import ./units { weight_text }
 
+// After this many, backtracking hands over to tight_fit.
 const max_placements = 2_000_000
-
-// For each bay, the devices in it.
-pub type Shares = List<List<Size>>
 
 pub fn share_out(site: Site, room: Room) -> Shares {
   check_each_device(site, room)
@@ -22,7 +21,7 @@ pub fn share_out(site: Site, room: Room) -> Shares {
     :impossible => fail NoFit {
       reason: "every way to share out the devices leaves a rack short of slots or overloaded",
     }
-    :gave_up => fail NoFit {
+    :gave_up => tight_fit.share_out(site, room) else fail NoFit {
       reason: "the search found no way to fit the devices, though it couldn't try them all",
     }
   }

@@ -1,4 +1,7 @@
+import random
+import ./layout
 import ./site_file
+import ./stacking { Stacking }
 
 const two_racks = "rack A 4U 30kg\nrack B 4U 30kg\n"
 
@@ -53,5 +56,38 @@ test "a fit is found exactly when one of the ways to split the devices works" (p
     expect shares_for(text).sum(share => share.size) == parcels.size
   } else {
     expect shares_for(text) fails NoFit { .. }
+  }
+}
+
+test "four racks with no slot or kilogram to spare are filled" {
+  set_time_limit(120s)
+  var rng = random.new(each(1, 2, 3)), racks = "", devices = List<Text>()
+  for rack in 0..4 {
+    var free = 42, kilograms = 0
+    while free > 0 {
+      height = min(rng.between(1, 4), free)
+      weight = height * rng.between(2, 18)
+      pin = if rng.below(8) == 0 { "in R{rack}" } else { "" }
+      devices.push("device d{devices.size} {height}U {weight}kg {pin}\n")
+      free -= height
+      kilograms += weight
+    }
+
+    racks.add("rack R{rack} 42U {kilograms}kg\n")
+  }
+
+  rng.shuffle(edit devices)
+  site = site_file.read("{racks}{devices.join("")}")
+  room = Room(site)
+  expect layout.obeys_rules(site, Stacking(site, room, share_out(site, room)).spots)
+}
+
+test "a search that runs out of time doesn't say that a fit is impossible" {
+  set_time_limit(120s)
+  var text = ""
+  for rack in 0..4 { text.add("rack R{rack} 9U 99kg\n") }
+  for device in 0..17 { text.add("device d{device} 2U 1kg\n") }
+  expect shares_for(text) fails NoFit {
+    reason: "the search found no way to fit the devices, though it couldn't try them all",
   }
 }

@@ -11,6 +11,9 @@ pub data Room {
   loose: List<Size>,        // The devices that still need a place.
 }
 
+// For each bay, the devices in it.
+pub type Shares = List<List<Size>>
+
 // Why the equipment can't go in the racks.
 pub data NoFit { reason: Text }
 

@@ -1,6 +1,5 @@
 // What's in each bay, in order from the bottom up, and the one kind of move that changes it.
-import ./fit { Shares }
-import ./room { Room, may_go_in }
+import ./room { Room, Shares, may_go_in }
 import ./site { Site, Spot }
 
 // A blank is one empty slot. A bay's items always fill it exactly, so they can't overlap.
