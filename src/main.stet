@@ -2,6 +2,7 @@
 import cli
 import io
 import ./cabling
+import ./drawing
 import ./plan { Plan }
 import ./report
 import ./room
@@ -14,11 +15,12 @@ import ./words
 // Plans where equipment goes in a row of racks, and which cables to pack for it.
 data Options {
   site: cli.File,           // the racks, devices and connections
+  out: cli.File?,           // save plan.txt, front.svg and rear.svg in this folder
   favor: Favor = :balance,  // what matters more: low weight, or short cables
   seed: u32 = 1,            // another seed may find another layout
 }
 
-Options is cli.Cli { site as "SITE", favor as "--favor" }
+Options is cli.Cli { site as "SITE", out as "-o --out FOLDER", favor as "--favor" }
 
 table Trouble | exit_code: u8 {
   no_plan     | 1
@@ -51,9 +53,36 @@ fn make_plan(site: Site, options: Options) -> Plan {
   }
 }
 
+// The old files all go before any new one is written. A run that's cut short may then leave some
+// missing, but never one plan's drawings beside another's packing list.
+fn save(folder: Path, files: [(Text, Text)], site: Path) {
+  io.make_folders(folder)
+  for (name, _) in files {
+    if io.is_same_file("{folder}/{name}", site) {
+      fail Failure { trouble: :bad_input, message: "saving {name} would overwrite the site file" }
+    }
+  }
+
+  for (name, _) in files { io.remove("{folder}/{name}") }
+  for (name, contents) in files { io.save("{folder}/{name}", contents) }
+}
+
 fn run(options: Options) {
   finished = make_plan(read_site(options.site), options)
-  io.with_stdout(print => print(report.text(finished))) catch e {
+  text = report.text(finished)
+  if options.out is some(folder) {
+    files: List<(Text, Text)> = [
+      ("front.svg", drawing.draw(finished, :front)),
+      ("rear.svg", drawing.draw(finished, :rear)),
+      ("plan.txt", text),
+    ]
+
+    save(folder.path(), files, options.site.path()) catch io.Error(e) {
+      fail Failure { trouble: :lost_output, message: "the plan wasn't saved: {e}" }
+    }
+  }
+
+  io.with_stdout(print => print(text)) catch e {
     fail Failure { trouble: :lost_output, message: "the output is incomplete: {e}" }
   }
 }

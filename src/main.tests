@@ -1,5 +1,5 @@
 // These tests run the real main on a simulated machine.
-import server/scenarios { CommandResult, run_command, write_file }
+import server/scenarios { CommandResult, read_file, run_command, write_file }
 
 fn with_tool(scene: fn()) { scenarios.run(main, autostart: false, scene) }
 
@@ -114,5 +114,40 @@ test "input that can't be used exits with 2" with scenarios {
     expect run_command("x") == refusal(2, `"x": no such file or folder`)
     expect run_on("") == refusal(2, "site: there are no racks")
     expect run_on("\nrack A 4U 50kg x") == refusal(2, "site:2: didn't expect 'x' here")
+  })
+}
+
+test "the plan and both views are saved" with scenarios {
+  with_tool(() => {
+    printed = run_on(two_racks).stdout
+    expect run_command("site -o trip/racks") == CommandResult { stdout: printed }
+    expect read_file("trip/racks/plan.txt") == printed
+    expect scenarios.holds(read_file("trip/racks/front.svg"), "FRONT VIEW")
+    expect scenarios.holds(read_file("trip/racks/rear.svg"), "REAR VIEW")
+  })
+}
+
+test "the site file is never overwritten" with scenarios {
+  with_tool(() => {
+    write_file("plan.txt", two_racks)
+    expect run_command("plan.txt --out .")
+      == refusal(2, "saving plan.txt would overwrite the site file")
+    expect read_file("plan.txt") == two_racks
+  })
+}
+
+test "a disk that fails partway never leaves files from two plans" with scenarios {
+  with_tool(() => {
+    write_file("old", "title Old\n{two_racks}")
+    write_file("new", "title New\n{two_racks}")
+    expect run_command("old --out out").exit_code == 0
+    scenarios.set_disk_fault(:error_after(each(0..12)), optional: true, checks_next_run: false)
+    code = run_command("new --out out").exit_code
+    scenarios.set_disk_fault(:ok)
+
+    files = ["plan.txt", "front.svg", "rear.svg"].filter_map(name => read_file("out/{name}"))
+    new_count = files.count(file => file.contains("New"))
+    expect new_count == 0 or new_count == files.size
+    expect code == 3 or (code == 0 and new_count == 3)
   })
 }

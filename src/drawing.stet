@@ -1,0 +1,103 @@
+// Draws the front or the rear of the row as SVG.
+import markup
+import unicode
+import ./plan { Plan }
+import ./report
+import ./route { Channel }
+import ./sheet { Sheet, rail_width }
+import ./site { End, Face, Kind }
+import ./svg { Point, Rect }
+import ./units { weight_text }
+
+const margin = 32
+const frame_height = 8
+const caption_height = 64
+const heading_height = 56
+
+pub fn draw(plan: Plan, face: Face) -> Text {
+  view = Sheet.new(plan, face, _ => 40)
+  var shapes = List<Html>()
+  for rack in 0..plan.site.racks.size { shapes.append(draw_rack(plan, view, rack)) }
+  for device in 0..plan.site.devices.size { shapes.append(draw_device(plan, view, device)) }
+
+  top = -heading_height
+  name = "{face.name.upper_ascii()} VIEW"
+  title = if plan.site.title.is_empty() { name } else { "{name}: {plan.site.title}" }
+  shapes.push(svg.text("bold", Point { x: 0, y: top + 20 }, 26, title))
+  page = Rect {
+    left: -margin,
+    top: top - margin,
+    right: max(view.width, svg.text_width(title, 26)) + margin,
+    bottom: view.levels.floor() + caption_height + margin,
+  }
+
+  svg.document(title, page, shapes)
+}
+
+fn draw_rack(plan: Plan, view: Sheet, index: Size) -> List<Html> {
+  rack = plan.site.racks[index]
+  panel = view.columns[index].panel
+  frame = Rect {
+    left: panel.left - rail_width,
+    top: panel.top - frame_height,
+    right: panel.right + rail_width,
+    bottom: panel.bottom + frame_height,
+  }
+
+  var shapes: List<Html> = [svg.rect("frame", frame)]
+  for slot in 1..=rack.slots {
+    area = Rect { ..panel, top: view.levels.top_of(slot), bottom: view.levels.top_of(slot - 1) }
+    shapes.push(svg.rect("slot", area))
+    for x in [panel.left - rail_width / 2, panel.right + rail_width / 2] {
+      shapes.push(svg.text("pale middle", Point { x, y: area.top + 12 }, 10, "{slot}"))
+    }
+  }
+
+  for kind in Kind.all {
+    area = view.channel(Channel { rack: index, side: route.channel_side(rack, kind) })
+    shapes.push(svg.rect(kind.name, Rect { ..area, top: frame.top, bottom: frame.bottom }))
+    below = Point { x: area.center().x, y: frame.bottom + 14 }
+    shapes.push(svg.text("faint middle", below, 11, kind.name))
+  }
+
+  x = panel.center().x
+  name = svg.shorten("Rack {rack.name}", 20, panel.width())
+  shapes.push(svg.text("bold middle", Point { x, y: frame.bottom + 26 }, 20, name))
+  usage = report.rack_usage(plan, index)
+  shapes.push(svg.text("faint middle", Point { x, y: frame.bottom + 46 }, 13, usage))
+  shapes
+}
+
+fn draw_device(plan: Plan, view: Sheet, index: Size) -> List<Html> {
+  device = plan.site.devices[index]
+  body = view.device(plan, index)
+  facts = "{device.height}U, {weight_text(device.weight)}"
+  name = svg.shorten(device.name, 14, body.width() - svg.text_width(facts, 11) - 32)
+  var shapes: List<Html> = [
+    svg.rect("device", body),
+    svg.text("bold", Point { x: body.left + 8, y: body.top + 16 }, 14, name),
+    svg.text("faint end", Point { x: body.right - 8, y: body.top + 15 }, 11, facts),
+  ]
+
+  for number, port in device.ports {
+    if port.face != view.face { continue }
+    place = view.place(plan, End { device: index, port: number })
+    shapes.push(svg.rect("port", socket(place, 26)))
+    shapes.push(port_name(place, port.name))
+  }
+
+  shapes
+}
+
+// The middle of a port's place, up to some width.
+fn socket(place: Rect, width: Int) -> Rect {
+  half = min(width, place.width() - 2) / 2
+  Rect { ..place, left: place.center().x - half, right: place.center().x + half }
+}
+
+// A name that's too long gets smaller, and then loses its start, since its end has the number.
+fn port_name(place: Rect, name: Str) -> Html {
+  size = [9, 8, 7].first_where(size => svg.text_width(name, size) < place.width()) else 6
+  shown = unicode.truncate_start(name, svg.columns_in(place.width(), size))
+  svg.text("faint middle", Point { x: place.center().x, y: place.top - 3 }, size, shown)
+}

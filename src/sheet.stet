@@ -1,0 +1,112 @@
+// Where the racks, slots and ports go in the drawing of one face, in pixels.
+//
+// The drawing isn't to scale. Slots that are empty in every rack are squeezed, and channels are as
+// wide as their cables need. The top of the highest slot is at y = 0.
+import ./plan { Plan }
+import ./route { Channel }
+import ./site { End, Face, Side }
+import ./svg { Rect }
+
+const used_slot_height = 84
+const empty_slot_height = 16
+const min_panel_width = 640
+const min_place_width = 16
+const panel_margin = 8
+const rack_spacing = 28
+
+pub const rail_width = 20
+
+// The height of each slot, which is the same all along the row.
+pub type Levels { edges: List<Int> }  // edges[n] is the top of slot n, and edges[0] is the floor.
+
+pub fn Levels.new(plan: Plan) -> Levels {
+  tallest = plan.site.racks.max_by(rack => rack.slots) else panic("a site has a rack")
+  var heights = List.filled(tallest.slots, empty_slot_height)
+  for i, spot in plan.spots {
+    heights[spot.slot - 1..spot.slot - 1 + plan.site.devices[i].height].fill(used_slot_height)
+  }
+
+  Levels { edges: List.filled_by(heights.size + 1, slot => heights[slot..].sum()) }
+}
+
+pub fn Levels.top_of(self, slot: Size) -> Int { @edges[slot] }
+pub fn Levels.floor(self) -> Int { @edges[0] }
+
+// Returns the top and the bottom of a device.
+pub fn Levels.of_device(self, plan: Plan, device: Size) -> (Int, Int) {
+  below = plan.spots[device].slot - 1
+  (@edges[below + plan.site.devices[device].height], @edges[below])
+}
+
+// Sides are named from the front, so they're swapped in the drawing of the rear.
+pub fn is_drawn_left(side: Side, face: Face) -> Bool { (side == :left) == (face == :front) }
+
+// One rack, from left to right as it's drawn.
+pub data Column { left_channel: Rect, panel: Rect, right_channel: Rect }
+
+pub type Sheet {
+  pub readonly face: Face,
+  pub readonly levels: Levels,
+  pub readonly columns: List<Column>,  // For each rack.
+  pub readonly width: Int,
+}
+
+pub fn Sheet.new(plan: Plan, face: Face, channel_width: fn(Channel) -> Int) -> Sheet {
+  levels = Levels(plan)
+  busiest =
+    plan.site.devices.max_by(device => device.places(face)) else panic("a site has a device")
+  panel_width = max(min_panel_width, busiest.places(face) * min_place_width + 2 * panel_margin)
+  (left, right) = if face == :front { (Side.left, Side.right) } else { (Side.right, Side.left) }
+  count = plan.site.racks.size
+  var columns = List<Column>(), x = 0
+  for position in 0..count {
+    rack = if face == :front { position } else { count - 1 - position }
+    upright = Rect {
+      left: x,
+      top: levels.top_of(plan.site.racks[rack].slots),
+      right: x,
+      bottom: levels.floor(),
+    }
+
+    left_channel = beside(upright, 0, channel_width(Channel { rack, side: left }))
+    panel = beside(left_channel, rail_width, panel_width)
+    right_channel = beside(panel, rail_width, channel_width(Channel { rack, side: right }))
+    columns.push(Column { left_channel, panel, right_channel })
+    x = right_channel.right + rack_spacing
+  }
+
+  if face == :rear { columns.reverse() }
+  Sheet { face, levels, columns, width: x - rack_spacing }
+}
+
+fn beside(area: Rect, gap: Int, width: Int) -> Rect {
+  Rect { ..area, left: area.right + gap, right: area.right + gap + width }
+}
+
+pub fn Sheet.channel(self, channel: Channel) -> Rect {
+  column = @columns[channel.rack]
+  if is_drawn_left(channel.side, @face) { column.left_channel } else { column.right_channel }
+}
+
+pub fn Sheet.device(self, plan: Plan, device: Size) -> Rect {
+  (top, bottom) = @levels.of_device(plan, device)
+  Rect { ..@columns[plan.spots[device].rack].panel, top, bottom }
+}
+
+// How far below the top of a device its row of ports begins and ends.
+pub const ports_top = 30
+pub const ports_bottom = 58
+
+// The space that a port on this face has to itself.
+pub fn Sheet.place(self, plan: Plan, end: End) -> Rect {
+  body = @device(plan, end.device)
+  places = plan.site.devices[end.device].places(@face)
+  place = plan.site.port(end).place
+  span = body.width() - 2 * panel_margin
+  Rect {
+    left: body.left + panel_margin + span * place / places,
+    top: body.top + ports_top,
+    right: body.left + panel_margin + span * (place + 1) / places,
+    bottom: body.top + ports_bottom,
+  }
+}

@@ -1,0 +1,45 @@
+// The few SVG shapes that the drawings are made of. Their colors and strokes are in style.html.
+import markup
+import unicode
+
+const style: Html = embed "style.html"
+
+pub data Point { x: Int, y: Int }
+pub data Rect { left: Int, top: Int, right: Int, bottom: Int }
+
+pub fn Rect.width(self) -> Int { @right - @left }
+pub fn Rect.height(self) -> Int { @bottom - @top }
+pub fn Rect.center(self) -> Point { Point { x: (@left + @right) / 2, y: (@top + @bottom) / 2 } }
+
+pub fn rect(class: Str, area: Rect) -> Html {
+  """
+    <rect class="{class}" x="{area.left}" y="{area.top}" width="{area.width()}" height="{area.height()}"/>
+
+    """
+}
+
+pub fn text(class: Str, at: Point, size: Int, content: Str) -> Html {
+  "<text class='{class}' x='{at.x}' y='{at.y}' font-size='{size}'>{content}</text>\n"
+}
+
+// All text is monospaced, and a character is about 0.6 as wide as the font's size.
+pub fn text_width(content: Str, size: Int) -> Int {
+  (unicode.display_width(content) * size * 61).ceil_div(100)
+}
+
+pub fn columns_in(width: Int, size: Int) -> Int { width * 100 / (size * 61) }
+
+pub fn shorten(content: Str, size: Int, width: Int) -> Text {
+  unicode.truncate(content, columns_in(width, size))
+}
+
+pub fn document(title: Str, page: Rect, shapes: [Html]) -> Text {
+  view = "{page.left} {page.top} {page.width()} {page.height()}"
+  picture: Html = """
+    <svg xmlns="http://www.w3.org/2000/svg" viewBox="{view}" width="{page.width()}" height="{page.height()}">
+    <title>{title}</title>
+    {style}{rect("page", page)}{shapes}</svg>
+
+    """
+  picture.xml()
+}
