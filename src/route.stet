@@ -52,7 +52,7 @@ pub fn Row.route(self, site: Site, spots: [Spot], connection: Connection) -> Rou
     return Route { from, to, tray: none, length: leads + distance(entry, exit) }
   }
 
-  y = @top + if kind == :power { site.power_tray } else { site.data_tray }
+  y = @top + site.tray_height(kind)
   up = Point { x: entry.x, y, z: @tray_depth }
   down = Point { x: exit.x, y, z: @tray_depth }
   overhead = distance(entry, up) + distance(up, down) + distance(down, exit)

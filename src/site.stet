@@ -76,3 +76,7 @@ pub fn Site.port(self, end: End) -> read Port { @devices[end.device].ports[end.p
 pub fn Site.end_name(self, end: End) -> Text { "{@devices[end.device].name}:{@port(end).name}" }
 
 pub fn Site.kind(self, connection: Connection) -> Kind { @cable_types[connection.cable_type].kind }
+
+pub fn Site.tray_height(self, kind: Kind) -> Length {
+  if kind == :power { @power_tray } else { @data_tray }
+}

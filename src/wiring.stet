@@ -1,0 +1,161 @@
+// The line that each cable follows in the drawing of one face.
+import arrays
+import ./cabling { Run }
+import ./lanes { Stretch }
+import ./plan { Plan }
+import ./route { Channel }
+import ./sheet { Levels, Sheet, is_drawn_left, ports_bottom }
+import ./site { End, Face, Kind }
+import ./svg { Point, Rect }
+
+const lane_width = 6
+const lane_margin = 8
+const min_lanes = 4
+const tray_spacing = 22
+const max_lead_spacing = 6
+
+// The part of a cable from its port to its channel. If the port is on the other face, the lead is
+// hidden, and only starts at the device's edge.
+pub data Lead { end: End, is_hidden: Bool, points: List<Point> }
+
+// The trunk joins the last point of one lead to that of the other.
+pub data Wire { run: Run, leads: [Lead; 2], trunk: List<Point> }
+
+pub data Wiring { view: Sheet, wires: List<Wire>, trays: Map<Kind, Rect> }
+
+// A cable is shown if either of its ends is on this face.
+pub fn lay_out(plan: Plan, face: Face) -> Wiring {
+  runs = plan.runs.filter(run => ends_of(run).any(((end, _)) => plan.site.port(end).face == face))
+  heights = lead_heights(plan, face, runs)
+  (lane_of, lane_counts) = channel_lanes(runs, heights)
+  view = Sheet.new(plan, face, channel => lanes_width(lane_counts.get(channel) else 0))
+
+  var wires = List<Wire>()
+  for run in runs {
+    leads = arrays.map(ends_of(run), ((end, channel)) => {
+      lead(
+        plan,
+        view,
+        end,
+        channel,
+        lane_of.get(end) else panic("each end has a lane"),
+        height_of(heights, end),
+      )
+    })
+
+    wires.push(Wire { run, leads, trunk: [leads[0].corner(), leads[1].corner()] })
+  }
+
+  var trays = Map<Kind, Rect>(), bottom = -tray_spacing
+  for kind in Kind.all.sorted_by(kind => plan.site.tray_height(kind)) {
+    if not runs.any(run => run.route.tray == kind) { continue }
+    tray = lift_into_tray(edit wires, kind, view.width, bottom)
+    trays[kind] = tray
+    bottom = tray.top - tray_spacing
+  }
+
+  Wiring { view, wires, trays }
+}
+
+fn ends_of(run: Run) -> [(End, Channel); 2] {
+  [(run.connection.from, run.route.from), (run.connection.to, run.route.to)]
+}
+
+fn height_of(heights: Map<End, Int>, end: End) -> Int {
+  heights.get(end) else panic("each end has a height")
+}
+
+fn lanes_width(count: Int) -> Int { (max(count, min_lanes) - 1) * lane_width + 2 * lane_margin }
+
+// Where the lead meets the trunk.
+pub fn Lead.corner(self) -> Point { @points[@points.size - 1] }
+
+// Visible leads pass below a device's ports, and hidden ones end beside them. Ports nearer to the
+// channel get the higher lines, so that leads don't cross.
+fn lead_heights(plan: Plan, face: Face, runs: [Run]) -> Map<End, Int> {
+  var groups = Map<(Size, Face), List<(Int, End)>>()
+  for run in runs {
+    for (end, channel) in ends_of(run) {
+      port = plan.site.port(end)
+      rank = if is_drawn_left(channel.side, port.face) { port.place } else { -port.place }
+      groups.get_or_insert((end.device, port.face), []).push((rank, end))
+    }
+  }
+
+  levels = Levels(plan)
+  var heights = Map<End, Int>()
+  for (device, port_face), ends in groups {
+    (top, bottom) = levels.of_device(plan, device)
+    (first, last) = if port_face == face {
+      (top + ports_bottom + 5, bottom - 3)
+    } else {
+      (top + 20, top + ports_bottom)
+    }
+
+    gaps = max(ends.size - 1, 1)
+    spread = min(last - first, gaps * max_lead_spacing)
+    for i, (_, end) in ends.sorted_by(((rank, _)) => rank) {
+      heights[end] = first + spread * i / gaps
+    }
+  }
+
+  heights
+}
+
+// Returns each end's lane in its channel, and how many lanes each channel has.
+fn channel_lanes(runs: [Run], heights: Map<End, Int>) -> (Map<End, Size>, Map<Channel, Size>) {
+  var users = Map<Channel, List<(List<End>, Stretch)>>()
+  for run in runs {
+    (from, to) = (run.connection.from, run.connection.to)
+    if run.route.tray is none {
+      stretch = Stretch.between(height_of(heights, from), height_of(heights, to))
+      users.get_or_insert(run.route.from, []).push(([from, to], stretch))
+      continue
+    }
+
+    for (end, channel) in ends_of(run) {
+      users.get_or_insert(channel, []).push(([end], Stretch.between(0, height_of(heights, end))))
+    }
+  }
+
+  var lane_of = Map<End, Size>(), counts = Map<Channel, Size>()
+  for channel, cables in users {
+    assigned = lanes.assign(cables.map(((_, stretch)) => stretch))
+    counts[channel] = Set.of(assigned).size
+    for i, (ends, _) in cables {
+      for end in ends { lane_of[end] = assigned[i] }
+    }
+  }
+
+  (lane_of, counts)
+}
+
+// Lane 0 is the nearest to the devices.
+fn lead(plan: Plan, view: Sheet, end: End, channel: Channel, lane: Size, y: Int) -> Lead {
+  area = view.channel(channel)
+  is_left = is_drawn_left(channel.side, view.face)
+  inset = lane_margin + lane * lane_width
+  corner = Point { x: if is_left { area.right - inset } else { area.left + inset }, y }
+  if plan.site.port(end).face != view.face {
+    body = view.device(plan, end.device)
+    edge = Point { x: if is_left { body.left } else { body.right }, y }
+    return Lead { end, is_hidden: true, points: [edge, corner] }
+  }
+
+  port = view.place(plan, end).center()
+  Lead { end, is_hidden: false, points: [port, Point { x: port.x, y }, corner] }
+}
+
+// Sends the trunks of one kind that go between racks by way of their tray, and returns its area.
+fn lift_into_tray(edit wires: [Wire], kind: Kind, width: Int, bottom: Int) -> Rect {
+  lifted = List.filled_by(wires.size, i => i).filter(i => wires[i].run.route.tray == kind)
+  assigned =
+    lanes.assign(lifted.map(i => Stretch.between(wires[i].trunk[0].x, wires[i].trunk[1].x)))
+  for position, i in lifted {
+    y = bottom - lane_margin - assigned[position] * lane_width
+    (start, end) = (wires[i].trunk[0], wires[i].trunk[1])
+    wires[i].trunk = [start, Point { x: start.x, y }, Point { x: end.x, y }, end]
+  }
+
+  Rect { left: 0, top: bottom - lanes_width(Set.of(assigned).size), right: width, bottom }
+}
