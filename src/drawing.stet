@@ -1,6 +1,7 @@
 // Draws the front or the rear of the row as SVG.
 import markup
 import unicode
+import ./cable_art
 import ./plan { Plan }
 import ./report
 import ./route { Channel }
@@ -8,26 +9,39 @@ import ./sheet { Sheet, rail_width }
 import ./site { End, Face, Kind }
 import ./svg { Point, Rect }
 import ./units { weight_text }
+import ./wiring
 
 const margin = 32
 const frame_height = 8
 const caption_height = 64
-const heading_height = 56
+const heading_height = 92
 
 pub fn draw(plan: Plan, face: Face) -> Text {
-  view = Sheet.new(plan, face, _ => 40)
+  cables = wiring.lay_out(plan, face)
+  view = cables.view
   var shapes = List<Html>()
   for rack in 0..plan.site.racks.size { shapes.append(draw_rack(plan, view, rack)) }
   for device in 0..plan.site.devices.size { shapes.append(draw_device(plan, view, device)) }
+  for kind, area in cables.trays {
+    shapes.push(svg.rect(kind.name, area))
 
-  top = -heading_height
+    // No cable rises above the middle of a rack, so nothing crosses the name there.
+    above = Point { x: view.columns[0].panel.center().x, y: area.top - 4 }
+    shapes.push(svg.text("faint middle", above, 12, "{kind} tray"))
+  }
+
+  for wire in cables.wires { shapes.push(cable_art.cable(plan, view, wire)) }
+
+  top = (cables.trays.map((_, area) => area.top).min() else 0) - heading_height
+  (legend, legend_width) = cable_art.legend(plan.site, cables.wires, top + 50)
+  shapes.append(legend)
   name = "{face.name.upper_ascii()} VIEW"
   title = if plan.site.title.is_empty() { name } else { "{name}: {plan.site.title}" }
   shapes.push(svg.text("bold", Point { x: 0, y: top + 20 }, 26, title))
   page = Rect {
     left: -margin,
     top: top - margin,
-    right: max(view.width, svg.text_width(title, 26)) + margin,
+    right: max(max(view.width, legend_width), svg.text_width(title, 26)) + margin,
     bottom: view.levels.floor() + caption_height + margin,
   }
 
@@ -44,20 +58,21 @@ fn draw_rack(plan: Plan, view: Sheet, index: Size) -> List<Html> {
     bottom: panel.bottom + frame_height,
   }
 
-  var shapes: List<Html> = [svg.rect("frame", frame)]
-  for slot in 1..=rack.slots {
-    area = Rect { ..panel, top: view.levels.top_of(slot), bottom: view.levels.top_of(slot - 1) }
-    shapes.push(svg.rect("slot", area))
-    for x in [panel.left - rail_width / 2, panel.right + rail_width / 2] {
-      shapes.push(svg.text("pale middle", Point { x, y: area.top + 12 }, 10, "{slot}"))
-    }
-  }
-
+  var shapes = List<Html>()
   for kind in Kind.all {
     area = view.channel(Channel { rack: index, side: route.channel_side(rack, kind) })
     shapes.push(svg.rect(kind.name, Rect { ..area, top: frame.top, bottom: frame.bottom }))
     below = Point { x: area.center().x, y: frame.bottom + 14 }
     shapes.push(svg.text("faint middle", below, 11, kind.name))
+  }
+
+  shapes.push(svg.rect("frame", frame))
+  for slot in 1..=rack.slots {
+    area = Rect { ..panel, top: view.levels.top_of(slot), bottom: view.levels.top_of(slot - 1) }
+    shapes.push(svg.rect("slot", area))
+    for x in [panel.left - rail_width / 2, panel.right + rail_width / 2] {
+      shapes.push(svg.text("middle", Point { x, y: area.top + 12 }, 10, "{slot}"))
+    }
   }
 
   x = panel.center().x
@@ -82,17 +97,11 @@ fn draw_device(plan: Plan, view: Sheet, index: Size) -> List<Html> {
   for number, port in device.ports {
     if port.face != view.face { continue }
     place = view.place(plan, End { device: index, port: number })
-    shapes.push(svg.rect("port", socket(place, 26)))
+    shapes.push(svg.rect("port", sheet.socket(place, 26)))
     shapes.push(port_name(place, port.name))
   }
 
   shapes
-}
-
-// The middle of a port's place, up to some width.
-fn socket(place: Rect, width: Int) -> Rect {
-  half = min(width, place.width() - 2) / 2
-  Rect { ..place, left: place.center().x - half, right: place.center().x + half }
 }
 
 // A name that's too long gets smaller, and then loses its start, since its end has the number.

@@ -110,3 +110,9 @@ pub fn Sheet.place(self, plan: Plan, end: End) -> Rect {
     bottom: body.top + ports_bottom,
   }
 }
+
+// The middle of a port's place, up to some width.
+pub fn socket(place: Rect, width: Int) -> Rect {
+  half = min(width, place.width() - 2) / 2
+  Rect { ..place, left: place.center().x - half, right: place.center().x + half }
+}

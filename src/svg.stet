@@ -22,6 +22,25 @@ pub fn text(class: Str, at: Point, size: Int, content: Str) -> Html {
   "<text class='{class}' x='{at.x}' y='{at.y}' font-size='{size}'>{content}</text>\n"
 }
 
+// Text that reads from the bottom up.
+pub fn upright_text(class: Str, at: Point, size: Int, content: Str) -> Html {
+  turned = text(class, Point { x: -at.y, y: at.x }, size, content)
+  "<g transform='rotate(-90)'>{turned}</g>"
+}
+
+pub fn line(class: Str, points: [Point]) -> Html {
+  "<polyline class='{class}' points='{points.map(at => "{at.x},{at.y}").join(" ")}'/>\n"
+}
+
+pub fn dot(class: Str, at: Point) -> Html {
+  "<circle class='{class}' cx='{at.x}' cy='{at.y}' r='3'/>\n"
+}
+
+// A viewer shows the tip when the pointer is over one of the shapes.
+pub fn group(class: Str, tip: Str, shapes: [Html]) -> Html {
+  "<g class='{class}'><title>{tip}</title>\n{shapes}</g>\n"
+}
+
 // All text is monospaced, and a character is about 0.6 as wide as the font's size.
 pub fn text_width(content: Str, size: Int) -> Int {
   (unicode.display_width(content) * size * 61).ceil_div(100)

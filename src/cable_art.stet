@@ -1,0 +1,92 @@
+// Draws the cables, the labels on their ends, and the key to their colors.
+import markup
+import ./plan { Plan }
+import ./report
+import ./sheet { Sheet }
+import ./site { Site }
+import ./svg { Point, Rect }
+import ./wiring { Wire }
+
+// style.html has this many warm colors for power, and as many cool ones for data.
+const colors_per_kind = 4
+
+const label_size = 11
+const small_size = 9
+
+// With less room than this, a label doesn't say where its cable goes.
+const roomy_place = 64
+
+fn color_class(site: Site, cable_type: Size) -> Text {
+  kind = site.cable_types[cable_type].kind
+  "{kind}{site.cable_types[..cable_type].count(other => other.kind == kind) % colors_per_kind}"
+}
+
+pub fn cable(plan: Plan, view: Sheet, wire: Wire) -> Html {
+  run = wire.run
+  names = wire.leads.map(lead => plan.site.end_name(lead.end))
+  var shapes: List<Html> = [svg.line("wire", wire.trunk)]
+  for i, lead in wire.leads {
+    if lead.is_hidden {
+      shapes.append(hidden_lead(lead.points))
+    } else {
+      shapes.push(svg.line("wire", lead.points))
+      shapes.append(tag(view.place(plan, lead.end), run.label, names[1 - i]))
+    }
+  }
+
+  tip = "{run.label}: {names[0]} to {names[1]}, {report.cable_name(plan.site, run)}"
+  svg.group(color_class(plan.site, run.connection.cable_type), tip, shapes)
+}
+
+fn hidden_lead(points: [Point]) -> List<Html> {
+  [svg.line("wire hidden", points), svg.dot("ring", points[0])]
+}
+
+// The label on a port. It says as much as there's room for, but always has the whole of `label`.
+fn tag(place: Rect, label: Str, far_end: Str) -> List<Html> {
+  Point { x, y } = place.center()
+  label_width = svg.text_width(label, label_size)
+  if place.width() >= roomy_place {
+    area = sheet.socket(place, max(label_width, svg.text_width(far_end, small_size)) + 12)
+    destination = svg.shorten(far_end, small_size, area.width() - 2)
+    return [
+      svg.rect("tag", area),
+      svg.text("pale bold middle", Point { x, y: y - 2 }, label_size, label),
+      svg.text("pale middle", Point { x, y: y + 9 }, small_size, destination),
+    ]
+  }
+
+  if place.width() >= label_width + 6 {
+    return [
+      svg.rect("tag", sheet.socket(place, max(label_width + 6, 26))),
+      svg.text("pale bold middle", Point { x, y: y + 4 }, label_size, label),
+    ]
+  }
+
+  size = if label_width < place.height() { label_size } else { small_size }
+  [
+    svg.rect("tag", sheet.socket(place, 26)),
+    svg.upright_text("pale bold middle", Point { x: x + 4, y }, size, label),
+  ]
+}
+
+// Returns the key, which is one row at height `y`, and its width.
+pub fn legend(site: Site, wires: [Wire], y: Int) -> (List<Html>, Int) {
+  var shapes = List<Html>(), x = 0
+  for index, cable_type in site.cable_types {
+    if not wires.any(wire => wire.run.connection.cable_type == index) { continue }
+    sample = svg.line("wire", [Point { x, y }, Point { x: x + 28, y }])
+    shapes.push(svg.group(color_class(site, index), cable_type.name, [sample]))
+    shapes.push(svg.text("key", Point { x: x + 36, y: y + 5 }, 14, cable_type.name))
+    x += 64 + svg.text_width(cable_type.name, 14)
+  }
+
+  if wires.any(wire => wire.leads.any(lead => lead.is_hidden)) {
+    note = "ends on the other face"
+    shapes.append(hidden_lead([Point { x: x + 28, y }, Point { x, y }]))
+    shapes.push(svg.text("key", Point { x: x + 38, y: y + 5 }, 14, note))
+    x += 38 + svg.text_width(note, 14)
+  }
+
+  (shapes, x)
+}
