@@ -92,6 +92,30 @@ test "the packing list counts each stock cable, and says which runs take it" wit
   })
 }
 
+test "ports that may have been forgotten are pointed out" with scenarios {
+  with_tool(() => {
+    expect not run_on(two_racks).stdout.contains("UNPLUGGED")
+    more = """
+      device server 1U 9kg
+        rear iec psu1..2
+        rear cat6 eth0..1
+      device pdu 1U 2kg
+        rear iec 1
+      device panel 1U 1kg
+        front cat6 1..3
+      connect pdu:1 server:psu1 slack 0m
+      connect panel:1 panel:2
+      """
+    expect run_on("{two_racks}\n{more}").stdout.contains("""
+      LEFT UNPLUGGED
+        server  power  psu2
+        server  data   eth0 eth1
+
+      PACKING
+      """)
+  })
+}
+
 test "a cable that can't reach stops the plan" with scenarios {
   with_tool(() => {
     message = """

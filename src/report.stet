@@ -18,6 +18,8 @@ pub fn text(plan: Plan) -> Text {
     if not runs.is_empty() { sections.push(runs_section(plan, kind, runs)) }
   }
 
+  unplugged = unplugged_rows(plan.site)
+  if not unplugged.is_empty() { sections.push(section("LEFT UNPLUGGED", unplugged, [])) }
   sections.push(packing_section(plan))
   sections.join("\n")
 }
@@ -90,14 +92,40 @@ fn channel_name(site: Site, channel: Channel) -> Text {
   "{site.racks[channel.rack].name} {channel.side}"
 }
 
+// A connection that's missing from the site file is a forgotten cable too. So this lists every free
+// power port, and the data ports of any device that has none connected.
+fn unplugged_rows(site: Site) -> List<List<Text>> {
+  plugged = Set.of(site.connections.flat_map(connection => [connection.from, connection.to]))
+  var rows = List<List<Text>>()
+  for index, device in site.devices {
+    ends = List.filled_by(device.ports.size, port => End { device: index, port })
+    for kind in Kind.all {
+      ports = ends.filter(end => site.cable_types[site.port(end).cable_type].kind == kind)
+      free = ports.filter(end => not plugged.has(end))
+      if free.is_empty() or (kind == :data and free.size < ports.size) { continue }
+      add_wrapped(edit rows, [device.name, kind.name], free.map(end => site.port(end).name))
+    }
+  }
+
+  rows
+}
+
+// Adds a row whose last cell is a list of words, which goes on in further rows if it's long.
+fn add_wrapped(edit rows: List<List<Text>>, cells: List<Text>, words: [Text]) {
+  lines = wrapping.at_spaces(words.join(" "), 60.0, word => F64(unicode.display_width(word)))
+  for i, line in lines {
+    var row = if i == 0 { copy cells } else { List<Text>.filled(cells.size, "") }
+    row.push(line)
+    rows.push(row)
+  }
+}
+
 fn packing_section(plan: Plan) -> Text {
   var rows = List<List<Text>>()
   for line in packing.list(plan.site.cable_types, plan.runs) {
     cable_type = plan.site.cable_types[line.cable_type]
     length = cable_type.stock[line.stock].label
-    labels = wrapping.at_spaces(line.labels.join(" "), 60.0, word => F64(word.size))
-    rows.push(["[ ]", "{line.labels.size} x", cable_type.name, length, labels[0]])
-    for more in labels[1..] { rows.push(["", "", "", "", more]) }
+    add_wrapped(edit rows, ["[ ]", "{line.labels.size} x", cable_type.name, length], line.labels)
   }
 
   heading = "PACKING LIST: {plan.runs.size.with_noun("cable", "cables")}"
