@@ -6,7 +6,7 @@ import ./route { Row }
 import ./score { Favor, Score }
 import ./site { Site, Spot }
 import ./stacking { Span, Stacking }
-import ./units { millimeter }
+import ./units { meter, millimeter }
 
 // The same options always give the same layout, on any number of cores.
 pub data Options { favor: Favor = :balance, seed: u32 = 1, moves_per_device: Size = 10_000 }
@@ -14,6 +14,11 @@ pub data Options { favor: Favor = :balance, seed: u32 = 1, moves_per_device: Siz
 // Each attempt starts afresh, and weighs a shortfall by one of these. A light penalty lets the
 // search pass through layouts where a cable doesn't reach, and a heavy one makes it leave them.
 const penalties: [F64] = [1.0, 3.0, 10.0, 300.0]
+
+// If those all leave a cable short, further attempts use a penalty that drowns out every cost.
+const rescues = 4
+const rescue_rounds = 3
+const overriding = 1e6
 
 const final_temperature = F64(10 * millimeter)
 const sample_moves = 200
@@ -23,13 +28,37 @@ pub fn best_layout(site: Site, room: Room, start: Stacking, options: Options) ->
   if room.loose.is_empty() { return start.spots }
 
   problem = Problem.new(site, room, options.favor)
-  attempts = parallel.filled_by(penalties.size, attempt => {
+  moves = options.moves_per_device * room.loose.size
+  var best = best_of(parallel.filled_by(penalties.size, attempt => {
     var search = Search.new(problem, start, random.stream(options.seed, attempt))
-    search.anneal(problem, options.moves_per_device * room.loose.size, penalties[attempt])
+    search.anneal(problem, moves, penalties[attempt])
     take search.best
-  })
+  }))
 
-  (attempts.min_by(attempt => attempt.score) else panic("there are attempts")).spots
+  if best.score.shortfall > 0 {
+    best = best_of(parallel.filled_by(rescues, attempt => {
+      rescue(problem, best.stacking, moves, random.stream(options.seed, penalties.size + attempt))
+    }))
+  }
+
+  best.stacking.spots
+}
+
+fn best_of(candidates: [Candidate]) -> Candidate {
+  candidates.min_by(candidate => candidate.score) else panic("there's always an attempt")
+}
+
+// Looks for any layout in which every cable reaches, whatever it costs, and then improves on it.
+fn rescue(problem: Problem, start: Stacking, moves: Int, rng: random.Rng) -> Candidate {
+  var search = Search.new(problem, start, rng)
+  for _ in 0..rescue_rounds {
+    search.cool(problem, moves, overriding, overriding * F64(meter), overriding * F64(meter / 20))
+    if search.best.score.shortfall == 0 { break }
+  }
+
+  var polish = Search.new(problem, search.best.stacking, search.rng)
+  polish.cool(problem, moves, overriding, F64(meter), final_temperature)
+  take polish.best
 }
 
 // What stays the same throughout a search.
@@ -53,7 +82,7 @@ fn Problem.new(site: Site, room: Room, favor: Favor) -> Problem {
   Problem { site, room, row: Row(site), favor, connections_of }
 }
 
-type Candidate { spots: List<Spot>, score: Score }
+type Candidate { stacking: Stacking, score: Score }
 
 // A move is tried on `trial`, and then either copied to `current` or undone from it.
 type Search {
@@ -76,7 +105,7 @@ fn Search.new(problem: Problem, start: Stacking, rng: random.Rng) -> Search {
     connection_scores: problem.site.connections.map(connection => {
       score.of_connection(problem.site, problem.row, start.spots, connection)
     }),
-    best: Candidate { spots: start.spots, score: total },
+    best: Candidate { stacking: start, score: total },
   }
 }
 
@@ -87,8 +116,13 @@ fn Search.anneal(edit self, problem: Problem, moves: Int, penalty: F64) {
     total_change += @try_move(problem, F64.infinity(), penalty).abs()
   }
 
-  var temperature = final_temperature + total_change / F64(sample_moves)
-  cooling = (final_temperature / temperature).pow(1.0 / F64(moves))
+  hot = final_temperature + total_change / F64(sample_moves)
+  @cool(problem, moves, penalty, hot, final_temperature)
+}
+
+fn Search.cool(edit self, problem: Problem, moves: Int, penalty: F64, hot: F64, cold: F64) {
+  var temperature = hot
+  cooling = (cold / hot).pow(1.0 / F64(moves))
   for _ in 0..moves {
     tolerance = -temperature * (1.0 - @rng.float()).ln()
     _ = @try_move(problem, tolerance, penalty)
@@ -116,7 +150,7 @@ fn Search.try_move(edit self, problem: Problem, tolerance: F64, penalty: F64) ->
   for bay in touched { @current.copy_bay(problem.room, @trial, bay) }
   for (connection, new_score) in @rescored { @connection_scores[connection] = new_score }
   @score = @score.plus(change)
-  if @score < @best.score { @best = Candidate { spots: @current.spots, score: @score } }
+  if @score < @best.score { @best = Candidate { stacking: @current, score: @score } }
   harm
 }
 

@@ -101,6 +101,24 @@ test "groups that start out interleaved in one rack get a rack each" {
   var search = Search.new(problem, start_for(site), random.new(each(1, 2, 3)))
   for _ in 0..20_000 { _ = search.try_move(problem, 0.0, 1.0) }
 
-  racks = search.best.spots.map(spot => spot.rack)
+  racks = search.best.stacking.spots.map(spot => spot.rack)
   expect racks[0] != racks[1] and every i in 0..16 { racks[2 + i] == racks[i % 2] }
+}
+
+test "a rescue brings chains of short cables into reach, though other cables pull them apart" {
+  var text =
+    "rack A 14U 900kg\nrack B 14U 900kg\nstock dac data 1.3m\nstock cat6 data 9m\nslack 0m\n"
+  for i in 0..20 {
+    text.add("device d{i} 1U {2 + i * 7 % 19}kg\nrear dac a b\nrear cat6 c d\n")
+  }
+
+  for i in 2..20 { text.add("connect d{i - 2}:a d{i}:b\n") }
+  for i in 1..20 { text.add("connect d{i - 1}:c d{i}:d\n") }
+
+  site = site_file.read(text)
+  room = Room(site)
+  expect score.of_layout(site, start_for(site).spots, :balance).shortfall > 0
+  found = rescue(Problem.new(site, room, :balance), start_for(site), 50_000, random.new(each(1, 2)))
+  expect layout.obeys_rules(site, found.stacking.spots)
+  expect score.of_layout(site, found.stacking.spots, :balance).shortfall == 0
 }
