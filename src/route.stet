@@ -40,6 +40,11 @@ pub fn Row.route(self, site: Site, spots: [Spot], connection: Connection) -> Rou
   claim result.length
     >= distance(@port_point(site, spots, connection.from), @port_point(site, spots, connection.to))
 
+  // It uses the channels of its devices' racks, and the tray of its kind just if those differ.
+  claim result.from.rack == spots[connection.from.device].rack
+  claim result.to.rack == spots[connection.to.device].rack
+  claim result.tray == if result.from.rack == result.to.rack { none } else { site.kind(connection) }
+
   kind = site.kind(connection)
   from = channel_for(site, spots, connection.from, kind)
   to = channel_for(site, spots, connection.to, kind)
