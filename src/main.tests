@@ -1,5 +1,6 @@
 // These tests run the real main on a simulated machine.
 import server/scenarios { CommandResult, read_file, run_command, write_file }
+import ./samples
 
 fn with_tool(scene: fn()) { scenarios.run(main, autostart: false, scene) }
 
@@ -174,4 +175,66 @@ test "a disk that fails partway never leaves files from two plans" with scenario
     expect new_count == 0 or new_count == files.size
     expect code == 3 or (code == 0 and new_count == 3)
   })
+}
+
+test "--favor changes what the search gives up" with scenarios {
+  with_tool(() => {
+    write_file(
+      "site",
+      """
+        rack A 20U 99kg
+        stock cat6 data 0.5m 1m 2m
+        device panel 1U 1kg in A at 20
+          front cat6 1
+        device switch 1U 5kg
+          front cat6 1
+        connect panel:1 switch:1 slack 0m
+        """,
+    )
+    expect run_command("site --seed 7").stdout.contains("U1   switch")
+    expect run_command("site --favor cables").stdout.contains("U19  switch")
+    expect run_command("site --favor both").exit_code == 2
+  })
+}
+
+// Each of these takes the place of a word in a valid file.
+const odd_words: [Str] = [
+  "",
+  "\n",
+  "#",
+  "_",
+  ":",
+  "..",
+  "0",
+  "100",
+  "100U",
+  "0kg",
+  "100000kg",
+  "0m",
+  "10000m",
+  "1..9999",
+  "R0",
+  "d0",
+  "d0:p0",
+  "in R0 at 1",
+  "front",
+  "power",
+  "data",
+  "iec",
+  "é\u{fffe}<",
+]
+
+test "a damaged file is refused or planned, and never crashes" (
+  seed: u32,
+  changes: [(u16, u8); 2],
+) {
+  var pieces = samples.site_text(seed).replace("\n", " \n ").split(' ').list()
+  for (position, word) in changes[..1 + seed % 2] {
+    pieces[position % pieces.size] = odd_words[word % odd_words.size]
+  }
+
+  damaged = site_file.read(pieces.join(" ")) catch _ { return }
+  finished = plan.make(damaged, search.Options { moves_per_device: 20 }) catch _ { return }
+  expect report.text(finished).contains("PACKING LIST: {damaged.connections.size} cable")
+  for face in site.Face.all { expect drawing.draw(finished, face).ends_with("</svg>\n") }
 }

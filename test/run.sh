@@ -3,6 +3,8 @@
 set -e
 set -u
 
+example=$(dirname "$0")/../examples/mine.rack
+
 # Runs a command, saves what it prints in the files out and err, and checks its exit code.
 expect_exit() {
   expected_code=$1
@@ -18,6 +20,32 @@ expect_exit() {
 expect_text() {
   grep -qF -- "$2" "$1" || { echo "expected '$2' in $1, but got: $(cat "$1")"; exit 1; }
 }
+
+expect_exit 0 "$PROGRAM" "$example" --out first
+expect_text out 'PACKING LIST: 46 cables'
+diff out first/plan.txt
+
+# Both drawings are well-formed, and between them they label all 92 ends.
+python3 - <<'END'
+import re
+from xml.etree import ElementTree
+
+labels = [
+    text.text
+    for view in ("front", "rear")
+    for text in ElementTree.parse(f"first/{view}.svg").iter("{http://www.w3.org/2000/svg}text")
+    if re.fullmatch(r"[PD]\d+", text.text)
+]
+assert len(labels) == 92 and all(labels.count(label) == 2 for label in labels), labels
+END
+
+# A second run makes the same plan.
+expect_exit 0 "$PROGRAM" "$example" --out second
+for file in plan.txt front.svg rear.svg; do cmp "first/$file" "second/$file"; done
+
+touch not-a-folder
+expect_exit 3 "$PROGRAM" "$example" --out not-a-folder
+expect_text err "the plan wasn't saved"
 
 expect_exit 2 "$PROGRAM" missing
 expect_text err 'no such file or folder'
