@@ -3,10 +3,12 @@
 ## Open questions about the spec
 - **How much cable is a low center of weight worth?** The spec asks for both and doesn't rank them.
   For now, raising 2 kg by a meter counts the same as a meter more of cable.
+  `--favor weight` makes that 0.2 kg, and `--favor cables` 20 kg.
 - **What if no stock length is long enough?** For now there is no plan at all, since a packing list
   with a cable left off it is the mistake that this program is meant to prevent.
 - **Do cables that leave the racks count,** such as the mains feed or an uplink to the pit? For now
   only connections between listed devices do.
+- **Do channels and trays fill up?** The spec gives them no capacity, so for now they have none.
 
 ## Rules that must always hold
 1. Every device gets whole slots inside one rack, and no two devices share a slot.
@@ -16,3 +18,19 @@
 5. No cable is forgotten: every connection has a run, and every run is on the packing list.
 6. Both ends of every cable are labeled in the drawings, as they are in the list of runs.
 7. A mistake in my file, or equipment that doesn't fit, stops the plan. Nothing is skipped quietly.
+
+## Other rules
+- A file with connections has to ask for its slack, even if that's `0m`. There's no default.
+- A port takes one cable. Names are case-sensitive, and have no spaces, colons or `#`.
+- Cables are labeled P1, P2… for power and D1, D2… for data, in the order of the file, so a new
+  layout doesn't change them.
+- The search may leave empty slots between devices, if that shortens cables.
+- A run lists each device by its lowest slot. Left and right in the text are as seen from the front.
+- Printed routes are rounded up to the millimeter. Stock is chosen by the unrounded length.
+- LEFT UNPLUGGED has every free power port, and the data ports of a device that has none connected.
+  It doesn't change the exit code.
+- A view shows the cables that have an end on its face. It isn't to scale.
+- Saving removes the three old files first, so a folder never holds parts of two plans from runs
+  made one after the other. A run that finds no plan leaves the folder alone.
+- Numbers have at most three decimals, and go up to 100U, 100000kg, 10000m, and 9999 in a range of
+  ports. A rack is at least 482.6mm wide.

@@ -1,3 +1,97 @@
 # rackplan
 
-Chooses where equipment goes in a few racks, draws the cable runs, and lists the stock cables to pack.
+Plans a row of equipment racks for a site where a forgotten cable means waiting for the next flight.
+From a list of racks, devices and connections, it finds a stacking order that keeps heavy equipment
+low and cables short. It then routes each cable, draws the front and rear with every end labeled,
+and makes a packing list of stock lengths.
+
+    stet build
+    tmp/main examples/mine.rack --out tmp/mine
+
+That prints the plan, and saves it in tmp/mine as plan.txt, front.svg and rear.svg. In a browser,
+pointing at a cable highlights it and names its ends.
+
+| Option | |
+|-|-|
+| `-o`, `--out FOLDER` | Save the plan and the drawings. Without it, the plan is only printed. |
+| `--favor weight`, `balance` or `cables` | What matters more when low weight and short cables conflict. The default is `balance`. |
+| `--seed N` | Search differently. The same file and options always give the same plan. |
+
+It exits with 1 if it finds no plan, 2 for a mistake in the file or the options, and 3 if it can't
+save. The example takes under a second, and six racks with 250 devices take about half a minute.
+
+## The site file
+
+    rack A 12U 150kg
+    stock iec power 1m 2m 3m
+    stock cat6 data 0.5m 1m 2m 3m
+
+    device ups 2U 30kg
+      rear iec out1..2
+    device server 2U 20kg
+      rear iec psu
+      rear cat6 eth1..2
+    device switch 1U 4kg depth 300mm
+      front cat6 1..8
+      rear iec psu _ _
+
+    slack 300mm
+    connect ups:out1 server:psu
+    connect ups:out2 switch:psu
+    connect server:eth1..2 switch:1..2
+
+The plan for that ends with:
+
+    PACKING LIST: 4 cables
+      [ ]  2 x  iec   2m  P1 P2
+      [ ]  2 x  cat6  3m  D1 D2
+
+| Line | Meaning |
+|-|-|
+| `title TEXT` | A heading for the plan and the drawings. |
+| `rack NAME 42U 600kg [width 600mm] [depth 1000mm] [gap 0mm] [power left]` | A rack, with its slots and weight limit. Racks stand from left to right, and `gap` is the space before this one. Power takes the `left` or `right` channel, as seen from the front, and data takes the other. The defaults are shown. |
+| `tray power 300mm`, `tray data 600mm` | How far a tray is above the top slot of the tallest rack. The defaults are shown. |
+| `stock TYPE power\|data LENGTH...` | A type of cable, and the lengths that it comes in. |
+| `device NAME 2U 20kg [depth LENGTH] [in RACK [at SLOT]]` | A device, which may be pinned to a rack, or to a slot for its bottom edge. Slot 1 is the lowest. |
+| `front TYPE PORT...`, `rear TYPE PORT...` | Ports of the device above, from left to right as you face them. `_` leaves an empty place. |
+| `slack LENGTH` | The slack for the connections below it. |
+| `connect DEVICE:PORT DEVICE:PORT [slack LENGTH]` | A cable between two ports of the same type. Two ranges are connected in pairs. |
+
+Options go in the order shown, and a name has to be declared above its first use. Lengths are in
+`mm`, `cm`, `m` or `ft`. `eth1..4` is a range of ports, and `#` starts a comment.
+
+## How a route is measured
+
+A cable goes sideways from its port to the channel for its kind, and along that to its other end,
+crossing the rack's depth if the ends are on opposite faces. Between racks, it climbs the channel to
+the tray for its kind, and comes down the other rack's channel. Every turn is a right angle. The
+slack has to cover bends, plugs and any error in these assumptions:
+
+- Ports are halfway up their device, and spread evenly across 440 mm. Use `_` to put one where it
+  really is.
+- Rear ports are at the back of the rack, unless the device has a `depth`. **Give a shallow device
+  its depth, or its rear cables will be planned too short.**
+- A channel is midway between the edge of a 19-inch device and the side of the rack.
+- The racks' fronts and bottom slots line up, and the trays run over the middle of the shallowest.
+
+Only the connections in the file are packed, so add mains feeds, outside lines and spares yourself.
+The plan's LEFT UNPLUGGED section lists ports that you may have forgotten to connect.
+
+## What's proved, and what's tested
+
+**Proved,** for the plan that the text and the drawings are made from:
+- Every connection has exactly one run.
+- Each run's cable is the shortest stock length that covers the run's route plus its slack.
+- No side channel has both power and data in it.
+- The packing list has each run's stock cable on one line, in the quantity that the runs need.
+- The router uses the channels of the two devices' racks, and the tray of the cable's kind just when
+  those racks differ. Its length is never less than the distance between where it takes the two
+  ports to be. The exact length, and where the ports are, are only tested.
+
+**Checked on every run,** by a check that's proved to match the rule: each device has whole slots
+of its own inside a rack that's deep enough, pins are kept to, and no rack is over its weight limit.
+
+**Only tested:** reading the file, the printed text (against an independent model, on random sites),
+the drawings and their labels, saving, and the search. The search matches trying every layout on
+small sites. On large ones it may miss the best layout, or, if racks or cable lengths are very
+tight, miss the only one that works. Then it says that it found none, and another seed may help.
