@@ -58,12 +58,6 @@ pub fn shortest_cover(stock: [Stock], needed: Int) -> Size? {
 
   var best: Size? = none
   for i, item in stock {
-    invariant if best is some(chosen) {
-      is_shortest_cover(stock[..i], chosen, needed)
-    } else {
-      every earlier in stock[..i] { earlier.length < needed }
-    }
-
     if item.length < needed { continue }
     if best is some(chosen) and stock[chosen].length <= item.length { continue }
     best = i

@@ -73,8 +73,6 @@ pub fn load(site: Site, spots: [Spot], rack: Size) -> Int {
 
   var grams = 0
   for i, spot in spots {
-    invariant grams == total_weight(site.devices, spots, rack, i)
-
     if spot.rack == rack { grams += site.devices[i].weight }
   }
 

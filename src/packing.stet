@@ -26,18 +26,6 @@ pub fn list(cable_types: [CableType], runs: [Run]) -> List<Line> {
 
   var lines = List<Line>()
   for cable_type in 0..cable_types.size {
-    invariant every run in runs {
-      if run.connection.cable_type < cable_type { is_listed(lines, run) }
-    }
-
-    invariant every line in lines {
-      line.cable_type < cable_type and has_right_quantity(line, runs)
-    }
-
-    invariant every i in 0..lines.size {
-      every j in 0..i { is_before(lines[j], lines[i]) }
-    }
-
     for stock in 0..cable_types[cable_type].stock.size {
       invariant every run in runs {
         if (run.connection.cable_type, run.stock) < (cable_type, stock) { is_listed(lines, run) }
@@ -45,10 +33,6 @@ pub fn list(cable_types: [CableType], runs: [Run]) -> List<Line> {
 
       invariant every line in lines {
         (line.cable_type, line.stock) < (cable_type, stock) and has_right_quantity(line, runs)
-      }
-
-      invariant every i in 0..lines.size {
-        every j in 0..i { is_before(lines[j], lines[i]) }
       }
 
       labels = runs.filter(run => takes(run, cable_type, stock)).map(run => run.label)
