@@ -1,5 +1,4 @@
 // The line that each cable follows in the drawing of one face.
-import arrays
 import ./cabling { Run }
 import ./lanes { Stretch }
 import ./plan { Plan }
@@ -32,7 +31,7 @@ pub fn lay_out(plan: Plan, face: Face) -> Wiring {
 
   var wires = List<Wire>()
   for run in runs {
-    leads = arrays.map(ends_of(run), ((end, channel)) => {
+    leads = ends_of(run).map(((end, channel)) => {
       lead(
         plan,
         view,
@@ -43,7 +42,11 @@ pub fn lay_out(plan: Plan, face: Face) -> Wiring {
       )
     })
 
-    wires.push(Wire { run, leads, trunk: [leads[0].corner(), leads[1].corner()] })
+    wires.push(Wire {
+      run,
+      leads: [leads[0], leads[1]],
+      trunk: [leads[0].corner(), leads[1].corner()],
+    })
   }
 
   var trays = Map<Kind, Rect>(), bottom = -tray_spacing
