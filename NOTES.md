@@ -25,7 +25,7 @@
 - Cables are labeled P1, P2… for power and D1, D2… for data, in the order of the file, so a new
   layout doesn't change them.
 - The search may leave empty slots between devices, if that shortens cables.
-- A run lists each device by its lowest slot. Left and right in the text are as seen from the front.
+- A run lists each device by its lowest slot.
 - Printed routes are rounded up to the millimeter. Stock is chosen by the unrounded length.
 - LEFT UNPLUGGED has every free power port, and the data ports of a device that has none connected.
   It doesn't change the exit code.

@@ -70,7 +70,8 @@ slack has to cover bends, plugs and any error in these assumptions:
 - Ports are halfway up their device, and spread evenly across 440 mm. Use `_` to put one where it
   really is.
 - Rear ports are at the back of the rack, unless the device has a `depth`. **Give a shallow device
-  its depth, or its rear cables will be planned too short.**
+  its depth, or its rear cables will be planned too short.** Leave it out for one that's mounted on
+  the rear rails.
 - A channel is midway between the edge of a 19-inch device and the side of the rack.
 - The racks' fronts and bottom slots line up, and the trays run over the middle of the shallowest.
 

@@ -60,11 +60,11 @@ const two_racks = """
 test "each run is listed with its ends, its way and its cable" with scenarios {
   with_tool(() => {
     expect run_on(two_racks).stdout.contains("""
-      POWER RUNS
+      POWER RUNS (left and right are as seen from the front)
         Label  From                To                     Via     Route    Slack    Cable
         P1     ups:out  A U1 rear  switch:psu  A U3 rear  A left  0.608 m  0.300 m  iec 3ft
 
-      DATA RUNS
+      DATA RUNS (left and right are as seen from the front)
         Label  From                  To                     Via                          Route    Slack    Cable
         D1     switch:1  A U3 front  radio:eth  B U4 front  A right, data tray, B right  3.431 m  0.300 m  cat6 5m
 

@@ -68,7 +68,7 @@ fn runs_section(plan: Plan, kind: Kind, runs: [Run]) -> Text {
     ])
   }
 
-  section("{kind.name.upper_ascii()} RUNS", rows, [])
+  section("{kind.name.upper_ascii()} RUNS (left and right are as seen from the front)", rows, [])
 }
 
 // The cable's type and stock length, as in "cat6 2m".
