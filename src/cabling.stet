@@ -1,5 +1,6 @@
 // Gives each connection a label, a route and a stock cable.
 import ./route { Route, Row }
+import ./route_rules { is_right_route }
 import ./site { Connection, Site, Spot, Stock }
 
 // `stock` is a position in the stock list of the connection's cable type.
@@ -24,23 +25,14 @@ pub spec fn has_right_cable(site: Site, run: Run) -> Bool {
     )
 }
 
-// Both of the run's channels are on the side that their rack keeps for its kind of cable.
-spec fn keeps_to_its_side(site: Site, run: Run) -> Bool {
-  run.connection.cable_type < site.cable_types.size
-    and (every channel in [run.route.from, run.route.to] {
-      channel.rack < site.racks.size
-        and (channel.side == site.racks[channel.rack].power_side)
-          == (site.cable_types[run.connection.cable_type].kind == :power)
-    })
-}
-
 pub spec fn share_a_channel(a: Route, b: Route) -> Bool {
   a.from == b.from or a.from == b.to or a.to == b.from or a.to == b.to
 }
 
-pub spec fn is_well_cabled(site: Site, runs: [Run]) -> Bool {
+pub spec fn is_well_cabled(site: Site, spots: [Spot], runs: [Run]) -> Bool {
   runs.size == site.connections.size
     and (every i in 0..runs.size { runs[i].connection == site.connections[i] })
+    and (every run in runs { is_right_route(site, spots, run.connection, run.route) })
     and (every run in runs { has_right_cable(site, run) })
     and (every a in runs {
       every b in runs {
@@ -68,7 +60,7 @@ pub fn shortest_cover(stock: [Stock], needed: Int) -> Size? {
 
 // Power cables are labeled P1, P2 and so on, and data cables D1, D2, in the order of the site file.
 pub fn lay(site: Site, spots: [Spot]) -> List<Run> {
-  claim if succeeds { is_well_cabled(site, result) }
+  claim if succeeds { is_well_cabled(site, spots, result) }
 
   row = Row(site)
   var runs = List<Run>(), shortfalls = List<Shortfall>(), power_count = 0
@@ -78,7 +70,9 @@ pub fn lay(site: Site, spots: [Spot]) -> List<Run> {
       every j in 0..i { runs[j].connection == site.connections[j] }
     }
 
-    invariant every run in runs { has_right_cable(site, run) and keeps_to_its_side(site, run) }
+    invariant every run in runs {
+      has_right_cable(site, run) and is_right_route(site, spots, run.connection, run.route)
+    }
 
     is_power = site.kind(connection) == :power
     if is_power { power_count += 1 }

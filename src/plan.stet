@@ -13,15 +13,19 @@ pub type Plan {
   pub readonly runs: List<Run>,
 }
   claim layout.is_safe(@site, @spots)
-  claim cabling.is_well_cabled(@site, @runs)
+  claim cabling.is_well_cabled(@site, @spots, @runs)
 
 pub fn make(site: Site, options: search.Options) -> Plan {
+  claim if succeeds { result.site == site }
+
   room = Room(site)
   stacking = Stacking(site, room, fit.share_out(site, room))
   for_layout(site, search.best_layout(site, room, stacking, options))
 }
 
 pub fn for_layout(site: Site, take spots: List<Spot>) -> Plan {
+  claim if succeeds { result.site == site and result.spots == old spots }
+
   if not layout.obeys_rules(site, spots) { panic("the search only proposes safe layouts") }
   runs = cabling.lay(site, spots)
   Plan { site, spots, runs }

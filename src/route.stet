@@ -3,6 +3,7 @@
 // A cable leaves its port sideways, for the rack's channel of its kind. It stays in that channel if
 // its other end is in the same rack. Otherwise it climbs to the tray of its kind, and comes down
 // the other rack's channel. It only turns at right angles.
+import ./route_rules
 import ./site { Connection, End, Kind, Rack, Side, Site, Spot, device_width }
 import ./units { millimeter, slot_height }
 
@@ -40,10 +41,7 @@ pub fn Row.route(self, site: Site, spots: [Spot], connection: Connection) -> Rou
   claim result.length
     >= distance(@port_point(site, spots, connection.from), @port_point(site, spots, connection.to))
 
-  // It uses the channels of its devices' racks, and the tray of its kind just if those differ.
-  claim result.from.rack == spots[connection.from.device].rack
-  claim result.to.rack == spots[connection.to.device].rack
-  claim result.tray == if result.from.rack == result.to.rack { none } else { site.kind(connection) }
+  claim route_rules.is_right_route(site, spots, connection, result)
 
   kind = site.kind(connection)
   from = channel_for(site, spots, connection.from, kind)
