@@ -20,7 +20,16 @@ pub data Route { from: Channel, to: Channel, tray: Kind?, length: Int }
 // The measurements that every route needs, worked out once.
 pub type Row { centers: List<Int>, top: Int, tray_depth: Int }
 
+pub spec fn Row.measures(self, racks: [Rack]) -> Bool {
+  @centers.size == racks.size
+    and (every i in 0..racks.size { @centers[i] == route_rules.middle(racks, i) })
+    and @top == route_rules.most_slots(racks) * slot_height
+    and @tray_depth == route_rules.least_depth(racks) / 2
+}
+
 pub fn Row.new(site: Site) -> Row {
+  claim result.measures(site.racks)
+
   var centers = List<Int>(), edge = 0
   for rack in site.racks {
     centers.push(edge + rack.gap + rack.width / 2)
@@ -37,11 +46,11 @@ pub fn channel_side(rack: Rack, kind: Kind) -> Side {
 }
 
 pub fn Row.route(self, site: Site, spots: [Spot], connection: Connection) -> Route {
+  claim if @measures(site.racks) { route_rules.is_right_route(site, spots, connection, result) }
+
   // No route is a shortcut: it's at least as long as the ports are apart along the three axes.
   claim result.length
     >= distance(@port_point(site, spots, connection.from), @port_point(site, spots, connection.to))
-
-  claim route_rules.is_right_route(site, spots, connection, result)
 
   kind = site.kind(connection)
   from = channel_for(site, spots, connection.from, kind)
@@ -50,6 +59,14 @@ pub fn Row.route(self, site: Site, spots: [Spot], connection: Connection) -> Rou
   end = @port_point(site, spots, connection.to)
   entry = @channel_point(site, from, connection.from, start.y)
   exit = @channel_point(site, to, connection.to, end.y)
+  prove if @measures(site.racks) {
+    is_lead(start, entry, route_rules.lead(site, spots, connection.from, kind))
+  }
+
+  prove if @measures(site.racks) {
+    is_lead(end, exit, route_rules.lead(site, spots, connection.to, kind))
+  }
+
   leads = distance(start, entry) + distance(exit, end)
   if from.rack == to.rack {
     return Route { from, to, tray: none, length: leads + distance(entry, exit) }
@@ -60,6 +77,13 @@ pub fn Row.route(self, site: Site, spots: [Spot], connection: Connection) -> Rou
   down = Point { x: exit.x, y, z: @tray_depth }
   overhead = distance(entry, up) + distance(up, down) + distance(down, exit)
   Route { from, to, tray: kind, length: leads + overhead }
+}
+
+spec fn is_lead(port: Point, corner: Point, lead: route_rules.Lead) -> Bool {
+  lead.length == (port.x - corner.x).abs() + (port.z - corner.z).abs()
+    and lead.along == corner.x
+    and lead.height == corner.y
+    and lead.depth == corner.z
 }
 
 fn channel_for(site: Site, spots: [Spot], end: End, kind: Kind) -> Channel {

@@ -1,8 +1,13 @@
-// What a route has to be, as README.md's "How a route is measured" says.
+// What a route has to be, as README.md's "How a route is measured" says, in micrometers.
 //
-// Only claims use this. It calls none of the router's code, so that one slip can't change both.
+// Only claims use this. It shares no function or constant with the router, so that one slip can't
+// change both. The router joins up points, and this adds up the legs that a technician would.
 import ./route { Channel, Route }
-import ./site { Connection, End, Kind, Site, Spot }
+import ./site { Connection, Device, End, Kind, Port, Rack, Site, Spot }
+
+const slot_pitch = 44_450
+const ports_width = 440_000
+const nineteen_inches = 482_600
 
 // Everything that the connection refers to exists.
 pub spec fn is_placed(site: Site, spots: [Spot], connection: Connection) -> Bool {
@@ -16,9 +21,15 @@ spec fn has_spot(site: Site, spots: [Spot], end: End) -> Bool {
     and end.port < site.devices[end.device].ports.size
     and end.device < spots.size
     and spots[end.device].rack < site.racks.size
+    and places_beside(site.devices[end.device], site.devices[end.device].ports[end.port]) > 0
 }
 
-// It uses the channels of its devices' racks, and the tray of its kind just if those differ.
+spec fn places_beside(device: Device, port: Port) -> Int {
+  if port.face == :front { device.front_places } else { device.rear_places }
+}
+
+// It uses the channels of its devices' racks, and the tray of its kind just if those differ. Its
+// length is that of all its legs.
 pub spec fn is_right_route(
   site: Site,
   spots: [Spot],
@@ -32,10 +43,82 @@ pub spec fn is_right_route(
   is_channel_for(site, from, kind, route.from)
     and is_channel_for(site, to, kind, route.to)
     and (if from == to { route.tray is none } else { route.tray == kind })
+    and route.length == length(site, spots, connection)
 }
 
 spec fn is_channel_for(site: Site, rack: Size, kind: Kind, channel: Channel) -> Bool {
   rack < site.racks.size
     and channel.rack == rack
     and (channel.side == site.racks[rack].power_side) == (kind == :power)
+}
+
+pub spec fn length(site: Site, spots: [Spot], connection: Connection) -> Int {
+  require is_placed(site, spots, connection)
+
+  kind = site.cable_types[connection.cable_type].kind
+  a = lead(site, spots, connection.from, kind)
+  b = lead(site, spots, connection.to, kind)
+  if spots[connection.from.device].rack == spots[connection.to.device].rack {
+    return a.length + (a.height - b.height).abs() + (a.depth - b.depth).abs() + b.length
+  }
+
+  a.length + climb(site, a, kind) + (a.along - b.along).abs() + climb(site, b, kind) + b.length
+}
+
+// The part of a cable from its port to its channel, and where it meets that channel.
+pub spec data Lead { length: Int, along: Int, height: Int, depth: Int }
+
+pub spec fn lead(site: Site, spots: [Spot], end: End, kind: Kind) -> Lead {
+  require has_spot(site, spots, end)
+
+  device = site.devices[end.device]
+  port = device.ports[end.port]
+  spot = spots[end.device]
+  rack = site.racks[spot.rack]
+  is_front = port.face == :front
+  goes_left = (kind == :power) == (rack.power_side == :left)
+
+  // The first of these is measured as you face the port, and the second from the rack's middle.
+  from_left = (2 * port.place + 1) * ports_width / (2 * places_beside(device, port))
+  channel = nineteen_inches / 2 + (rack.width - nineteen_inches).floor_div(4)
+  past_ports = if goes_left == is_front { from_left } else { ports_width - from_left }
+  sideways = past_ports + channel - ports_width / 2
+  backward = if is_front { 0 } else { rack.depth - (device.depth else rack.depth) }
+  Lead {
+    length: sideways.abs() + backward.abs(),
+    along: middle(site.racks, spot.rack) + if goes_left { -channel } else { channel },
+    height: (2 * (spot.slot - 1) + device.height) * (slot_pitch / 2),
+    depth: if is_front { 0 } else { rack.depth },
+  }
+}
+
+// From the end of a lead up to the tray's height, and then forward or back to the tray.
+spec fn climb(site: Site, from: Lead, kind: Kind) -> Int {
+  above = if kind == :power { site.power_tray } else { site.data_tray }
+  (most_slots(site.racks) * slot_pitch + above - from.height).abs()
+    + (least_depth(site.racks) / 2 - from.depth).abs()
+}
+
+// How far along the row the middle of a rack is.
+pub spec fn middle(racks: [Rack], index: Int) -> Int {
+  require 0 <= index < racks.size
+
+  racks[..index].sum(rack => rack.gap + rack.width) + racks[index].gap + racks[index].width / 2
+}
+
+pub spec fn most_slots(racks: [Rack]) -> Int {
+  claim every rack in racks { rack.slots <= result }
+  claim racks.size == 0 or any rack in racks { rack.slots == result }
+
+  last = racks.last() else return 0
+  max(most_slots(racks[..racks.size - 1]), Int(last.slots))
+}
+
+pub spec fn least_depth(racks: [Rack]) -> Int {
+  claim every rack in racks { rack.depth >= result }
+  claim racks.size == 0 or any rack in racks { rack.depth == result }
+
+  last = racks.last() else return 0
+  if racks.size == 1 { return last.depth }
+  min(least_depth(racks[..racks.size - 1]), Int(last.depth))
 }
