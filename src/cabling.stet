@@ -44,6 +44,13 @@ pub spec fn is_well_cabled(site: Site, spots: [Spot], runs: [Run]) -> Bool {
     })
 }
 
+pub spec fn is_out_of_reach(site: Site, spots: [Spot], connection: Connection) -> Bool {
+  route_rules.is_placed(site, spots, connection)
+    and every item in site.cable_types[connection.cable_type].stock {
+      item.length < route_rules.length(site, spots, connection) + connection.slack
+    }
+}
+
 pub fn shortest_cover(stock: [Stock], needed: Int) -> Size? {
   claim (result is none) == every item in stock { item.length < needed }
   claim if result is some(chosen) { is_shortest_cover(stock, chosen, needed) }
@@ -61,11 +68,14 @@ pub fn shortest_cover(stock: [Stock], needed: Int) -> Size? {
 // Power cables are labeled P1, P2 and so on, and data cables D1, D2, in the order of the site file.
 pub fn lay(site: Site, spots: [Spot]) -> List<Run> {
   claim if succeeds { is_well_cabled(site, spots, result) }
+  claim fails == any connection in site.connections { is_out_of_reach(site, spots, connection) }
 
   row = Row(site)
   var runs = List<Run>(), shortfalls = List<Shortfall>(), power_count = 0
   for i, connection in site.connections {
     invariant runs.size + shortfalls.size == i
+    invariant shortfalls.is_empty()
+      == every j in 0..i { not is_out_of_reach(site, spots, site.connections[j]) }
     invariant if shortfalls.is_empty() {
       every j in 0..i { runs[j].connection == site.connections[j] }
     }

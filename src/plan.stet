@@ -3,8 +3,9 @@ import ./cabling { Run }
 import ./fit
 import ./layout
 import ./room { Room }
+import ./route_rules
 import ./search
-import ./site { Site, Spot }
+import ./site { End, Rack, Site, Spot }
 import ./stacking { Stacking }
 
 pub type Plan {
@@ -29,4 +30,57 @@ pub fn for_layout(site: Site, take spots: List<Spot>) -> Plan {
   if not layout.obeys_rules(site, spots) { panic("the search only proposes safe layouts") }
   runs = cabling.lay(site, spots)
   Plan { site, spots, runs }
+}
+
+// The harm that must never happen is a packed cable that doesn't reach. These claims don't use the
+// rule for a route, and don't care where on its device a port is.
+
+// With its slack left over, a cable passes every slot between its two devices.
+pub proof fn cable_spans_the_slots(plan: Plan, run: Run, low: End, high: End) {
+  require plan.runs.has(run), joins(run, low, high)
+  claim usable_length(plan, run)
+    >= (plan.spots[high.device].slot - 1 - top_slot(plan, low)) * 44_450
+}
+
+// Between racks, it climbs from both devices to its tray, clear of any rack in the row. It still
+// has enough left to cross every rack and gap between the two.
+pub proof fn cable_goes_over_the_racks(plan: Plan, run: Run, left: End, right: End, rack: Rack) {
+  require plan.runs.has(run), joins(run, left, right), plan.site.racks.has(rack)
+  require plan.spots[left.device].rack < plan.spots[right.device].rack
+
+  spec site = plan.site
+  spec is_power = site.cable_types[run.connection.cable_type].kind == :power
+  spec tray = rack.slots * 44_450 + if is_power { site.power_tray } else { site.data_tray }
+  spec climbs = 2 * tray - (top_slot(plan, left) + top_slot(plan, right)) * 44_450
+  spec first = plan.spots[left.device].rack
+  spec last = plan.spots[right.device].rack
+  spec crossing =
+    site.racks[first + 1..last].sum(passed => passed.gap + passed.width) + site.racks[last].gap
+  claim usable_length(plan, run) >= climbs + crossing
+
+  spec kind = site.cable_types[run.connection.cable_type].kind
+  spec start = route_rules.lead(site, plan.spots, left, kind)
+  spec end = route_rules.lead(site, plan.spots, right, kind)
+  route_rules.middles_are_apart(site.racks, first, last)
+  prove end.along - start.along >= crossing
+  prove start.height <= top_slot(plan, left) * 44_450
+  prove end.height <= top_slot(plan, right) * 44_450
+  prove run.route.length >= 2 * tray - start.height - end.height + end.along - start.along
+}
+
+spec fn joins(run: Run, a: End, b: End) -> Bool {
+  (a, b) == (run.connection.from, run.connection.to)
+    or (b, a) == (run.connection.from, run.connection.to)
+}
+
+spec fn top_slot(plan: Plan, end: End) -> Int {
+  require end.device < plan.spots.size
+
+  plan.spots[end.device].slot + plan.site.devices[end.device].height - 1
+}
+
+spec fn usable_length(plan: Plan, run: Run) -> Int {
+  require plan.runs.has(run)
+
+  plan.site.cable_types[run.connection.cable_type].stock[run.stock].length - run.connection.slack
 }

@@ -106,6 +106,15 @@ pub spec fn middle(racks: [Rack], index: Int) -> Int {
   racks[..index].sum(rack => rack.gap + rack.width) + racks[index].gap + racks[index].width / 2
 }
 
+pub proof fn middles_are_apart(racks: [Rack], first: Int, last: Int) {
+  require 0 <= first < last < racks.size
+  claim middle(racks, last) - middle(racks, first)
+    >= racks[first].width / 2
+      + racks[first + 1..last].sum(rack => rack.gap + rack.width)
+      + racks[last].gap
+      + racks[last].width / 2
+}
+
 pub spec fn most_slots(racks: [Rack]) -> Int {
   claim every rack in racks { rack.slots <= result }
   claim racks.size == 0 or any rack in racks { rack.slots == result }

@@ -6,6 +6,8 @@ import ./units { Grams, Length, Slots, millimeter }
 // Devices are all 19 inches wide.
 pub const device_width = 482_600
 
+pub type RackWidth = Length where it >= device_width
+
 // Racks stand in one row, in the order listed, from left to right as seen from the front.
 pub data Site {
   title: Text = "",
@@ -21,7 +23,7 @@ pub data Rack {
   name: Text,
   slots: Slots,
   weight_limit: Grams,
-  width: Length = 600 * millimeter,
+  width: RackWidth = 600 * millimeter,
   depth: Length = 1000 * millimeter,
   gap: Length = 0,  // The space between this rack and the one before it.
   power_side: Side = :left,

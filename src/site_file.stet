@@ -74,14 +74,17 @@ fn look_up(words: Words, names: Map<Text, Size>, what: Str, name: Str) -> Size {
 fn Reader.read_rack(edit self, edit words: Words) {
   name = declare(edit words, edit @racks, "rack")
   var rack = Rack { name, slots: words.height(), weight_limit: words.weight() }
-  if words.accept("width") { rack.width = words.length() }
+  if words.accept("width") {
+    width = words.length()
+    rack.width = site.RackWidth.of(width) else fail words.mistake("a rack is at least 482.6mm wide")
+  }
+
   if words.accept("depth") { rack.depth = words.length() }
   if words.accept("gap") { rack.gap = words.length() }
   if words.accept("power") {
     rack.power_side = words.value("left or right", Side.from_name)
   }
 
-  if rack.width < site.device_width { fail words.mistake("a rack is at least 482.6mm wide") }
   @site.racks.push(rack)
 }
 
