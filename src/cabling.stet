@@ -1,4 +1,5 @@
 // Gives each connection a label, a route and a stock cable.
+import ./labeling
 import ./route { Route, Row }
 import ./route_rules { is_right_route }
 import ./site { Connection, Site, Spot, Stock }
@@ -44,6 +45,12 @@ pub spec fn is_well_cabled(site: Site, spots: [Spot], runs: [Run]) -> Bool {
     })
 }
 
+pub spec fn has_distinct_labels(runs: [Run]) -> Bool {
+  every i in 0..runs.size {
+    every j in 0..i { runs[i].label != runs[j].label }
+  }
+}
+
 pub spec fn is_out_of_reach(site: Site, spots: [Spot], connection: Connection) -> Bool {
   route_rules.is_placed(site, spots, connection)
     and every item in site.cable_types[connection.cable_type].stock {
@@ -65,32 +72,34 @@ pub fn shortest_cover(stock: [Stock], needed: Int) -> Size? {
   best
 }
 
-// Power cables are labeled P1, P2 and so on, and data cables D1, D2, in the order of the site file.
 pub fn lay(site: Site, spots: [Spot]) -> List<Run> {
-  claim if succeeds { is_well_cabled(site, spots, result) }
+  claim if succeeds {
+    is_well_cabled(site, spots, result) and has_distinct_labels(result)
+  }
+
   claim fails == any connection in site.connections { is_out_of_reach(site, spots, connection) }
 
   row = Row(site)
-  var runs = List<Run>(), shortfalls = List<Shortfall>(), power_count = 0
+  labels = labeling.assign(site.connections.map(connection => site.kind(connection)))
+  var runs = List<Run>(), shortfalls = List<Shortfall>()
   for i, connection in site.connections {
     invariant runs.size + shortfalls.size == i
     invariant shortfalls.is_empty()
       == every j in 0..i { not is_out_of_reach(site, spots, site.connections[j]) }
     invariant if shortfalls.is_empty() {
-      every j in 0..i { runs[j].connection == site.connections[j] }
+      every j in 0..i {
+        runs[j].connection == site.connections[j] and runs[j].label == labels[j]
+      }
     }
 
     invariant every run in runs {
       has_right_cable(site, run) and is_right_route(site, spots, run.connection, run.route)
     }
 
-    is_power = site.kind(connection) == :power
-    if is_power { power_count += 1 }
-    label = if is_power { "P{power_count}" } else { "D{i + 1 - power_count}" }
     route = row.route(site, spots, connection)
     needed = route.length + connection.slack
     match shortest_cover(site.cable_types[connection.cable_type].stock, needed) {
-      some(stock) => runs.push(Run { label, connection, route, stock })
+      some(stock) => runs.push(Run { label: labels[i], connection, route, stock })
       none => shortfalls.push(Shortfall { connection, needed })
     }
   }

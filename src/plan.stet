@@ -15,6 +15,7 @@ pub type Plan {
 }
   claim layout.is_safe(@site, @spots)
   claim cabling.is_well_cabled(@site, @spots, @runs)
+  claim cabling.has_distinct_labels(@runs)
 
 pub fn make(site: Site, options: search.Options) -> Plan {
   claim if succeeds { result.site == site }
