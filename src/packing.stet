@@ -24,6 +24,16 @@ pub fn list(cable_types: [CableType], runs: [Run]) -> List<Line> {
 
   claim every line in result { has_right_quantity(line, runs) }
 
+  // A line has the labels of its own runs, in order, and no line is there for nothing.
+  claim every line in result { has_own_labels(line, runs) and not line.labels.is_empty() }
+
+  // So whoever looks up a run's label finds it beside that run's cable, and beside no other.
+  claim if cabling.has_distinct_labels(runs) {
+    every line in result {
+      every run in runs { line.labels.has(run.label) == is_for(line, run) }
+    }
+  }
+
   var lines = List<Line>()
   for cable_type in 0..cable_types.size {
     for stock in 0..cable_types[cable_type].stock.size {
@@ -32,7 +42,9 @@ pub fn list(cable_types: [CableType], runs: [Run]) -> List<Line> {
       }
 
       invariant every line in lines {
-        (line.cable_type, line.stock) < (cable_type, stock) and has_right_quantity(line, runs)
+        (line.cable_type, line.stock) < (cable_type, stock)
+          and has_right_quantity(line, runs)
+          and has_own_labels(line, runs)
       }
 
       labels = runs.filter(run => takes(run, cable_type, stock)).map(run => run.label)
@@ -53,6 +65,10 @@ spec fn is_listed(lines: [Line], run: Run) -> Bool {
 
 spec fn has_right_quantity(line: Line, runs: [Run]) -> Bool {
   line.labels.size == runs.count(run => is_for(line, run))
+}
+
+spec fn has_own_labels(line: Line, runs: [Run]) -> Bool {
+  line.labels == runs.filter(run => is_for(line, run)).map(run => run.label)
 }
 
 spec fn is_before(a: Line, b: Line) -> Bool {
