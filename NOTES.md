@@ -21,6 +21,8 @@
 
 ## Other rules
 - A file with connections has to ask for its slack, even if that's `0m`. There's no default.
+- Lines end with LF or CR LF. A comment that goes on past any other line break, such as a lone CR,
+  is a mistake, since it could hide a connection.
 - A port takes one cable. Names are case-sensitive, and have no spaces, colons or `#`.
 - Cables are labeled P1, P2… for power and D1, D2… for data, in the order of the file, so a new
   layout doesn't change them.

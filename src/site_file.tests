@@ -112,6 +112,15 @@ test "a connection that couldn't be made is refused" {
     == "10: switch:2 is already connected, on line 9"
 }
 
+test "a comment can't hide what an editor shows as the next line" {
+  line_break = each("\r", "\u{b}", "\u{c}", "\u{85}", "\u{2028}", "\u{2029}")
+  expect complaint("{ports}slack 0m # uplink{line_break}connect switch:1 switch:2")
+    == "8: the comment has an unusual line break in it, which would hide what follows"
+
+  // With nothing after it, nothing is lost.
+  expect read("{start}# uplink{line_break} \n") == read(start)
+}
+
 test "a row's measurements are read and checked" {
   found = read("{start}rack B 4U 9kg width 0.8m depth 1.2m gap 2m power right\ntray data 1m")
   expect found.racks[1] == Rack {

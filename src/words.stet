@@ -11,13 +11,31 @@ pub type Words { pub readonly line: Int, words: List<Str>, taken: Size = 0 }
 
 // A # starts a comment, which runs to the end of the line.
 pub fn Words.new(line: Int, text: Str) -> Words {
-  (content, _) = text.cut('#')
+  (content, comment) = text.cut('#')
   words = Words { line, words: content.words().list() }
   if content.chars.any(c => c != '\t' and c.is_unsafe_to_print()) {
     fail words.mistake("the line has a control character in it")
   }
 
+  if hides_a_line(comment else "") {
+    fail words.mistake("the comment has an unusual line break in it, which would hide what follows")
+  }
+
   words
+}
+
+// Only LF and CR LF end a line here, but an editor may also start a new one at each of these.
+fn hides_a_line(comment: Str) -> Bool {
+  var is_past_break = false
+  for c in comment.chars {
+    if c is '\r' | '\u{b}' | '\u{c}' | '\u{85}' | '\u{2028}' | '\u{2029}' {
+      is_past_break = true
+    } else if is_past_break and not c.is_space() {
+      return true
+    }
+  }
+
+  false
 }
 
 pub fn Words.mistake(self, message: Str) -> Mistake { Mistake { line: @line, message } }
