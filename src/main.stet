@@ -88,6 +88,14 @@ fn run(options: Options) {
 }
 
 fn main() -> u8 {
+  // Nothing on the disk changes, and no plan is printed, until the file is read and has a plan.
+  claim before plan.make(planned, _) { last site_file.read returned found and found == planned }
+  claim before io.make_folders(_, _) { plan.make returned _ }
+  claim before io.remove(_, _) { plan.make returned _ }
+  claim before io.save(_, _, _) { plan.make returned _ }
+  claim before io.with_stdout(_) { plan.make returned _ }
+  claim never uses files except [io.read_text, io.is_same_file, io.make_folders, io.remove, io.save]
+
   options = cli.read<Options>("rackplan") catch e { return cli.report(e) }
   run(options) catch failure {
     io.print_error("rackplan: {failure.message}")
