@@ -31,7 +31,8 @@
 - Printed routes are rounded up to the millimeter. Stock is chosen by the unrounded length.
 - LEFT UNPLUGGED has every free power port, and the data ports of a device that has none connected.
   It doesn't change the exit code.
-- A view shows the cables that have an end on its face. It isn't to scale.
+- A view shows the cables that have an end on its face. It isn't to scale. On a crowded device,
+  the leads from the ports to the channel merge into a bundle.
 - Saving removes the three old files first, so a folder never holds parts of two plans from runs
   made one after the other. A run that finds no plan leaves the folder alone.
 - Numbers have at most three decimals, and go up to 100U, 100000kg, 10000m, and 9999 in a range of

@@ -228,7 +228,7 @@ test "a damaged file is refused or planned, and never crashes" (
   seed: u32,
   changes: [(u16, u8); 2],
 ) {
-  var pieces = samples.site_text(seed).replace("\n", " \n ").split(' ').list()
+  var pieces = samples.generate(seed).text.replace("\n", " \n ").split(' ').list()
   for (position, word) in changes[..1 + seed % 2] {
     pieces[position % pieces.size] = odd_words[word % odd_words.size]
   }

@@ -1,43 +1,272 @@
 // Random sites that always have a plan, for the tests of several modules.
+//
+// Each is made as a file and as a Site side by side, with none of the reader's code. So a test that
+// starts from the Site notices a line that was dropped or misread.
 import random
+import ./layout
 import ./plan { Plan }
 import ./search
+import ./site { CableType, Connection, Device, End, Face, Kind, Port, Rack, Site, Spot, Stock }
 import ./site_file
 
 // Up to three racks and eight devices, with power and data ports on both faces.
-pub fn site_text(seed: u32) -> Text {
-  var rng = random.new(seed), text = "slack {rng.below(500)}mm\n"
-  text.add("stock iec power 20m 1m 2m 5m\nstock cat6 data 0.5m 3ft 1.5m 3m 20m\n")
-  text.add("tray power {rng.below(900)}mm\ntray data {rng.below(900)}mm\n")
-  for rack in 0..rng.between(1, 3) {
-    size = "width {rng.between(5, 8)}00mm depth {rng.between(6, 12)}00mm gap {rng.below(9)}00mm"
-    side = if rng.chance(0.5) { "left" } else { "right" }
-    text.add("rack R{rack} {rng.between(16, 20)}U 400kg {size} power {side}\n")
+pub data Sample { text: Text, site: Site }
+
+pub fn generate(seed: u32) -> Sample {
+  var writer = Writer { rng: random.new(seed) }
+  writer.add_settings()
+  for device in writer.add_racks() { writer.add_device(device) }
+  for cable_type in 0..writer.site.cable_types.size { writer.add_connections(cable_type) }
+  Sample { text: writer.text, site: writer.site }
+}
+
+// What the program makes of the file.
+pub fn planned(seed: u32) -> Plan {
+  plan.make(site_file.read(generate(seed).text), search.Options { moves_per_device: 20 })
+}
+
+// Neighboring ports of one device, which a range can name.
+data Bank { first: End, count: Int }
+
+type Writer {
+  rng: random.Rng,
+  text: Text = "",
+  site: Site = Site { power_tray: 300_000, data_tray: 600_000 },
+  slack: Int = 0,
+  banks: List<Bank> = [],
+}
+
+fn Writer.one_of(edit self, words: [Str]) -> Text { words[@rng.below(words.size)] }
+
+fn Writer.write(edit self, line: Str) {
+  indent = @one_of(["", "", "\t"])
+  ending = @one_of(["\n", "\n", "\n", "\n\n", " #note\n", "\n#connect\n"])
+  @text.add("{indent}{line}{ending}")
+}
+
+// Returns a length of about `low` to `high` millimeters, as a word and in micrometers.
+fn Writer.length(edit self, low: Int, high: Int) -> (Text, Int) {
+  mm = @rng.between(low, high)
+  match @rng.below(4) {
+    0 => ("{mm}mm", mm * 1000)
+    1 => ("{mm / 10}.{mm % 10}cm", mm * 1000)
+    2 => ("{thousandths(mm)}m", mm * 1000)
+    else => {
+      tenths = (mm * 1000).ceil_div(30_480)
+      ("{tenths / 10}.{tenths % 10}ft", tenths * 30_480)
+    }
+  }
+}
+
+fn thousandths(amount: Int) -> Text {
+  if amount % 1000 == 0 {
+    "{amount / 1000}"
+  } else {
+    "{amount / 1000}.{(amount % 1000).zero_pad(3)}"
+  }
+}
+
+// Usually adds an option such as " depth 0.8m" to a line, and returns its length if it did.
+fn Writer.option(edit self, edit line: Text, name: Str, low: Int, high: Int) -> Int? {
+  if @rng.chance(0.4) { return none }
+  (word, length) = @length(low, high)
+  line.add(" {name} {word}")
+  length
+}
+
+fn Writer.add_settings(edit self) {
+  if @rng.chance(0.5) {
+    @write("title Pit 3")
+    @site.title = "Pit 3"
   }
 
-  racks = text.count("rack R")
-  var power = List<Text>(), network = List<Text>()
-  for device in 0..rng.between(1, 8) {
-    depth = if rng.chance(0.5) { "depth 400mm" } else { "" }
-    pin = if rng.chance(0.6) { "in R{rng.below(racks)}" } else { "" }
-    text.add("device d{device} {rng.between(1, 2)}U {rng.below(50)}kg {depth} {pin}\n")
-    for port in 0..rng.below(8) {
-      is_power = rng.chance(0.4)
-      face = if rng.chance(0.5) { "front" } else { "rear" }
-      text.add("{face} {if is_power { "iec" } else { "cat6" }} p{port}\n")
-      if is_power { power.push("d{device}:p{port}") } else { network.push("d{device}:p{port}") }
+  @change_slack()
+  @add_stock("iec", :power, [
+    ("20m", 20_000_000),
+    ("1m", 1_000_000),
+    ("2m", 2_000_000),
+    ("5m", 5_000_000),
+  ])
+  @add_stock("cat6", :data, [
+    ("0.5m", 500_000),
+    ("3ft", 914_400),
+    ("1.5m", 1_500_000),
+    ("3m", 3_000_000),
+    ("20m", 20_000_000),
+  ])
+  @add_stock("om4", :data, [("100ft", 30_480_000), ("250cm", 2_500_000)])
+  for kind in Kind.all {
+    var line = "tray"
+    height = @option(edit line, kind.name, 0, 900) else continue
+    @write(line)
+    if kind == :power { @site.power_tray = height } else { @site.data_tray = height }
+  }
+}
+
+fn Writer.change_slack(edit self) {
+  (word, slack) = @length(0, 500)
+  @write("slack {word}")
+  @slack = slack
+}
+
+fn Writer.add_stock(edit self, name: Str, kind: Kind, lengths: [(Str, Int)]) {
+  stock = lengths.map(((label, length)) => Stock { length, label })
+  @write("stock {name} {kind} {stock.map(item => item.label).join(" ")}")
+  @site.cable_types.push(CableType { name, kind, stock: stock.sorted_by(item => item.length) })
+}
+
+// Each rack is made to hold some devices, often with little or nothing to spare, so the limits
+// matter and yet there's a fit. Returns the devices, whose lines have to come after the racks'.
+fn Writer.add_racks(edit self) -> List<Device> {
+  racks = @rng.between(1, 3)
+  homes = List.filled_by(@rng.between(1, 8), _ => @rng.below(racks))
+  var devices = List<Device>()
+  for rack in 0..racks {
+    var top = 0, grams = 0
+    for _ in 0..homes.count(home => home == rack) {
+      top += @rng.below(2)
+      device = @device_for(Spot { rack, slot: top + 1 })
+      top += device.height
+      grams += device.weight
+      devices.push(device)
+    }
+
+    spare_slots = [0, 1, @rng.below(20)][@rng.below(3)]
+    spare_grams = [0, @rng.below(20_000), 400_000][@rng.below(3)]
+    @add_rack(max(top + spare_slots, 1), grams + spare_grams)
+  }
+
+  @rng.shuffle(edit devices)
+  devices
+}
+
+// Only the first rack is sure to be deep enough for the deep devices.
+fn Writer.device_for(edit self, spot: Spot) -> Device {
+  var device = Device { name: "", height: @rng.between(1, 3), weight: @rng.below(200) * 250 }
+  if @rng.chance(0.5) {
+    device.depth = if spot.rack == 0 { 800_000 } else { 400_000 }
+  }
+
+  if @rng.chance(0.5) {
+    device.pin = if @rng.chance(0.5) { :in_rack(spot.rack) } else { :at(spot) }
+  }
+
+  device
+}
+
+fn Writer.add_rack(edit self, slots: Int, weight_limit: Int) {
+  name = "R{@site.racks.size}"
+  var line = "rack {name} {slots}U {thousandths(weight_limit)}kg"
+  width = @option(edit line, "width", 483, 800) else 600_000
+  least_depth = if @site.racks.is_empty() { 800 } else { 600 }
+  depth = @option(edit line, "depth", least_depth, 1200) else 1_000_000
+  gap = @option(edit line, "gap", 0, 800) else 0
+  side = @one_of(["", " power left", " power right", " power right"])
+  @write("{line}{side}")
+  power_side = if side == " power right" { site.Side.right } else { :left }
+  @site.racks.push(Rack { name, slots, weight_limit, width, depth, gap, power_side })
+}
+
+fn Writer.add_device(edit self, device: Device) {
+  name = "d{@site.devices.size}"
+  depth = if device.depth is some(length) { " depth {length / 1000}mm" } else { "" }
+  pin = match device.pin {
+    :anywhere => ""
+    :in_rack(rack) => " in R{rack}"
+    :at(spot) => " in R{spot.rack} at {spot.slot}"
+  }
+
+  @write("device {name} {device.height}U {thousandths(device.weight)}kg{depth}{pin}")
+  @site.devices.push(Device { ..device, name })
+  for _ in 0..@rng.below(6) {
+    face = if @rng.chance(0.5) { Face.front } else { :rear }
+    cable_type = @rng.below(@site.cable_types.size)
+    words = List.filled_by(@rng.between(1, 2), _ => @add_places(face, cable_type))
+    @write("{face} {@site.cable_types[cable_type].name} {words.join(" ")}")
+  }
+}
+
+// Gives the last device an empty place, a port or a range of ports, and returns the word for that.
+fn Writer.add_places(edit self, face: Face, cable_type: Size) -> Text {
+  count = if @rng.chance(0.05) { 24 } else { [0, 1, 1, 2, 4][@rng.below(5)] }
+  digits = @rng.between(1, 2)
+  index = @site.devices.size - 1
+  edit device = @site.devices[index]
+  bank = Bank { first: End { device: index, port: device.ports.size }, count }
+  for _ in 0..max(count, 1) {
+    place = if face == :front { device.front_places } else { device.rear_places }
+    if face == :front { device.front_places += 1 } else { device.rear_places += 1 }
+    if count == 0 { return "_" }
+    device.ports.push(Port {
+      name: "p{device.ports.size.zero_pad(digits)}",
+      cable_type,
+      face,
+      place,
+    })
+  }
+
+  @banks.push(bank)
+  @range(bank)
+}
+
+fn Writer.port(self, end: End) -> read Port { @site.devices[end.device].ports[end.port] }
+
+fn Writer.range(self, bank: Bank) -> Text {
+  name = @port(bank.first).name
+  if bank.count == 1 { name } else { "{name}..{bank.first.port + bank.count - 1}" }
+}
+
+// Connects the starts of two banks at a time, and puts back what's left of them.
+fn Writer.add_connections(edit self, cable_type: Size) {
+  var free = @banks.filter(bank => @port(bank.first).cable_type == cable_type)
+  while free.size >= 2 {
+    from = free.swap_remove(@rng.below(free.size))
+    to = free.swap_remove(@rng.below(free.size))
+    count = @rng.between(1, min(from.count, to.count))
+    @connect(Bank { ..from, count }, Bank { ..to, count }, cable_type)
+    for bank in [from, to] {
+      if bank.count > count {
+        free.push(Bank { first: bank.end(count), count: bank.count - count })
+      }
+    }
+  }
+}
+
+fn Bank.end(self, offset: Int) -> End { End { ..@first, port: @first.port + offset } }
+
+fn Writer.connect(edit self, from: Bank, to: Bank, cable_type: Size) {
+  if @rng.chance(0.1) { @change_slack() }
+  var line = "connect d{from.first.device}:{@range(from)} d{to.first.device}:{@range(to)}"
+  slack = @option(edit line, "slack", 0, 1500) else @slack
+  @write(line)
+  for i in 0..from.count {
+    @site.connections.push(Connection { from: from.end(i), to: to.end(i), cable_type, slack })
+  }
+}
+
+test "the samples have ranges, empty places, pins, their own slack and limits that matter" {
+  some_samples = List.filled_by(40, seed => generate(u32(seed)))
+  lines = some_samples.flat_map(sample => sample.text.lines().map(line => copy line.trim()))
+  for (start, part) in [
+    ("connect", ".."),
+    ("connect", " slack "),
+    ("front", " _"),
+    ("rear", ".."),
+    ("device", " at "),
+  ] {
+    expect lines.count(line => line.starts_with(start) and line.contains(part)) >= 10
+  }
+
+  var full_racks = 0
+  for seed in 0..some_samples.size {
+    found = planned(u32(seed))
+    for index, rack in found.site.racks {
+      if 0 < rack.weight_limit
+          and layout.load(found.site, found.spots, index) == rack.weight_limit {
+        full_racks += 1
+      }
     }
   }
 
-  rng.shuffle(edit power)
-  rng.shuffle(edit network)
-  for ends in [power, network] {
-    for i in 1..ends.size by 2 { text.add("connect {ends[i - 1]} {ends[i]}\n") }
-  }
-
-  text
-}
-
-pub fn planned(seed: u32) -> Plan {
-  plan.make(site_file.read(site_text(seed)), search.Options { moves_per_device: 20 })
+  expect full_racks >= 10
 }

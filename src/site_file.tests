@@ -1,3 +1,5 @@
+import ./samples
+
 const start = "rack A 12U 100kg\ndevice ups 2U 30kg\n"
 
 // Returns the complaint about some lines that follow a valid start.
@@ -27,6 +29,20 @@ test "racks and devices are read with their options" {
   }
 
   expect found.devices[1].pin == :in_rack(0) and found.devices[1].depth is none
+}
+
+test "a file is read as the site that it was written from" (seed: u32) {
+  sample = samples.generate(seed)
+  expect read(sample.text) == sample.site
+  expect read(sample.text.trim_end().replace("\n", "\r\n")) == sample.site
+}
+
+test "a stray word at the end of any statement is refused, by its line" (seed: u32, pick: u16) {
+  var lines = samples.generate(seed).text.lines().map(line => copy line.cut('#').0)
+  index = pick % lines.size
+  if lines[index].contains("title") { return }
+  lines[index].add(" stray:word")
+  expect read(lines.join("\n")) fails Mistake { line, .. } and line == index + 1
 }
 
 test "a file from Windows reads the same" {

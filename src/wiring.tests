@@ -1,4 +1,6 @@
 import ./samples
+import ./site { Spot }
+import ./site_file
 
 fn is_inside(point: Point, area: Rect) -> Bool {
   area.left <= point.x <= area.right and area.top <= point.y <= area.bottom
@@ -29,7 +31,43 @@ test "each wire goes from port to port by its own channels and tray" (seed: u32,
   }
 }
 
-test "two wires never have a corner in the same place" (seed: u32, face: Face) {
-  corners = lay_out(samples.planned(seed), face).wires.flat_map(wire => wire.trunk)
+// There are this many rows of pixels for the leads below the ports of a 1U device.
+const lead_rows = 19
+
+// Whether both ends are on one face of a device that has so many cables that their leads merge.
+fn is_within_a_bundle(plan: Plan, wire: Wire) -> Bool {
+  from = wire.run.connection.from
+  neighbors = plan.site.connections.flat_map(cable => [cable.from, cable.to]).filter(end => {
+    end.device == from.device and plan.site.port(end).face == plan.site.port(from).face
+  })
+
+  neighbors.has(wire.run.connection.to) and neighbors.size > lead_rows
+}
+
+fn expect_distinct_corners(plan: Plan, face: Face) {
+  var corners = List<Point>()
+  for wire in lay_out(plan, face).wires {
+    var own = copy wire.trunk
+    if own[0] == own[1] and is_within_a_bundle(plan, wire) { own.dedup() }
+    corners.append(own)
+  }
+
   expect Set.of(corners).size == corners.size
+}
+
+test "two wires never have a corner in the same place" (seed: u32, face: Face) {
+  expect_distinct_corners(samples.planned(seed), face)
+}
+
+test "wires whose leads merge into a bundle still have their own corners" {
+  pairs = List.filled_by(24, i => "connect panel:{2 * i} panel:{2 * i + 1}\n")
+  crowded = site_file.read("""
+    rack A 1U 9kg
+    stock cat6 data 9m
+    device panel 1U 1kg
+      front cat6 0..47
+    slack 0m
+    {pairs.join("")}
+    """)
+  expect_distinct_corners(plan.for_layout(crowded, [Spot { rack: 0, slot: 1 }]), :front)
 }
