@@ -28,7 +28,8 @@
   layout doesn't change them.
 - The search may leave empty slots between devices, if that shortens cables.
 - A run lists each device by its lowest slot.
-- Printed routes are rounded up to the millimeter. Stock is chosen by the unrounded length.
+- Routes are measured in whole micrometers, and stock is chosen by that length. Printed routes and
+  slack are rounded up to the millimeter.
 - LEFT UNPLUGGED has every free power port, and the data ports of a device that has none connected.
   It doesn't change the exit code.
 - A view shows the cables that have an end on its face. It isn't to scale. On a crowded device,

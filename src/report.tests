@@ -1,5 +1,6 @@
 // Checks the rules on the printed plan, which is all that the technician sees. The model here
-// works from README.md's account of a route, and calls none of the planning code.
+// starts from the site that a file was written from, and not from what the program read. It works
+// from README.md's account of a route, and calls none of the planning code.
 import ./samples
 import ./site { Connection }
 
@@ -12,35 +13,56 @@ fn rows_under(printed: Str, heading: Str) -> List<List<Text>> {
 
 fn number(digits: Str) -> Int { digits.to_int() else panic("that isn't a number") }
 
-// Returns each device's rack and lowest slot, having checked the slots and the weights.
-fn printed_places(site: Site, printed: Str) -> Map<Text, (Size, Int)> {
-  var places = Map<Text, (Size, Int)>()
+// Reads kilograms as grams, or meters as millimeters.
+fn thousandths(amount: Str) -> Int {
+  (whole, fraction) = amount.cut('.')
+  1000 * number(whole) + number((fraction else "").pad_end(3, '0'))
+}
+
+// Each device's rack and lowest slot, by its name.
+type Places = Map<Text, (Size, Int)>
+
+// Checks the slots, the weights, the depths and the pins as it goes.
+fn printed_places(site: Site, printed: Str) -> Places {
+  var places: Places = Map()
   for index, rack in site.racks {
-    var ceiling = Int(rack.slots), grams = 0
+    var ceiling = Int(rack.slots), used = 0, grams = 0
     for row in rows_under(printed, "RACK {rack.name}:") {
       device = site.devices.first_where(each_device => each_device.name == row[1])
         else panic("there's no such device")
       (low, high) = row[0].trim_prefix("U").cut('-')
       expect number(high else low) == number(low) + device.height - 1
       expect 1 <= number(low) and number(high else low) <= ceiling and not places.has(device.name)
+      expect thousandths(row[2]) == device.weight and (device.depth else 0) <= rack.depth
+      expect match device.pin {
+        :anywhere => true
+        :in_rack(pinned) => pinned == index
+        :at(spot) => spot.rack == index and spot.slot == number(low)
+      }
+
       ceiling = number(low) - 1
+      used += device.height
       grams += device.weight
       places[device.name] = (index, number(low))
     }
 
     expect grams <= rack.weight_limit
+
+    // The heading goes on as in "9 of 42U, 120 kg of 600 kg".
+    (_, some(rest)) = printed.cut_text("RACK {rack.name}:") else panic("the rack isn't listed")
+    usage = rest.cut('\n').0.words().list()
+    expect usage[..3].join(" ") == "{used} of {rack.slots}U,"
+    expect thousandths(usage[3]) == grams and thousandths(usage[6]) == rack.weight_limit
   }
 
   expect places.size == site.devices.size
   places
 }
 
-// One end of a cable, in millimeters. `lead` is the length from the port to the channel.
-data ModelEnd { rack: Size, side: Text, lead: F64, x: F64, y: F64, z: F64 }
+// One end of a cable, in micrometers. `lead` is the length from the port to the channel.
+data ModelEnd { cells: Text, rack: Size, side: Text, lead: Int, x: Int, y: Int, z: Int }
 
-fn mm(length: Int) -> F64 { F64(length) / 1000.0 }
-
-fn model_end(site: Site, places: Map<Text, (Size, Int)>, end: End, is_power: Bool) -> ModelEnd {
+fn model_end(site: Site, places: Places, end: End, is_power: Bool) -> ModelEnd {
   device = site.devices[end.device]
   port = device.ports[end.port]
   (index, slot) = places.get(device.name) else panic("the device isn't listed")
@@ -48,66 +70,72 @@ fn model_end(site: Site, places: Map<Text, (Size, Int)>, end: End, is_power: Boo
   is_left = is_power == (rack.power_side == :left)
   is_front = port.face == :front
   count = if is_front { device.front_places } else { device.rear_places }
-  fraction = (F64(port.place) + 0.5) / F64(count)
-  clearance = (mm(rack.width) - 482.6) / 4.0
+  from_left = (440_000 * port.place + 220_000) / count
+  clearance = (rack.width - 482_600) / 4
   sideways =
-    440.0 * (if is_left == is_front { fraction } else { 1.0 - fraction }) + 21.3 + clearance
-  edge = mm(site.racks[..index].sum(before => before.gap + before.width) + rack.gap)
+    (if is_left == is_front { from_left } else { 440_000 - from_left }) + 21_300 + clearance
+  edge = site.racks[..index].sum(before => before.gap + before.width) + rack.gap
   ModelEnd {
+    cells: "{device.name}:{port.name} {rack.name} U{slot} {port.face}",
     rack: index,
     side: if is_left { "left" } else { "right" },
-    lead: sideways + if is_front { 0.0 } else { mm(rack.depth - (device.depth else rack.depth)) },
-    x: edge + if is_left { clearance } else { mm(rack.width) - clearance },
-    y: 44.45 * (F64(slot - 1) + F64(device.height) / 2.0),
-    z: if is_front { 0.0 } else { mm(rack.depth) },
+    lead: sideways + if is_front { 0 } else { rack.depth - (device.depth else rack.depth) },
+    x: edge + if is_left { clearance } else { rack.width - clearance },
+    y: 44_450 * (slot - 1) + 22_225 * device.height,
+    z: if is_front { 0 } else { rack.depth },
   }
 }
 
-fn model_length(site: Site, a: ModelEnd, b: ModelEnd, is_power: Bool) -> F64 {
+fn model_length(site: Site, a: ModelEnd, b: ModelEnd, is_power: Bool) -> Int {
   if a.rack == b.rack {
     return a.lead + (a.y - b.y).abs() + (a.z - b.z).abs() + b.lead
   }
 
-  top = 44.45 * F64(site.racks.map(rack => Int(rack.slots)).max() else 0)
-  y = top + mm(if is_power { site.power_tray } else { site.data_tray })
-  z = mm(site.racks.map(rack => Int(rack.depth)).min() else 0) / 2.0
+  top = 44_450 * (site.racks.map(rack => Int(rack.slots)).max() else 0)
+  y = top + if is_power { site.power_tray } else { site.data_tray }
+  z = (site.racks.map(rack => Int(rack.depth)).min() else 0) / 2
   (a.x - b.x).abs() + [a, b].sum(end => end.lead + y - end.y + (end.z - z).abs())
 }
 
-// Checks a connection's row, and returns its label with its cable's type and length.
-fn check_run(site: Site, printed: Str, connection: Connection) -> Text {
+// Checks a connection's row, and returns its cable's type and length.
+fn check_run(site: Site, places: Places, connection: Connection, row: [Text]) -> Text {
   cable_type = site.cable_types[connection.cable_type]
   is_power = cable_type.kind == :power
-  rows = rows_under(printed, if is_power { "POWER RUNS" } else { "DATA RUNS" })
-  [row] = rows.filter(each_row => each_row[1] == site.end_name(connection.from))
-    else panic("a connection has one row")
-  expect row[5] == site.end_name(connection.to)
-
-  places = printed_places(site, printed)
   a = model_end(site, places, connection.from, is_power)
   b = model_end(site, places, connection.to, is_power)
   var via = "R{a.rack} {a.side}"
   if a.rack != b.rack { via.add(", {cable_type.kind} tray, R{b.rack} {b.side}") }
-  expect row[9..row.size - 6].join(" ") == via
+  expect row[1..row.size - 6].join(" ") == "{a.cells} {b.cells} {via}"
 
-  // The code works in whole micrometers, and prints whole millimeters.
   length = model_length(site, a, b, is_power)
-  expect -0.01 < F64(number(row[row.size - 6].replace(".", ""))) - length < 1.01
-  long_enough = cable_type.stock.filter(item => mm(item.length) >= length + mm(connection.slack))
+  expect thousandths(row[row.size - 6]) == length.ceil_div(1000)
+  expect thousandths(row[row.size - 4]) == connection.slack.ceil_div(1000)
+  long_enough = cable_type.stock.filter(item => item.length >= length + connection.slack)
   cable = "{cable_type.name} {long_enough.min_by(item => item.length)?.label else "none"}"
   expect row[row.size - 2..].join(" ") == cable
-  "{row[0]} {cable}"
+  cable
 }
 
 test "the printed plan keeps every rule" (seed: u32) {
-  sample = samples.planned(seed)
-  printed = text(sample)
-  _ = printed_places(sample.site, printed)
-  needed = sample.site.connections.map(connection => check_run(sample.site, printed, connection))
+  site = samples.generate(seed).site
+  printed = text(samples.planned(seed))
+  places = printed_places(site, printed)
+
+  // Each connection has one row, in the order of the file, and there are no others.
+  var needed = List<Text>()
+  for (kind, heading, letter) in [(Kind.power, "POWER RUNS", "P"), (Kind.data, "DATA RUNS", "D")] {
+    wanted = site.connections.filter(cable => site.cable_types[cable.cable_type].kind == kind)
+    rows = rows_under(printed, heading).filter(row => row[0] != "Label")
+    expect rows.size == wanted.size
+    for i, row in rows {
+      expect row[0] == "{letter}{i + 1}"
+      needed.push("{row[0]} {check_run(site, places, wanted[i], row)}")
+    }
+  }
 
   // Each entry is "[ ] COUNT x TYPE LENGTH LABEL...", and may go on for several rows.
   var packed = List<Text>()
-  words = rows_under(printed, "PACKING LIST").flat_map(row => row)
+  words = rows_under(printed, "PACKING LIST: {site.connections.size} cable").flat_map(row => row)
   for entry in words.split_where(word => word == "[") {
     if entry.is_empty() { continue }
     expect number(entry[1]) == entry.size - 5
@@ -116,4 +144,29 @@ test "the printed plan keeps every rule" (seed: u32) {
 
   expect packed.sorted() == needed.sorted()
   expect Set.of(packed.map(cable => cable.cut(' ').0)).size == packed.size
+}
+
+test "every free power port is pointed out, and the data ports of a device with none connected" (
+  seed: u32,
+) {
+  site = samples.generate(seed).site
+  var expected = List<Text>()
+  for index, device in site.devices {
+    for kind in Kind.all {
+      var free = List<Text>(), has_cable = false
+      for position, port in device.ports {
+        if site.cable_types[port.cable_type].kind != kind { continue }
+        end = End { device: index, port: position }
+        is_plugged = site.connections.any(cable => cable.from == end or cable.to == end)
+        if is_plugged { has_cable = true } else { free.push(port.name) }
+      }
+
+      if free.size > 0 and (kind == :power or not has_cable) {
+        expected.push("{device.name} {kind} {free.join(" ")}")
+      }
+    }
+  }
+
+  rows = rows_under(text(samples.planned(seed)), "LEFT UNPLUGGED")
+  expect rows.flat_map(row => row).join(" ") == expected.join(" ")
 }
