@@ -1,6 +1,7 @@
+import ./picture { Area, Picture, only }
 import ./samples
 import ./site_file
-import ./site { Spot }
+import ./site { Site, Spot }
 
 fn sample() -> Plan {
   site = site_file.read("""
@@ -37,10 +38,10 @@ test "the rear is the front's mirror image" {
 
 test "each end of each cable is labeled once, in the view of its face" (seed: u32, face: Face) {
   random_plan = samples.planned(seed)
-  picture = draw(random_plan, face)
+  source = draw(random_plan, face)
   for run in random_plan.runs {
     ends = [run.connection.from, run.connection.to]
-    expect picture.count(">{run.label}</text>")
+    expect source.count(">{run.label}</text>")
       == ends.count(end => random_plan.site.port(end).face == face)
   }
 }
@@ -60,4 +61,124 @@ test "a label says where its cable goes if there's room, and stands upright if i
   expect not draw(crowded, :rear).contains("rotate")
   expect draw(crowded, :front).count("rotate") == 1
   expect draw(crowded, :front).contains("<title>D1: switch:7 to server:eth, cat6 9m</title>")
+}
+
+// The tests from here on look only at the SVG, and at the site as it was written.
+
+test "each device is drawn in its rack and slots, with its ports in their places" (
+  seed: u32,
+  face: Face,
+) {
+  written = samples.generate(seed).site
+  random_plan = samples.planned(seed)
+  view = picture.read(draw(random_plan, face))
+  frames = written.racks.map(rack => view.rack(rack.name))
+  expect frames.map(frame => if face == :front { frame.left } else { -frame.left }).is_sorted()
+  expect view.areas("device").size == written.devices.size
+  for index, device in written.devices {
+    spot = random_plan.spots[index]
+    body = view.device(device.name)
+    expect frames[spot.rack].holds(body)
+    expect view.slots(frames[spot.rack], body)
+      == List.filled_by(device.height, i => "{spot.slot + i}")
+
+    ports = device.ports.filter(port => port.face == face)
+    expect view.areas("port").count(socket => body.holds(socket)) == ports.size
+    places = if face == :front { device.front_places } else { device.rear_places }
+    for port in ports {
+      // The places share the device's width, less 8 pixels on each side.
+      x = view.port(body, port.name).x() - body.left - 8
+      expect x * places / (body.right - body.left - 16) == port.place
+    }
+  }
+}
+
+fn labels_of(written: Site) -> List<Text> {
+  kinds = written.connections.map(cable => written.cable_types[cable.cable_type].kind)
+  List.filled_by(kinds.size, i => {
+    letter = if kinds[i] == :power { "P" } else { "D" }
+    "{letter}{kinds[..i + 1].count(kind => kind == kinds[i])}"
+  })
+}
+
+// Returns none if the port is on the other face.
+fn socket_of(view: Picture, written: Site, end: End, face: Face) -> Area? {
+  device = written.devices[end.device]
+  port = device.ports[end.port]
+  if port.face == face { view.port(view.device(device.name), port.name) } else { none }
+}
+
+// The label is pale, so it has to be wholly on its tag. That covers this socket and no other, and
+// no block is painted over it.
+fn expect_label(view: Picture, socket: Area, label: Str) {
+  tag = only(view.blocks.filter(block => block.class == "tag" and block.area.overlaps(socket)))
+  expect view.page.holds(tag.area) and tag.area.holds(socket)
+  expect view.areas("port").count(other => other.overlaps(tag.area)) == 1
+  expect not view.blocks.any(block => block.layer > tag.layer and block.area.overlaps(tag.area))
+  expect view.find(label)
+      .count(writing => tag.area.holds(writing.area) and writing.layer > tag.layer)
+    == 1
+}
+
+test "each label sits on its own port, and no other port has one" (seed: u32, face: Face) {
+  written = samples.generate(seed).site
+  view = picture.read(draw(samples.planned(seed), face))
+  var labeled = 0
+  for i, label in labels_of(written) {
+    for end in [written.connections[i].from, written.connections[i].to] {
+      socket = socket_of(view, written, end, face) else continue
+      expect_label(view, socket, label)
+      labeled += 1
+    }
+  }
+
+  expect view.areas("tag").size == labeled
+}
+
+test "each cable is drawn from its port to its other end, by channels of its kind" (
+  seed: u32,
+  face: Face,
+) {
+  written = samples.generate(seed).site
+  view = picture.read(draw(samples.planned(seed), face))
+  for i, label in labels_of(written) {
+    cable = written.connections[i]
+    kind = written.cable_types[cable.cable_type].kind
+    ends = [cable.from, cable.to]
+    sockets = ends.map(end => socket_of(view, written, end, face))
+    strokes = view.strokes.filter(stroke => stroke.tip.starts_with("{label}:"))
+    expect strokes.size == if sockets.all(socket => socket is none) { 0 } else { 3 }
+    if strokes.is_empty() { continue }
+
+    trunk = strokes[0].points
+    for j, (x, y) in [trunk[0], trunk[trunk.size - 1]] {
+      lead = strokes[1 + j].points
+      body = view.device(written.devices[ends[j].device].name)
+      expect (sockets[j] else body).has(lead[0].0, lead[0].1) and lead.last() == (x, y)
+
+      rack = only(written.racks.filter(each_rack => view.rack(each_rack.name).holds(body)))
+      frame = view.rack(rack.name)
+      channel = only(view.areas(kind.name).filter(area => area.has(x, y)))
+      is_left = ((kind == :power) == (rack.power_side == :left)) == (face == :front)
+      expect if is_left { channel.right == frame.left } else { channel.left == frame.right }
+    }
+
+    for (x, y) in trunk { expect view.areas(kind.name).any(area => area.has(x, y)) }
+  }
+}
+
+test "a label of any length fits on its port, however crowded that is" {
+  count = each(1, 4, 9, 12, 24, 100, 1000)
+  written = site_file.read("""
+    rack A 1U 9kg
+    stock cat6 data 9m
+    device panel 1U 1kg
+      front cat6 1..{count}
+      rear cat6 b1..{count}
+    connect panel:1..{count} panel:b1..{count} slack 0m
+    """)
+  view = picture.read(draw(plan.for_layout(written, [Spot { rack: 0, slot: 1 }]), :front))
+  sockets = view.areas("port").sorted_by(socket => socket.left)
+  expect_label(view, sockets[0], "D1")
+  expect_label(view, sockets[count - 1], "D{count}")
 }
