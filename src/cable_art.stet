@@ -63,7 +63,10 @@ fn tag(place: Rect, label: Str, far_end: Str) -> List<Html> {
     ]
   }
 
-  size = if label_width < place.height() { label_size } else { small_size }
+  // The label is white, so any part that's off its tag can't be read.
+  size = [label_size, small_size, 7].first_where(
+    size => svg.text_width(label, size) <= place.height()
+  ) else 6
   [
     svg.rect("tag", sheet.socket(place, 26)),
     svg.upright_text("pale bold middle", Point { x: x + 4, y }, size, label),

@@ -168,14 +168,15 @@ test "each cable is drawn from its port to its other end, by channels of its kin
 }
 
 test "a label of any length fits on its port, however crowded that is" {
-  count = each(1, 4, 9, 12, 24, 100, 1000)
+  set_time_limit(120s)
+  count = each(1, 4, 9, 12, 24, 100, 1000, 10_000)
   written = site_file.read("""
     rack A 1U 9kg
     stock cat6 data 9m
     device panel 1U 1kg
-      front cat6 1..{count}
-      rear cat6 b1..{count}
-    connect panel:1..{count} panel:b1..{count} slack 0m
+      front cat6 0..{count - 1}
+      rear cat6 b0..{count - 1}
+    connect panel:0..{count - 1} panel:b0..{count - 1} slack 0m
     """)
   view = picture.read(draw(plan.for_layout(written, [Spot { rack: 0, slot: 1 }]), :front))
   sockets = view.areas("port").sorted_by(socket => socket.left)
