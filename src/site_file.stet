@@ -18,11 +18,28 @@ type Reader {
   trays: Set<Kind> = Set(),
   slack: Length? = none,
 }
+  claim has_matching_ports(@site.devices, @site.connections)
+
+// The planner goes by a connection's cable type, so that has to be what both of its ports take.
+pub spec fn has_matching_ports(devices: [Device], connections: [Connection]) -> Bool {
+  every connection in connections {
+    takes(devices, connection.from, connection.cable_type)
+      and takes(devices, connection.to, connection.cable_type)
+  }
+}
+
+spec fn takes(devices: [Device], end: End, cable_type: Size) -> Bool {
+  end.device < devices.size
+    and end.port < devices[end.device].ports.size
+    and devices[end.device].ports[end.port].cable_type == cable_type
+}
 
 // Something that the whole file lacks, and so has no line to blame.
 pub data Omission { message: Text }
 
 pub fn read(text: Str) -> Site {
+  claim if succeeds { has_matching_ports(result.devices, result.connections) }
+
   var reader = Reader {}
   for index, line in text.trim_prefix("\u{feff}").lines() {
     var words = Words(index + 1, line)
