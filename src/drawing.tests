@@ -109,12 +109,14 @@ fn socket_of(view: Picture, written: Site, end: End, face: Face) -> Area? {
 }
 
 // The label is pale, so it has to be wholly on its tag. That covers this socket and no other, and
-// no block is painted over it.
-fn expect_label(view: Picture, socket: Area, label: Str) {
+// no block is painted over it. If the tag says any more, that is where the cable goes.
+fn expect_label(view: Picture, socket: Area, label: Str, far_end: Str) {
   tag = only(view.blocks.filter(block => block.class == "tag" and block.area.overlaps(socket)))
   expect view.page.holds(tag.area) and tag.area.holds(socket)
   expect view.areas("port").count(other => other.overlaps(tag.area)) == 1
   expect not view.blocks.any(block => block.layer > tag.layer and block.area.overlaps(tag.area))
+  on_tag = view.writings.filter(writing => writing.area.overlaps(tag.area))
+  expect on_tag.all(writing => writing.content == label or writing.content == far_end)
   expect view.find(label)
       .count(writing => tag.area.holds(writing.area) and writing.layer > tag.layer)
     == 1
@@ -125,9 +127,11 @@ test "each label sits on its own port, and no other port has one" (seed: u32, fa
   view = picture.read(draw(samples.planned(seed), face))
   var labeled = 0
   for i, label in labels_of(written) {
-    for end in [written.connections[i].from, written.connections[i].to] {
+    ends = [written.connections[i].from, written.connections[i].to]
+    for j, end in ends {
       socket = socket_of(view, written, end, face) else continue
-      expect_label(view, socket, label)
+      far = written.devices[ends[1 - j].device]
+      expect_label(view, socket, label, "{far.name}:{far.ports[ends[1 - j].port].name}")
       labeled += 1
     }
   }
@@ -159,6 +163,7 @@ test "each cable is drawn from its port to its other end, by channels of its kin
       rack = only(written.racks.filter(each_rack => view.rack(each_rack.name).holds(body)))
       frame = view.rack(rack.name)
       channel = only(view.areas(kind.name).filter(area => area.has(x, y)))
+      expect view.find(kind.name).any(caption => caption.area.has(channel.x(), channel.bottom + 10))
       is_left = ((kind == :power) == (rack.power_side == :left)) == (face == :front)
       expect if is_left { channel.right == frame.left } else { channel.left == frame.right }
     }
@@ -180,6 +185,6 @@ test "a label of any length fits on its port, however crowded that is" {
     """)
   view = picture.read(draw(plan.for_layout(written, [Spot { rack: 0, slot: 1 }]), :front))
   sockets = view.areas("port").sorted_by(socket => socket.left)
-  expect_label(view, sockets[0], "D1")
-  expect_label(view, sockets[count - 1], "D{count}")
+  expect_label(view, sockets[0], "D1", "panel:b0")
+  expect_label(view, sockets[count - 1], "D{count}", "panel:b{count - 1}")
 }

@@ -43,6 +43,14 @@ END
 expect_exit 0 "$PROGRAM" "$example" --out second
 for file in plan.txt front.svg rear.svg; do cmp "first/$file" "second/$file"; done
 
+# Equal devices have many equally good layouts, and the seed decides among them.
+{
+  printf 'rack %s 8U 99kg\n' A B
+  printf 'device d%s 1U 9kg\n' 1 2 3 4 5 6 7 8
+} > ties.rack
+plans=$(for seed in 1 2 3 4; do "$PROGRAM" ties.rack --seed $seed | cksum; done | sort -u | wc -l)
+[ "$plans" -gt 1 ] || { echo "--seed changes nothing"; exit 1; }
+
 touch not-a-folder
 expect_exit 3 "$PROGRAM" "$example" --out not-a-folder
 expect_text err "the plan wasn't saved"
