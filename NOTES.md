@@ -9,6 +9,9 @@
 - **Do cables that leave the racks count,** such as the mains feed or an uplink to the pit? For now
   only connections between listed devices do.
 - **Do channels and trays fill up?** The spec gives them no capacity, so for now they have none.
+- **How far apart do power and data have to be?** The spec only asks for separate side channels. So
+  for now one rack's data channel may be right beside the next rack's power channel, as it is by
+  default, and the two trays may be at the same height.
 
 ## Rules that must always hold
 1. Every device gets whole slots inside one rack, and no two devices share a slot.

@@ -81,18 +81,38 @@ The plan's LEFT UNPLUGGED section lists ports that you may have forgotten to con
 ## What's proved, and what's tested
 
 **Proved,** for the plan that the text and the drawings are made from:
-- Every connection has exactly one run.
-- Each run's cable is the shortest stock length that covers the run's route plus its slack.
-- No side channel has both power and data in it.
-- The packing list has each run's stock cable on one line, in the quantity that the runs need.
-- The router uses the channels of the two devices' racks, and the tray of the cable's kind just when
-  those racks differ. Its length is never less than the distance between where it takes the two
-  ports to be. The exact length, and where the ports are, are only tested.
+- It's a plan of the site that was read. Every connection has exactly one run, whose cable is of the
+  type that both ports take.
+- Each run uses the channels of the racks that its two devices are in, and the tray of its kind just
+  when those racks differ. No side channel has both power and data in it.
+- Each route is exactly as long as "How a route is measured" says, in whole micrometers.
+  src/route_rules.stet states that rule, with none of the router's code.
+- Each run's cable is the shortest stock length that covers its route plus its slack. A layout is
+  refused for reach just when some connection has no such length.
+- With its slack left over, a cable can pass every slot between its devices. Between racks, it can
+  climb from both devices to its tray, above the tallest rack, and cross every rack and gap between.
+- No two runs have the same label.
+- The packing list has each run's stock cable on one line, in the quantity that the runs need. A
+  line has the labels of its own runs and no others, and no line is empty.
+
+It's also proved that nothing on the disk changes until the file has been read and has a plan.
+
+**Where the proofs stop.** They start from the site as it was read, and end at the plan and the
+packing list, before those become text or SVG. They don't show that a plan is found whenever there
+is one, that the program never crashes, or that your racks match the assumptions above.
 
 **Checked on every run,** by a check that's proved to match the rule: each device has whole slots
 of its own inside a rack that's deep enough, pins are kept to, and no rack is over its weight limit.
 
-**Only tested:** reading the file, the printed text (against an independent model, on random sites),
-the drawings and their labels, saving, and the search. The search matches trying every layout on
-small sites. On large ones it may miss the best layout, or, if racks or cable lengths are very
-tight, miss the only one that works. Then it says that it found none, and another seed may help.
+**Only tested:**
+- Reading the file, and refusing its mistakes. Random sites are written out as files, and each has
+  to read back the same. They have ranges, empty places, pins, slack on single connections, and
+  racks with no slot or weight to spare.
+- The printed text, against an independent model that starts from those sites as they were written.
+- The drawings, by reading the SVG back: each device is in its slots, each label sits on its own
+  port, and each cable keeps to channels and trays of its kind. The sizes of text are estimated,
+  and no test renders a drawing or looks at its colors.
+- What's saved, the options and the exit codes.
+- The search, which matches trying every layout on small sites. On large ones it may miss the best
+  layout, or, if racks or cable lengths are very tight, miss the only one that works. Then it says
+  that it found none, and another seed may help.
