@@ -153,3 +153,9 @@ test "a row's measurements are read and checked" {
   expect complaint("rack B 4U 9kg width 480mm") == "3: a rack is at least 482.6mm wide"
   expect complaint("tray data 1m\ntray data 2m") == "4: there's already a data tray"
 }
+
+test "an option or a second cable type isn't taken for more ports" {
+  phrase = each("depth 300mm", "slack 2m", "in A", "iec psu2")
+  expect complaint("{ports}rear cat6 console {phrase}")
+    == "8: '{phrase}' doesn't belong among the ports. If those are ports, split the line between them"
+}
