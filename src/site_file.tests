@@ -45,6 +45,39 @@ test "a stray word at the end of any statement is refused, by its line" (seed: u
   expect read(lines.join("\n")) fails Mistake { line, .. } and line == index + 1
 }
 
+// A sample's statements, with no comments or empty lines. A title may have any words, so it's left
+// out.
+fn statements(seed: u32) -> List<Text> {
+  lines = samples.generate(seed).text.lines().map(line => copy line.cut('#').0.trim())
+  lines.filter(line => not line.is_empty() and not line.starts_with("title"))
+}
+
+test "two statements on one line are refused" (seed: u32, pick: u16) {
+  var lines = statements(seed)
+  index = pick % (lines.size - 1)
+  next = lines.remove(index + 1)
+  lines[index].add(" {next}")
+  expect read(lines.join("\n")) fails Mistake { line, .. } and line == index + 1
+}
+
+test "an option is refused on any line but its own" (seed: u32, pick: u16) {
+  (option, owners) = each(
+    ("depth 0.3m", "rack device"),
+    ("depth 300 mm", ""),
+    ("width 70cm", "rack"),
+    ("gap 1ft", "rack"),
+    ("in R0", "device"),
+    ("at 2", "device"),
+    ("slack 2m", "connect"),
+  )
+
+  var lines = statements(seed)
+  index = pick % lines.size
+  if owners.contains(lines[index].cut(' ').0) { return }
+  lines[index].add(" {option}")
+  expect read(lines.join("\n")) fails Mistake { line, .. } and line == index + 1
+}
+
 test "a file from Windows reads the same" {
   expect read("\u{feff}{start.replace("\n", "\r\n")}") == read(start)
 }
