@@ -27,6 +27,9 @@
 - Lines end with LF or CR LF. A comment that goes on past any other line break, such as a lone CR,
   is a mistake, since it could hide a connection.
 - A port takes one cable. Names are case-sensitive, and have no spaces, colons or `#`.
+- On a line of ports, two words that read as an option, a statement or another cable type's ports,
+  such as `depth 300mm`, `in A` or `om4 sfp`, are a mistake. Ports may still have those names, if
+  they're on separate lines.
 - Cables are labeled P1, P2… for power and D1, D2… for data, in the order of the file, so a new
   layout doesn't change them.
 - The search may leave empty slots between devices, if that shortens cables.

@@ -53,7 +53,7 @@ The plan for that ends with:
 | `tray power 300mm`, `tray data 600mm` | How far a tray is above the top slot of the tallest rack. The defaults are shown. |
 | `stock TYPE power\|data LENGTH...` | A type of cable, and the lengths that it comes in. |
 | `device NAME 2U 20kg [depth LENGTH] [in RACK [at SLOT]]` | A device, which may be pinned to a rack, or to a slot for its bottom edge. Slot 1 is the lowest. |
-| `front TYPE PORT...`, `rear TYPE PORT...` | Ports of the device above, from left to right as you face them. `_` leaves an empty place. |
+| `front TYPE PORT...`, `rear TYPE PORT...` | Ports of the device above, from left to right as you face them. `_` leaves an empty place. Each type of cable needs a line of its own. |
 | `slack LENGTH` | The slack for the connections below it. |
 | `connect DEVICE:PORT DEVICE:PORT [slack LENGTH]` | A cable between two ports of the same type. Two ranges are connected in pairs. |
 

@@ -151,9 +151,14 @@ fn Reader.read_ports(edit self, edit words: Words, face: Face) {
   type_name = words.name()
   cable_type = look_up(words, @cable_types, "cable type", type_name)
   index = @site.devices.size - 1
-  edit device = @site.devices[index]
   loop {
     word = words.name()
+    if words.peek() is some(next) and @is_misplaced(word, next, type_name) {
+      advice = "If those are ports, split the line between them"
+      fail words.mistake("'{word} {next}' doesn't belong among the ports. {advice}")
+    }
+
+    edit device = @site.devices[index]
     for name in words.expand(word) {
       place = device.places(face)
       if face == :front { device.front_places += 1 } else { device.rear_places += 1 }
@@ -168,6 +173,16 @@ fn Reader.read_ports(edit self, edit words: Words, face: Face) {
 
     if words.is_done() { return }
   }
+}
+
+// A port may have any name, so an option, a statement or a second cable type would pass for more
+// ports. This tells whether two words in a row on a line of ports read as the start of one.
+fn Reader.is_misplaced(self, word: Str, next: Str, own_type: Str) -> Bool {
+  Statement.from_name(word) is not none
+    or word is "depth" | "at"
+    or (word == "in" and @racks.has(next))
+    or (word != own_type and @cable_types.has(word))
+    or units.read_length(next) is not none
 }
 
 // connect DEVICE:PORT DEVICE:PORT [slack LENGTH]

@@ -56,6 +56,14 @@ test "two statements on one line are refused" (seed: u32, pick: u16) {
   var lines = statements(seed)
   index = pick % (lines.size - 1)
   next = lines.remove(index + 1)
+
+  // These two make one valid statement, a connection with its own slack.
+  if lines[index].starts_with("connect")
+      and not lines[index].contains("slack")
+      and next.starts_with("slack") {
+    return
+  }
+
   lines[index].add(" {next}")
   expect read(lines.join("\n")) fails Mistake { line, .. } and line == index + 1
 }
@@ -191,4 +199,15 @@ test "an option or a second cable type isn't taken for more ports" {
   phrase = each("depth 300mm", "slack 2m", "in A", "iec psu2")
   expect complaint("{ports}rear cat6 console {phrase}")
     == "8: '{phrase}' doesn't belong among the ports. If those are ports, split the line between them"
+}
+
+test "a port can still be named like an option or a cable type" {
+  found = read("""
+    {start}{ports}
+    rear iec in power data iec _
+    rear cat6 depth
+    rear cat6 1m front
+    """)
+  expect found.devices[1].ports[5..].map(port => port.name)
+    == ["in", "power", "data", "iec", "depth", "1m", "front"]
 }

@@ -44,17 +44,20 @@ pub fn Words.is_done(self) -> Bool { @taken >= @words.size }
 
 // Takes the next word. `what` describes it, for the message if it's missing.
 pub fn Words.word(edit self, what: Str) -> Text {
-  word: Text = @words.get(@taken) else fail @mistake("expected {what}, but the line ends")
+  word: Text = @peek() else fail @mistake("expected {what}, but the line ends")
   @taken += 1
   word
 }
+
+// The word that would be taken next.
+pub fn Words.peek(self) -> Str? { @words.get(@taken) }
 
 // The word that was last taken.
 pub fn Words.previous(self) -> Text { @words[@taken - 1] }
 
 // Takes the next word only if it's `keyword`.
 pub fn Words.accept(edit self, keyword: Str) -> Bool {
-  if @words.get(@taken) != keyword { return false }
+  if @peek() != keyword { return false }
   @taken += 1
   true
 }
@@ -104,5 +107,5 @@ pub fn Words.rest(edit self) -> Text {
 }
 
 pub fn Words.finish(self) {
-  if @words.get(@taken) is some(extra) { fail @mistake("didn't expect '{extra}' here") }
+  if @peek() is some(extra) { fail @mistake("didn't expect '{extra}' here") }
 }
