@@ -211,3 +211,10 @@ test "a port can still be named like an option or a cable type" {
   expect found.devices[1].ports[5..].map(port => port.name)
     == ["in", "power", "data", "iec", "depth", "1m", "front"]
 }
+
+test "a # in a port's name doesn't drop the rest of the line" {
+  advice = "has a # in it. A name can't have one, and a comment needs a space before it"
+  expect complaint("{ports}rear iec in#1 in#2") == "8: 'in#1' {advice}"
+  expect complaint("{ports}slack 0m\nconnect switch:1 switch:2#b slack 2m")
+    == "9: 'switch:2#b' {advice}"
+}
