@@ -86,6 +86,17 @@ test "an option is refused on any line but its own" (seed: u32, pick: u16) {
   expect read(lines.join("\n")) fails Mistake { line, .. } and line == index + 1
 }
 
+test "a # in the middle of any word is refused" (seed: u32, pick: u16) {
+  text = "title Shaft No2\n{statements(seed).join("\n")}"
+  middles = List
+    .filled_by(text.size - 1, i => i + 1)
+    .filter(i => { not text[i - 1].is_space() and not text[i].is_space() })
+
+  at = middles[pick % middles.size]
+  expect read("{text[..at]}#{text[at..]}") fails Mistake { line, .. }
+    and line == text[..at].count("\n") + 1
+}
+
 test "a file from Windows reads the same" {
   expect read("\u{feff}{start.replace("\n", "\r\n")}") == read(start)
 }
