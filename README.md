@@ -58,7 +58,8 @@ The plan for that ends with:
 | `connect DEVICE:PORT DEVICE:PORT [slack LENGTH]` | A cable between two ports of the same type. Two ranges are connected in pairs. |
 
 Options go in the order shown, and a name has to be declared above its first use. Lengths are in
-`mm`, `cm`, `m` or `ft`. `eth1..4` is a range of ports, and `#` starts a comment.
+`mm`, `cm`, `m` or `ft`. `eth1..4` is a range of ports. `#` starts a comment, even in a title, and
+is refused in the middle of a word.
 
 ## How a route is measured
 

@@ -21,7 +21,18 @@ pub fn Words.new(line: Int, text: Str) -> Words {
     fail words.mistake("the comment has an unusual line break in it, which would hide what follows")
   }
 
+  if text.words().first_where(word => word.has('#')) is some(word) and is_cut_in_two(word) {
+    advice = "A name can't have one, and a comment needs a space before it"
+    fail words.mistake("'{word}' has a # in it. {advice}")
+  }
+
   words
+}
+
+// Whether the comment starts in the middle of this word, which was likely meant as a name.
+fn is_cut_in_two(word: Str) -> Bool {
+  (before, after) = word.cut('#')
+  not before.is_empty() and after != ""
 }
 
 // Only LF and CR LF end a line here, but an editor may also start a new one at each of these.
