@@ -177,6 +177,14 @@ test "a disk that fails partway never leaves files from two plans" with scenario
   })
 }
 
+test "two runs that save to one folder at once leave one whole plan" with scenarios {
+  with_tool(() => {
+    write_file("one", "title One\n{two_racks}")
+    write_file("two", "title Two\n{two_racks}")
+    scenarios.check_concurrent("one --out out", "two --out out")
+  })
+}
+
 test "--favor changes what the search gives up" with scenarios {
   with_tool(() => {
     write_file(
