@@ -96,6 +96,10 @@ fn main() -> u8 {
   claim before io.with_stdout(_) { plan.make returned _ }
   claim never uses files except [io.read_text, io.is_same_file, io.make_folders, io.remove, io.save]
 
+  // Runs that save at the same time have to take turns.
+  claim before io.remove(_, _) { io.lock returned _ }
+  claim before io.save(_, _, _) { io.lock returned _ }
+
   options = cli.read<Options>("rackplan") catch e { return cli.report(e) }
   run(options) catch failure {
     io.print_error("rackplan: {failure.message}")
