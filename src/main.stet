@@ -54,9 +54,11 @@ fn make_plan(site: Site, options: Options) -> Plan {
 }
 
 // The old files all go before any new one is written. A run that's cut short may then leave some
-// missing, but never one plan's drawings beside another's packing list.
+// missing, but never one plan's drawings beside another's packing list. The lock keeps a
+// second run from mixing its files in.
 fn save(folder: Path, files: [(Text, Text)], site: Path) {
   io.make_folders(folder)
+  _lock = io.lock("{folder}/")
   for (name, _) in files {
     if io.is_same_file("{folder}/{name}", site) {
       fail Failure { trouble: :bad_input, message: "saving {name} would overwrite the site file" }
@@ -91,10 +93,18 @@ fn main() -> u8 {
   // Nothing on the disk changes, and no plan is printed, until the file is read and has a plan.
   claim before plan.make(planned, _) { last site_file.read returned found and found == planned }
   claim before io.make_folders(_, _) { plan.make returned _ }
+  claim before io.lock(_, _, _) { plan.make returned _ }
   claim before io.remove(_, _) { plan.make returned _ }
   claim before io.save(_, _, _) { plan.make returned _ }
   claim before io.with_stdout(_) { plan.make returned _ }
-  claim never uses files except [io.read_text, io.is_same_file, io.make_folders, io.remove, io.save]
+  claim never uses files except [
+    io.read_text,
+    io.is_same_file,
+    io.make_folders,
+    io.lock,
+    io.remove,
+    io.save,
+  ]
 
   // Runs that save at the same time have to take turns.
   claim before io.remove(_, _) { io.lock returned _ }
