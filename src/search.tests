@@ -39,6 +39,27 @@ test "a heavy device is lifted just as far as it takes for its cable to reach" {
   expect places(hanging.replace("5kg", "90kg").replace(" 2m", ""), :weight) == "A20 A18"
 }
 
+const example: Str = embed "../examples/mine.rack"
+
+// The devices that have an empty slot just below them, by their positions in the site's list.
+fn over_a_gap(site: Site, spots: [Spot]) -> List<Int> {
+  List.filled_by(spots.size, i => i).filter(i => {
+    spots[i].slot > 1
+      and not (any j in 0..spots.size {
+        spots[j].rack == spots[i].rack and spots[j].slot + site.devices[j].height == spots[i].slot
+      })
+  })
+}
+
+test "light panels with no cables aren't left above an empty slot" {
+  set_time_limit(120s)
+  panels = List.filled_by(3, i => "device brush{i} 1U 0.4kg\n")
+  site = site_file.read("{example}{panels.join("")}")
+  options = Options { favor: :cables, seed: 4 }
+  spots = best_layout(site, Room(site), start_for(site), options)
+  expect over_a_gap(site, spots).all(i => not site.devices[i].name.starts_with("brush"))
+}
+
 type Few = Int where 0 <= it <= 3
 type Height = Int where 1 <= it <= 2
 data Small { devices: [(Height, u8); 4], links: [(Few, Few); 5], is_pinned: Bool }
