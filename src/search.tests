@@ -1,5 +1,6 @@
 import ./fit
 import ./layout
+import ./samples
 import ./site_file
 
 fn start_for(site: Site) -> Stacking { Stacking(site, Room(site), fit.share_out(site, Room(site))) }
@@ -58,6 +59,31 @@ test "light panels with no cables aren't left above an empty slot" {
   options = Options { favor: :cables, seed: 4 }
   spots = best_layout(site, Room(site), start_for(site), options)
   expect over_a_gap(site, spots).all(i => not site.devices[i].name.starts_with("brush"))
+}
+
+// The search gets so few moves that it can't be relied on to come across a good layout.
+test "no device is left where one step down would be better" (seed: u32, favor: Favor) {
+  site = samples.generate(seed).site
+  spots = best_layout(site, Room(site), start_for(site), Options { favor, moves_per_device: 2 })
+  found = score.of_layout(site, spots, favor)
+  for i in over_a_gap(site, spots) {
+    if site.devices[i].pin is :at(_) { continue }
+    expect site.connections.any(cable => cable.from.device == i or cable.to.device == i)
+
+    var lowered = copy spots
+    lowered[i].slot -= 1
+    expect score.of_layout(site, lowered, favor) > found
+  }
+
+  for upper, above in spots {
+    for lower, below in spots {
+      if above != (Spot { ..below, slot: below.slot + site.devices[lower].height }) { continue }
+      var traded = copy spots
+      traded[upper].slot = below.slot
+      traded[lower].slot = below.slot + site.devices[upper].height
+      expect not layout.obeys_rules(site, traded) or score.of_layout(site, traded, favor) >= found
+    }
+  }
 }
 
 type Few = Int where 0 <= it <= 3
