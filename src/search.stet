@@ -41,7 +41,10 @@ pub fn best_layout(site: Site, room: Room, start: Stacking, options: Options) ->
     }))
   }
 
-  best.stacking.spots
+  // Annealing ends while it's still warm enough to leave a light device too high.
+  var search = Search.new(problem, best.stacking, random.new(options.seed))
+  while search.settle(problem) {}
+  search.current.spots
 }
 
 fn best_of(candidates: [Candidate]) -> Candidate {
@@ -142,16 +145,52 @@ fn Search.try_move(edit self, problem: Problem, tolerance: F64, penalty: F64) ->
   touched = bays[..if bays[0] == bays[1] { 1 } else { 2 }]
   change = @rescore(problem, touched)
   harm = F64(change.cost) + penalty * F64(change.shortfall)
-  if harm > tolerance {
-    for bay in touched { @trial.copy_bay(problem.room, @current, bay) }
-    return harm
-  }
+  if harm > tolerance { @undo(problem, touched) } else { @keep(problem, touched, change) }
+  harm
+}
 
-  for bay in touched { @current.copy_bay(problem.room, @trial, bay) }
+fn Search.undo(edit self, problem: Problem, bays: [Size]) {
+  for bay in bays { @trial.copy_bay(problem.room, @current, bay) }
+}
+
+fn Search.keep(edit self, problem: Problem, bays: [Size], change: Score) {
+  for bay in bays { @current.copy_bay(problem.room, @trial, bay) }
   for (connection, new_score) in @rescored { @connection_scores[connection] = new_score }
   @score = @score.plus(change)
   if @score < @best.score { @best = Candidate { stacking: @current, score: @score } }
-  harm
+}
+
+// Tries lifting each item over each device above it in its bay. Returns whether anything moved.
+// Each move that's kept betters the score, or lowers devices at no cost, so repeating this ends.
+fn Search.settle(edit self, problem: Problem) -> Bool {
+  var has_changed = false
+  for bay in 0..problem.room.bays.size {
+    size = @current.stacks[bay].size
+    for low in 0..size {
+      for high in low + 1..size {
+        if @try_lift(problem, bay, low, high) { has_changed = true }
+      }
+    }
+  }
+
+  has_changed
+}
+
+// Lifts the item at `low` to `high`, so that those in between come down. A device has to gain by
+// that, and a blank only has to do no harm. Returns whether it did.
+fn Search.try_lift(edit self, problem: Problem, bay: Size, low: Size, high: Size) -> Bool {
+  if @current.stacks[bay][high] == :blank { return false }
+  is_blank = @current.stacks[bay][low] == :blank
+  lifted = Span { bay, start: low, end: low + 1 }
+  passed = Span { bay, start: low + 1, end: high + 1 }
+  if not @trial.exchange(problem.site, problem.room, lifted, passed) {
+    panic("neighboring spans can always trade places")
+  }
+
+  change = @rescore(problem, [bay])
+  is_kept = if is_blank { change <= Score {} } else { change < Score {} }
+  if is_kept { @keep(problem, [bay], change) } else { @undo(problem, [bay]) }
+  is_kept
 }
 
 // Returns how much worse the trial's score is, from just the devices that moved.
