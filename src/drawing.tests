@@ -188,3 +188,33 @@ test "a label of any length fits on its port, however crowded that is" {
   expect_label(view, sockets[0], "D1", "panel:b0")
   expect_label(view, sockets[count - 1], "D{count}", "panel:b{count - 1}")
 }
+
+// Each group is a cable or an entry in the key. Returns the color of the one whose tip starts so.
+fn color_of(source: Str, tip: Str) -> Text {
+  (before, some(_)) = source.cut_text("'><title>{tip}") else panic("there's no such group")
+  class = before.cut_last('\'').1 else panic("a group has a class")
+  (_, some(rule)) = source.cut_text(".{class} \{ color: ") else panic("the class has no color")
+  rule.cut(' ').0
+}
+
+// Connects one cable of each type that's used.
+fn drawn_with(types: [(Text, Kind, Bool)]) -> Text {
+  var text = "rack A 1U 9kg\ndevice panel 1U 1kg\nslack 0m\n"
+  for (name, kind, is_used) in types {
+    text.add("stock {name} {kind} 9m\nfront {name} {name}-a {name}-b\n")
+    if is_used { text.add("connect panel:{name}-a panel:{name}-b\n") }
+  }
+
+  draw(plan.for_layout(site_file.read(text), [Spot { rack: 0, slot: 1 }]), :front)
+}
+
+test "copper and fiber have different colors, whatever else is in stock" {
+  source = drawn_with([
+    ("cat6", :data, true),
+    ("cat5", :data, false),
+    ("om4", :data, false),
+    ("dac", :data, false),
+    ("os2", :data, true),
+  ])
+  expect color_of(source, "cat6<") != color_of(source, "os2<")
+}
