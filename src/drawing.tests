@@ -218,3 +218,26 @@ test "copper and fiber have different colors, whatever else is in stock" {
   ])
   expect color_of(source, "cat6<") != color_of(source, "os2<")
 }
+
+test "up to six types of a kind each have their own color, as in the key" (
+  is_used: [Bool; 12],
+  is_power: [Bool; 12],
+) {
+  var types = List<(Text, Kind, Bool)>()
+  for i in 0..is_used.size {
+    kind = if is_power[i] { Kind.power } else { :data }
+    has_six = types.count(((_, other, is_taken)) => is_taken and other == kind) == 6
+    types.push(("t{i}", kind, is_used[i] and not has_six))
+  }
+
+  source = drawn_with(types)
+  var colors = Set<Text>(), counts = Map<Kind, Int>()
+  for (name, kind, is_taken) in types {
+    if not is_taken { continue }
+    counts.increment(kind)
+    label = "{if kind == :power { "P" } else { "D" }}{counts.get(kind) else 0}"
+    color = color_of(source, "{name}<")
+    expect color_of(source, "{label}:") == color and not colors.has(color)
+    colors.add(color)
+  }
+}
