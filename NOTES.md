@@ -40,6 +40,8 @@
   It doesn't change the exit code.
 - A view shows the cables that have an end on its face. It isn't to scale. On a crowded device,
   the leads from the ports to the channel merge into a bundle.
+- Each cable type in use has its own color, the same in both views. After six types of power, or six
+  of data, the colors repeat.
 - Saving removes the three old files first, and runs that save to one folder take turns, so a folder
   never holds parts of two plans. A run that finds no plan leaves the folder alone.
 - Numbers have at most three decimals, and go up to 100U, 100000kg, 10000m, and 9999 in a range of

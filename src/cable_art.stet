@@ -8,7 +8,7 @@ import ./svg { Point, Rect }
 import ./wiring { Wire }
 
 // style.html has this many warm colors for power, and as many cool ones for data.
-const colors_per_kind = 4
+const colors_per_kind = 6
 
 const label_size = 11
 const small_size = 9
@@ -16,12 +16,17 @@ const small_size = 9
 // With less room than this, a label doesn't say where its cable goes.
 const roomy_place = 64
 
-fn color_class(site: Site, cable_type: Size) -> Text {
-  kind = site.cable_types[cable_type].kind
-  "{kind}{site.cable_types[..cable_type].count(other => other.kind == kind) % colors_per_kind}"
+// Returns each cable type's class in style.html. A type with no connections doesn't use up a color.
+pub fn assign_colors(site: Site) -> List<Text> {
+  used = Set.of(site.connections.map(connection => connection.cable_type))
+  List.filled_by(site.cable_types.size, index => {
+    kind = site.cable_types[index].kind
+    earlier = used.count(other => other < index and site.cable_types[other].kind == kind)
+    "{kind}{earlier % colors_per_kind}"
+  })
 }
 
-pub fn cable(plan: Plan, view: Sheet, wire: Wire) -> Html {
+pub fn cable(plan: Plan, view: Sheet, wire: Wire, colors: [Text]) -> Html {
   run = wire.run
   names = wire.leads.map(lead => plan.site.end_name(lead.end))
   var shapes: List<Html> = [svg.line("wire", wire.trunk)]
@@ -35,7 +40,7 @@ pub fn cable(plan: Plan, view: Sheet, wire: Wire) -> Html {
   }
 
   tip = "{run.label}: {names[0]} to {names[1]}, {report.cable_name(plan.site, run)}"
-  svg.group(color_class(plan.site, run.connection.cable_type), tip, shapes)
+  svg.group(colors[run.connection.cable_type], tip, shapes)
 }
 
 fn hidden_lead(points: [Point]) -> List<Html> {
@@ -74,12 +79,12 @@ fn tag(place: Rect, label: Str, far_end: Str) -> List<Html> {
 }
 
 // Returns the key, which is one row at height `y`, and its width.
-pub fn legend(site: Site, wires: [Wire], y: Int) -> (List<Html>, Int) {
+pub fn legend(site: Site, wires: [Wire], colors: [Text], y: Int) -> (List<Html>, Int) {
   var shapes = List<Html>(), x = 0
   for index, cable_type in site.cable_types {
     if not wires.any(wire => wire.run.connection.cable_type == index) { continue }
     sample = svg.line("wire", [Point { x, y }, Point { x: x + 28, y }])
-    shapes.push(svg.group(color_class(site, index), cable_type.name, [sample]))
+    shapes.push(svg.group(colors[index], cable_type.name, [sample]))
     shapes.push(svg.text("key", Point { x: x + 36, y: y + 5 }, 14, cable_type.name))
     x += 64 + svg.text_width(cable_type.name, 14)
   }

@@ -30,10 +30,11 @@ pub fn draw(plan: Plan, face: Face) -> Text {
     shapes.push(svg.text("faint middle", above, 12, "{kind} tray"))
   }
 
-  for wire in cables.wires { shapes.push(cable_art.cable(plan, view, wire)) }
+  colors = cable_art.assign_colors(plan.site)
+  for wire in cables.wires { shapes.push(cable_art.cable(plan, view, wire, colors)) }
 
   top = (cables.trays.map((_, area) => area.top).min() else 0) - heading_height
-  (legend, legend_width) = cable_art.legend(plan.site, cables.wires, top + 50)
+  (legend, legend_width) = cable_art.legend(plan.site, cables.wires, colors, top + 50)
   shapes.append(legend)
   name = "{face.name.upper_ascii()} VIEW"
   title = if plan.site.title.is_empty() { name } else { "{name}: {plan.site.title}" }

@@ -21,8 +21,12 @@ g:hover .wire { stroke-width: 5 }
 .power1 { color: #96620a }
 .power2 { color: #b0246f }
 .power3 { color: #5c3a26 }
+.power4 { color: #d95f00 }
+.power5 { color: #7d0c22 }
 .data0 { color: #1a62c0 }
 .data1 { color: #0b7f68 }
 .data2 { color: #7042bd }
 .data3 { color: #44546a }
+.data4 { color: #3f7d14 }
+.data5 { color: #101f6b }
 </style>
