@@ -11,7 +11,10 @@
 - **Do channels and trays fill up?** The spec gives them no capacity, so for now they have none.
 - **How far apart do power and data have to be?** The spec only asks for separate side channels. So
   for now one rack's data channel may be right beside the next rack's power channel, as it is by
-  default, and the two trays may be at the same height.
+  default. The two trays may be given the same height, which puts them in the same place, though
+  the drawings still show two.
+- **Is a `slack` line with no connection below it a mistake?** It may have been meant for the
+  connection above. For now it's allowed, and changes nothing.
 
 ## Rules that must always hold
 1. Every device gets whole slots inside one rack, and no two devices share a slot.
@@ -29,7 +32,7 @@
 - A port takes one cable. Names are case-sensitive, and have no spaces, colons or `#`.
 - On a line of ports, two words that read as an option, a statement or another cable type's ports,
   such as `depth 300mm`, `in A` or `om4 sfp`, are a mistake. Ports may still have those names, if
-  they're on separate lines.
+  they're on separate lines. A misspelled or undeclared type there is taken for a port's name.
 - Cables are labeled P1, P2… for power and D1, D2… for data, in the order of the file, so a new
   layout doesn't change them.
 - The search may leave empty slots between devices, if that shortens cables.

@@ -70,9 +70,10 @@ slack has to cover bends, plugs and any error in these assumptions:
 
 - Ports are halfway up their device, and spread evenly across 440 mm. Use `_` to put one where it
   really is.
-- Rear ports are at the back of the rack, unless the device has a `depth`. **Give a shallow device
-  its depth, or its rear cables will be planned too short.** Leave it out for one that's mounted on
-  the rear rails.
+- Rear ports are at the back of the rack, unless the device has a `depth`. Then a cable first goes
+  from its port to the back of the rack, even if its other end is on the next device. **Give a
+  shallow device its depth, or its rear cables will be planned too short.** Leave it out for one
+  that's mounted on the rear rails.
 - A channel is midway between the edge of a 19-inch device and the side of the rack.
 - The racks' fronts and bottom slots line up, and the trays run over the middle of the shallowest.
 
@@ -96,7 +97,8 @@ The plan's LEFT UNPLUGGED section lists ports that you may have forgotten to con
 - The packing list has each run's stock cable on one line, in the quantity that the runs need. A
   line has the labels of its own runs and no others, and no line is empty.
 
-It's also proved that nothing on the disk changes until the file has been read and has a plan.
+It's also proved that nothing on the disk changes until the file has been read and has a plan, and
+that a lock is taken before any file is removed or saved.
 
 **Where the proofs stop.** They start from the site as it was read, and end at the plan and the
 packing list, before those become text or SVG. They don't show that a plan is found whenever there
@@ -112,8 +114,10 @@ of its own inside a rack that's deep enough, pins are kept to, and no rack is ov
 - The printed text, against an independent model that starts from those sites as they were written.
 - The drawings, by reading the SVG back: each device is in its slots, each label sits on its own
   port, and each cable keeps to channels and trays of its kind. The sizes of text are estimated,
-  and no test renders a drawing or looks at its colors.
-- What's saved, the options and the exit codes.
-- The search, which matches trying every layout on small sites. On large ones it may miss the best
-  layout, or, if racks or cable lengths are very tight, miss the only one that works. Then it says
-  that it found none, and another seed may help.
+  and no test renders a drawing. Each cable has the color that the key gives its type, and those
+  colors differ.
+- What's saved, even by two runs at once, the options and the exit codes.
+- The search, which matches trying every layout on sites of four devices. On larger ones it may miss
+  the best layout. If the racks are full and some cables are too short to go between them, it can
+  miss every layout that works, even with under 20 devices. Then it says that it found none. Try
+  another seed, or pin the devices on those cables to a rack.
