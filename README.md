@@ -115,7 +115,7 @@ of its own inside a rack that's deep enough, pins are kept to, and no rack is ov
 - The drawings, by reading the SVG back: each device is in its slots, each label sits on its own
   port, and each cable keeps to channels and trays of its kind. The sizes of text are estimated,
   and no test renders a drawing. Each cable has the color that the key gives its type, and those
-  colors differ.
+  colors differ for up to six types of power and six of data.
 - What's saved, even by two runs at once, the options and the exit codes.
 - The search, which matches trying every layout on sites of four devices. On larger ones it may miss
   the best layout. If the racks are full and some cables are too short to go between them, it can
