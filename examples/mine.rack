@@ -22,9 +22,9 @@ device battery-1 3U 68kg depth 700mm
   rear dc48 out
 device ups-2 2U 31kg depth 650mm
   rear iec out1..4
-device pdu-1 1U 3kg
+device pdu-1 1U 3kg depth full
   rear iec in 1..8
-device pdu-2 1U 3kg
+device pdu-2 1U 3kg depth full
   rear iec in 1..8
 
 device dispatch 2U 27kg depth 750mm
@@ -67,7 +67,7 @@ device satellite 1U 5kg depth 450mm in C at 12
 device radio 3U 16kg depth 450mm in C
   rear iec psu
   rear cat6 lan
-device pdu-3 1U 3kg in C
+device pdu-3 1U 3kg depth full in C
   rear iec in 1..4
 
 slack 200mm

@@ -20,7 +20,7 @@ pub spec fn is_safe(site: Site, spots: [Spot]) -> Bool {
 spec fn is_mounted(racks: [Rack], device: Device, spot: Spot) -> Bool {
   spot.rack < racks.size
     and spot.slot + device.height - 1 <= racks[spot.rack].slots
-    and (if device.depth is some(depth) { depth <= racks[spot.rack].depth })
+    and (if device.depth is :exactly(depth) { depth <= racks[spot.rack].depth })
     and (if device.pin is :in_rack(rack) { spot.rack == rack })
     and (if device.pin is :at(pinned) { spot == pinned })
 }
@@ -54,7 +54,7 @@ pub fn obeys_rules(site: Site, spots: [Spot]) -> Bool {
 fn can_mount(racks: [Rack], device: Device, spot: Spot) -> Bool {
   rack = racks.get(spot.rack) else return false
   if spot.slot + device.height > rack.slots + 1 { return false }
-  if device.depth is some(depth) and depth > rack.depth { return false }
+  if device.depth is :exactly(depth) and depth > rack.depth { return false }
   match device.pin {
     :anywhere => true
     :in_rack(pinned) => spot.rack == pinned

@@ -26,4 +26,5 @@ test "pins and depths are kept to" {
   expect not allows("device a 1U 1kg in A at 2", [(0, 3)])
   expect allows("device a 1U 1kg depth 600mm", [(1, 1)])
   expect not allows("device a 1U 1kg depth 601mm", [(1, 1)])
+  expect allows("device a 1U 1kg depth full", [(each(0, 1), 1)])
 }

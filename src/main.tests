@@ -127,6 +127,36 @@ test "a cable that can't reach stops the plan" with scenarios {
   })
 }
 
+const pdu_and_switch = """
+  rack A 2U 100kg
+  stock iec power 0.5m 1m 1.5m 2m 3m
+  device pdu 1U 3kg depth full
+    rear iec out
+  device switch 1U 4kg depth 300mm
+    rear iec psu
+  slack 100mm
+  connect pdu:out switch:psu
+  """
+
+test "a rear cable goes to the back of the rack, which is where a full depth ends" with scenarios {
+  with_tool(() => {
+    stdout = """
+      RACK A: 2 of 2U, 7 kg of 100 kg
+        U2  pdu     3 kg
+        U1  switch  4 kg
+
+      POWER RUNS (left and right are as seen from the front)
+        Label  From                To                     Via     Route    Slack    Cable
+        P1     pdu:out  A U2 rear  switch:psu  A U1 rear  A left  1.286 m  0.100 m  iec 1.5m
+
+      PACKING LIST: 1 cable
+        [ ]  1 x  iec  1.5m  P1
+
+      """
+    expect run_on(pdu_and_switch) == CommandResult { stdout }
+  })
+}
+
 test "equipment that doesn't fit exits with 1" with scenarios {
   with_tool(() => {
     expect run_on("rack A 3U 50kg\ndevice a 2U 1kg\ndevice b 2U 1kg")

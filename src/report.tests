@@ -33,7 +33,8 @@ fn printed_places(site: Site, printed: Str) -> Places {
       (low, high) = row[0].trim_prefix("U").cut('-')
       expect number(high else low) == number(low) + device.height - 1
       expect 1 <= number(low) and number(high else low) <= ceiling and not places.has(device.name)
-      expect thousandths(row[2]) == device.weight and (device.depth else 0) <= rack.depth
+      expect thousandths(row[2]) == device.weight
+      if device.depth is :exactly(depth) { expect depth <= rack.depth }
       expect match device.pin {
         :anywhere => true
         :in_rack(pinned) => pinned == index
@@ -74,12 +75,13 @@ fn model_end(site: Site, places: Places, end: End, is_power: Bool) -> ModelEnd {
   clearance = (rack.width - 482_600) / 4
   sideways =
     (if is_left == is_front { from_left } else { 440_000 - from_left }) + 21_300 + clearance
+  behind = if device.depth is :exactly(depth) { rack.depth - depth } else { 0 }
   edge = site.racks[..index].sum(before => before.gap + before.width) + rack.gap
   ModelEnd {
     cells: "{device.name}:{port.name} {rack.name} U{slot} {port.face}",
     rack: index,
     side: if is_left { "left" } else { "right" },
-    lead: sideways + if is_front { 0 } else { rack.depth - (device.depth else rack.depth) },
+    lead: sideways + if is_front { 0 } else { behind },
     x: edge + if is_left { clearance } else { rack.width - clearance },
     y: 44_450 * (slot - 1) + 22_225 * device.height,
     z: if is_front { 0 } else { rack.depth },

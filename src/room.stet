@@ -29,7 +29,7 @@ pub fn Room.new(site: Site) -> Room {
 
 // Whether a device may go in a rack, leaving aside how full the rack is.
 pub fn may_go_in(site: Site, device: Device, rack: Size) -> Bool {
-  if device.depth is some(depth) and depth > site.racks[rack].depth { return false }
+  if device.depth is :exactly(depth) and depth > site.racks[rack].depth { return false }
   match device.pin {
     :anywhere => true
     :in_rack(pinned) => pinned == rack
@@ -74,7 +74,7 @@ fn check_size(device: Device, rack: Rack, spot: Spot) {
     fail NoFit { reason: "{device.name} would stick out of the top of rack {rack.name}" }
   }
 
-  if device.depth is some(depth) and depth > rack.depth {
+  if device.depth is :exactly(depth) and depth > rack.depth {
     depths = "{length_text(depth)} deep, and rack {rack.name} is {length_text(rack.depth)}"
     fail NoFit { reason: "{device.name} is {depths}" }
   }

@@ -4,8 +4,8 @@
 // its other end is in the same rack. Otherwise it climbs to the tray of its kind, and comes down
 // the other rack's channel. It only turns at right angles.
 import ./route_rules
-import ./site { Connection, End, Kind, Rack, Side, Site, Spot, device_width }
-import ./units { millimeter, slot_height }
+import ./site { Connection, Device, End, Kind, Rack, Side, Site, Spot, device_width }
+import ./units { Length, millimeter, slot_height }
 
 // The part of a device's face that its ports are spread across.
 const panel_width = 440 * millimeter
@@ -103,7 +103,14 @@ fn Row.port_point(self, site: Site, spots: [Spot], end: End) -> Point {
   center = @centers[spot.rack]
   match port.face {
     :front => Point { x: center + across, y, z: 0 }
-    :rear => Point { x: center - across, y, z: device.depth else site.racks[spot.rack].depth }
+    :rear => Point { x: center - across, y, z: rear_depth(device, site.racks[spot.rack]) }
+  }
+}
+
+fn rear_depth(device: Device, rack: Rack) -> Length {
+  match device.depth {
+    :exactly(depth) => depth
+    :full | :unstated => rack.depth
   }
 }
 

@@ -83,7 +83,7 @@ pub spec fn lead(site: Site, spots: [Spot], end: End, kind: Kind) -> Lead {
   channel = nineteen_inches / 2 + (rack.width - nineteen_inches).floor_div(4)
   past_ports = if goes_left == is_front { from_left } else { ports_width - from_left }
   sideways = past_ports + channel - ports_width / 2
-  backward = if is_front { 0 } else { rack.depth - (device.depth else rack.depth) }
+  backward = if not is_front and device.depth is :exactly(depth) { rack.depth - depth } else { 0 }
   Lead {
     length: sideways.abs() + backward.abs(),
     along: middle(site.racks, spot.rack) + if goes_left { -channel } else { channel },

@@ -144,7 +144,9 @@ fn Writer.add_racks(edit self) -> List<Device> {
 fn Writer.device_for(edit self, spot: Spot) -> Device {
   var device = Device { name: "", height: @rng.between(1, 3), weight: @rng.below(200) * 250 }
   if @rng.chance(0.5) {
-    device.depth = if spot.rack == 0 { 800_000 } else { 400_000 }
+    device.depth = :exactly(if spot.rack == 0 { 800_000 } else { 400_000 })
+  } else if @rng.chance(0.5) {
+    device.depth = :full
   }
 
   if @rng.chance(0.5) {
@@ -169,7 +171,12 @@ fn Writer.add_rack(edit self, slots: Int, weight_limit: Int) {
 
 fn Writer.add_device(edit self, device: Device) {
   name = "d{@site.devices.size}"
-  depth = if device.depth is some(length) { " depth {length / 1000}mm" } else { "" }
+  depth = match device.depth {
+    :unstated => ""
+    :full => " depth full"
+    :exactly(length) => " depth {length / 1000}mm"
+  }
+
   pin = match device.pin {
     :anywhere => ""
     :in_rack(rack) => " in R{rack}"
@@ -253,6 +260,7 @@ test "the samples have ranges, empty places, pins, their own slack and limits th
     ("front", " _"),
     ("rear", ".."),
     ("device", " at "),
+    ("device", " depth full"),
   ] {
     expect lines.count(line => line.starts_with(start) and line.contains(part)) >= 10
   }

@@ -36,12 +36,15 @@ pub data Device {
   name: Text,
   height: Slots,
   weight: Grams,
-  depth: Length? = none,  // If it's none, the device reaches the rear of whichever rack it's in.
+  depth: Depth = :unstated,
   pin: Pin = :anywhere,
   ports: List<Port> = [],
   front_places: Size = 0,  // Each face is divided into equal places, some of which hold ports.
   rear_places: Size = 0,
 }
+
+// A device of `full` depth has its rear ports at the back of whichever rack it's in.
+pub type Depth = unstated | full | exactly(Length)
 
 // Where the technician says that a device has to go.
 pub type Pin = anywhere | in_rack(Size) | at(Spot)

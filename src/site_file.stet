@@ -1,6 +1,6 @@
 // Reads a site file, which README.md describes. A name has to be declared above its first use.
 import ./site {
-  CableType, Connection, Device, End, Face, Kind, Pin, Port, Rack, Side, Site, Spot, Stock,
+  CableType, Connection, Depth, Device, End, Face, Kind, Pin, Port, Rack, Side, Site, Spot, Stock,
 }
 import ./units { Length }
 import ./words { Mistake, Words }
@@ -113,13 +113,17 @@ fn Reader.read_tray(edit self, edit words: Words) {
   if kind == :power { @site.power_tray = words.length() } else { @site.data_tray = words.length() }
 }
 
-// device NAME HEIGHT WEIGHT [depth LENGTH] [in RACK [at SLOT]]
+// device NAME HEIGHT WEIGHT [depth LENGTH|full] [in RACK [at SLOT]]
 fn Reader.read_device(edit self, edit words: Words) {
   name = declare(edit words, edit @devices, "device")
   var device = Device { name, height: words.height(), weight: words.weight() }
-  if words.accept("depth") { device.depth = words.length() }
+  if words.accept("depth") { device.depth = read_depth(edit words) }
   if words.accept("in") { device.pin = @read_pin(edit words) }
   @site.devices.push(device)
+}
+
+fn read_depth(edit words: Words) -> Depth {
+  if words.accept("full") { :full } else { :exactly(words.length()) }
 }
 
 fn Reader.read_pin(self, edit words: Words) -> Pin {

@@ -24,11 +24,11 @@ test "racks and devices are read with their options" {
     name: "ups",
     height: 3,
     weight: 45_000,
-    depth: 500_000,
+    depth: :exactly(500_000),
     pin: :at(Spot { rack: 1, slot: 2 }),
   }
 
-  expect found.devices[1].pin == :in_rack(0) and found.devices[1].depth is none
+  expect found.devices[1].pin == :in_rack(0) and found.devices[1].depth == :unstated
 }
 
 test "a file is read as the site that it was written from" (seed: u32) {
@@ -72,6 +72,7 @@ test "an option is refused on any line but its own" (seed: u32, pick: u16) {
   (option, owners) = each(
     ("depth 0.3m", "rack device"),
     ("depth 300 mm", ""),
+    ("depth full", "device"),
     ("width 70cm", "rack"),
     ("gap 1ft", "rack"),
     ("in R0", "device"),
@@ -112,6 +113,21 @@ test "a mistake in a rack or a device names its line" {
   expect complaint("device x 1U 1kg at 3") == "3: didn't expect 'at' here"
   expect complaint("title a\ntitle b") == "4: there's already a title"
   expect complaint("title \u{1b}[2J") == "3: the line has a control character in it"
+}
+
+test "full is a device's depth, and no length anywhere else" {
+  expect read("{start}device pdu 1U 1kg depth full in A").devices[1].depth == :full
+  line = each(
+    "rack B 1U 1kg depth full",
+    "rack B 1U 1kg width full",
+    "rack B 1U 1kg gap full",
+    "tray data full",
+    "stock x data full",
+    "slack full",
+  )
+
+  expect complaint(line)
+    == "3: expected a length such as 300mm, 1.5m or 7ft, up to 10000m, but found 'full'"
 }
 
 test "a site needs a rack and a device" {
