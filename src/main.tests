@@ -157,6 +157,16 @@ test "a rear cable goes to the back of the rack, which is where a full depth end
   })
 }
 
+test "a forgotten depth is refused, by its device's line" with scenarios {
+  with_tool(() => {
+    problem = "switch has a cable on its rear, so it needs a depth"
+    advice = "After its weight, add one such as 'depth 300mm'"
+    other = "or 'depth full' if its rear ports are at the back of the rack"
+    expect run_on(pdu_and_switch.replace(" depth 300mm", ""))
+      == refusal(2, "site:5: {problem}. {advice}, {other}")
+  })
+}
+
 test "equipment that doesn't fit exits with 1" with scenarios {
   with_tool(() => {
     expect run_on("rack A 3U 50kg\ndevice a 2U 1kg\ndevice b 2U 1kg")
