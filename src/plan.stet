@@ -69,6 +69,14 @@ pub proof fn cable_goes_over_the_racks(plan: Plan, run: Run, left: End, right: E
   prove run.route.length >= 2 * tray - start.height - end.height + end.along - start.along
 }
 
+// No cable is measured from a depth that wasn't given.
+pub proof fn rear_cable_has_a_depth(plan: Plan, run: Run, end: End, other: End) {
+  require plan.runs.has(run), joins(run, end, other)
+
+  spec device = plan.site.devices[end.device]
+  claim if device.ports[end.port].face == :rear { device.depth != :unstated }
+}
+
 spec fn joins(run: Run, a: End, b: End) -> Bool {
   (a, b) == (run.connection.from, run.connection.to)
     or (b, a) == (run.connection.from, run.connection.to)

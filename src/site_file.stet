@@ -19,6 +19,7 @@ type Reader {
   slack: Length? = none,
 }
   claim has_matching_ports(@site.devices, @site.connections)
+  claim has_depths(@site.devices, @site.connections)
 
 // The planner goes by a connection's cable type, so that has to be what both of its ports take.
 pub spec fn has_matching_ports(devices: [Device], connections: [Connection]) -> Bool {
@@ -34,11 +35,27 @@ spec fn takes(devices: [Device], end: End, cable_type: Size) -> Bool {
     and devices[end.device].ports[end.port].cable_type == cable_type
 }
 
+// A rear port is as far back as its device is deep, so a cable there can't be measured without
+// that.
+pub spec fn has_depths(devices: [Device], connections: [Connection]) -> Bool {
+  every connection in connections {
+    is_located(devices, connection.from) and is_located(devices, connection.to)
+  }
+}
+
+spec fn is_located(devices: [Device], end: End) -> Bool {
+  end.device < devices.size
+    and end.port < devices[end.device].ports.size
+    and (devices[end.device].ports[end.port].face == :front
+      or devices[end.device].depth != :unstated)
+}
+
 // Something that the whole file lacks, and so has no line to blame.
 pub data Omission { message: Text }
 
 pub fn read(text: Str) -> Site {
   claim if succeeds { has_matching_ports(result.devices, result.connections) }
+  claim if succeeds { has_depths(result.devices, result.connections) }
 
   var reader = Reader {}
   for index, line in text.trim_prefix("\u{feff}").lines() {

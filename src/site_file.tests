@@ -98,6 +98,26 @@ test "a # in the middle of any word is refused" (seed: u32, pick: u16) {
     and line == text[..at].count("\n") + 1
 }
 
+test "a depth can be left out just when its device has no cable on its rear" (seed: u32) {
+  site = samples.generate(seed).site
+  ends = site.connections.flat_map(cable => [cable.from, cable.to])
+  for index, device in site.devices {
+    var lines = statements(seed)
+    at = lines.find_where(line => line.starts_with("device {device.name} "))
+      else panic("each device has a line")
+    var parts = lines[at].words().map(word => copy word)
+    if parts.find("depth") is some(option) { parts.remove_range(option, option + 2) }
+    lines[at] = parts.join(" ")
+    if ends.any(end => end.device == index and site.port(end).face == :rear) {
+      expect read(lines.join("\n")) fails Mistake { line, message }
+        and line == at + 1
+        and message.starts_with("{device.name} has a cable on its rear")
+    } else {
+      expect read(lines.join("\n")).devices[index] == Device { ..device, depth: :unstated }
+    }
+  }
+}
+
 test "a file from Windows reads the same" {
   expect read("\u{feff}{start.replace("\n", "\r\n")}") == read(start)
 }
