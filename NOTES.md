@@ -1,6 +1,9 @@
 # Notes
 
 ## Open questions about the spec
+- **Should a rack have to give its depth too?** Rule 8 is taken to be about devices, since the
+  owner's own cases leave a rack's depth out. So for now a rack with none is 1000mm deep, and if it's
+  really deeper, its cables can be planned too short.
 - **How much cable is a low center of weight worth?** The spec asks for both and doesn't rank them.
   For now, raising 2 kg by a meter counts the same as a meter more of cable.
   `--favor weight` makes that 0.2 kg, and `--favor cables` 20 kg.
@@ -24,6 +27,8 @@
 5. No cable is forgotten: every connection has a run, and every run is on the packing list.
 6. Both ends of every cable are labeled in the drawings, as they are in the list of runs.
 7. A mistake in my file, or equipment that doesn't fit, stops the plan. Nothing is skipped quietly.
+8. No cable is measured from a depth that I didn't give. A device with a cable on its rear has to
+   give a length or `full`.
 
 ## Other rules
 - A file with connections has to ask for its slack, even if that's `0m`. There's no default.

@@ -26,9 +26,9 @@ save. The example takes under a second, and six racks with 250 devices take abou
     stock iec power 1m 2m 3m
     stock cat6 data 0.5m 1m 2m 3m
 
-    device ups 2U 30kg
+    device ups 2U 30kg depth full
       rear iec out1..2
-    device server 2U 20kg
+    device server 2U 20kg depth full
       rear iec psu
       rear cat6 eth1..2
     device switch 1U 4kg depth 300mm
@@ -52,7 +52,7 @@ The plan for that ends with:
 | `rack NAME 42U 600kg [width 600mm] [depth 1000mm] [gap 0mm] [power left]` | A rack, with its slots and weight limit. Racks stand from left to right, and `gap` is the space before this one. Power takes the `left` or `right` channel, as seen from the front, and data takes the other. The defaults are shown. |
 | `tray power 300mm`, `tray data 600mm` | How far a tray is above the top slot of the tallest rack. The defaults are shown. |
 | `stock TYPE power\|data LENGTH...` | A type of cable, and the lengths that it comes in. |
-| `device NAME 2U 20kg [depth LENGTH\|full] [in RACK [at SLOT]]` | A device, which may be pinned to a rack, or to a slot for its bottom edge. Slot 1 is the lowest. With `depth full`, it fits any rack, and its rear ports are at the back of that rack. |
+| `device NAME 2U 20kg [depth LENGTH\|full] [in RACK [at SLOT]]` | A device, which may be pinned to a rack, or to a slot for its bottom edge. Slot 1 is the lowest. It needs a `depth` if it has a cable on its rear. With `depth full`, it fits any rack, and its rear ports are at the back of that rack. |
 | `front TYPE PORT...`, `rear TYPE PORT...` | Ports of the device above, from left to right as you face them. `_` leaves an empty place. Each type of cable needs a line of its own. |
 | `slack LENGTH` | The slack for the connections below it. |
 | `connect DEVICE:PORT DEVICE:PORT [slack LENGTH]` | A cable between two ports of the same type. Two ranges are connected in pairs. |
@@ -70,10 +70,9 @@ slack has to cover bends, plugs and any error in these assumptions:
 
 - Ports are halfway up their device, and spread evenly across 440 mm. Use `_` to put one where it
   really is.
-- Rear ports are at the back of the rack, unless the device has a `depth`. Then a cable first goes
-  from its port to the back of the rack, even if its other end is on the next device. **Give a
-  shallow device its depth, or its rear cables will be planned too short.** Leave it out for one
-  that's mounted on the rear rails.
+- Rear ports are as far back as their device's `depth`. A cable first goes from there to the back of
+  the rack, even if its other end is on the next device. Use `depth full` for a device that's
+  mounted on the rear rails.
 - A channel is midway between the edge of a 19-inch device and the side of the rack.
 - The racks' fronts and bottom slots line up, and the trays run over the middle of the shallowest.
 
@@ -85,6 +84,8 @@ The plan's LEFT UNPLUGGED section lists ports that you may have forgotten to con
 **Proved,** for the plan that the text and the drawings are made from:
 - It's a plan of the site that was read. Every connection has exactly one run, whose cable is of the
   type that both ports take.
+- No cable is measured from a device's depth that the file didn't give: each device with a cable on
+  its rear has a length or `full`. A rack with no `depth` still has the default.
 - Each run uses the channels of the racks that its two devices are in, and the tray of its kind just
   when those racks differ. No side channel has both power and data in it.
 - Each route is exactly as long as "How a route is measured" says, in whole micrometers.

@@ -7,7 +7,7 @@ fn lay_with(stock: Str, connections: Str) -> List<Run> {
     rack A 4U 10kg
     stock cat6 data {stock}
     stock iec power 5m
-    device a 1U 1kg
+    device a 1U 1kg depth full
       front cat6 1..2
       rear iec in out
       rear cat6 3..4

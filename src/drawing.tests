@@ -52,7 +52,7 @@ test "a label says where its cable goes if there's room, and stands upright if i
     stock cat6 data 9m
     device switch 1U 4kg
       front cat6 1..96
-    device server 1U 9kg
+    device server 1U 9kg depth full
       rear cat6 eth
     connect switch:7 server:eth slack 0m
     """)
@@ -178,7 +178,7 @@ test "a label of any length fits on its port, however crowded that is" {
   written = site_file.read("""
     rack A 1U 9kg
     stock cat6 data 9m
-    device panel 1U 1kg
+    device panel 1U 1kg depth full
       front cat6 0..{count - 1}
       rear cat6 b0..{count - 1}
     connect panel:0..{count - 1} panel:b0..{count - 1} slack 0m

@@ -45,9 +45,9 @@ const two_racks = """
   rack B 4U 50kg
   stock iec power 3ft 6ft
   stock cat6 data 1m 3m 5m
-  device ups 2U 30kg in A at 1
+  device ups 2U 30kg depth full in A at 1
     rear iec out
-  device switch 1U 4kg in A at 3
+  device switch 1U 4kg depth full in A at 3
     front cat6 1
     rear iec psu
   device radio 1U 2kg in B at 4
@@ -97,10 +97,10 @@ test "ports that may have been forgotten are pointed out" with scenarios {
   with_tool(() => {
     expect not run_on(two_racks).stdout.contains("UNPLUGGED")
     more = """
-      device server 1U 9kg
+      device server 1U 9kg depth full
         rear iec psu1..2
         rear cat6 eth0..1
-      device pdu 1U 2kg
+      device pdu 1U 2kg depth full
         rear iec 1
       device panel 1U 1kg
         front cat6 1..3
@@ -164,6 +164,47 @@ test "a forgotten depth is refused, by its device's line" with scenarios {
     other = "or 'depth full' if its rear ports are at the back of the rack"
     expect run_on(pdu_and_switch.replace(" depth 300mm", ""))
       == refusal(2, "site:5: {problem}. {advice}, {other}")
+  })
+}
+
+test "a device whose rear ports are free needs no depth" with scenarios {
+  with_tool(() => {
+    site = """
+      rack A 3U 100kg depth 600mm
+      stock iec power 0.5m 1m 1.5m 2m
+      stock cat6 data 0.5m 1m 1.5m 2m
+      device panel 1U 1kg in A at 3
+        front cat6 1
+        rear cat6 trunk
+      device pdu 1U 3kg depth full in A at 2
+        rear iec out
+      device radio 1U 4kg depth 250mm in A at 1
+        rear iec psu
+        rear cat6 lan
+      slack 2m
+      connect pdu:out radio:psu slack 100mm
+      connect radio:lan panel:1 slack 0m
+      """
+    stdout = """
+      RACK A: 3 of 3U, 8 kg of 100 kg
+        U3  panel  1 kg
+        U2  pdu    3 kg
+        U1  radio  4 kg
+
+      POWER RUNS (left and right are as seen from the front)
+        Label  From                To                    Via     Route    Slack    Cable
+        P1     pdu:out  A U2 rear  radio:psu  A U1 rear  A left  1.046 m  0.100 m  iec 1.5m
+
+      DATA RUNS (left and right are as seen from the front)
+        Label  From                  To                   Via      Route    Slack    Cable
+        D1     radio:lan  A U1 rear  panel:1  A U3 front  A right  1.691 m  0.000 m  cat6 2m
+
+      PACKING LIST: 2 cables
+        [ ]  1 x  iec   1.5m  P1
+        [ ]  1 x  cat6    2m  D1
+
+      """
+    expect run_on(site) == CommandResult { stdout }
   })
 }
 
@@ -266,6 +307,7 @@ const odd_words: [Str] = [
   "d0:p0",
   "in R0 at 1",
   "front",
+  "full",
   "power",
   "data",
   "iec",

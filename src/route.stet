@@ -110,7 +110,8 @@ fn Row.port_point(self, site: Site, spots: [Spot], end: End) -> Point {
 fn rear_depth(device: Device, rack: Rack) -> Length {
   match device.depth {
     :exactly(depth) => depth
-    :full | :unstated => rack.depth
+    :full => rack.depth
+    :unstated => panic("a device with a cable on its rear has a depth")
   }
 }
 

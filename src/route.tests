@@ -10,7 +10,7 @@ const equipment = """
   device switch 1U 1kg depth 300mm
     front cat6 left right
     rear iec psu _
-  device server 2U 1kg
+  device server 2U 1kg depth full
     front cat6 console
     rear cat6 eth
     rear iec psu

@@ -9,7 +9,7 @@ const slot_pitch = 44_450
 const ports_width = 440_000
 const nineteen_inches = 482_600
 
-// Everything that the connection refers to exists.
+// Everything that the connection refers to exists, and a rear port's depth is known.
 pub spec fn is_placed(site: Site, spots: [Spot], connection: Connection) -> Bool {
   connection.cable_type < site.cable_types.size
     and has_spot(site, spots, connection.from)
@@ -22,6 +22,9 @@ spec fn has_spot(site: Site, spots: [Spot], end: End) -> Bool {
     and end.device < spots.size
     and spots[end.device].rack < site.racks.size
     and places_beside(site.devices[end.device], site.devices[end.device].ports[end.port]) > 0
+    and (if site.devices[end.device].ports[end.port].face == :rear {
+      site.devices[end.device].depth != :unstated
+    })
 }
 
 spec fn places_beside(device: Device, port: Port) -> Int {

@@ -212,7 +212,8 @@ fn Writer.add_places(edit self, face: Face, cable_type: Size) -> Text {
     })
   }
 
-  @banks.push(bank)
+  // With no depth, a device's rear ports have to stay free.
+  if face == :front or device.depth != :unstated { @banks.push(bank) }
   @range(bank)
 }
 

@@ -156,7 +156,7 @@ test "a rescue brings chains of short cables into reach, though other cables pul
   var text =
     "rack A 14U 900kg\nrack B 14U 900kg\nstock dac data 1.3m\nstock cat6 data 9m\nslack 0m\n"
   for i in 0..20 {
-    text.add("device d{i} 1U {2 + i * 7 % 19}kg\nrear dac a b\nrear cat6 c d\n")
+    text.add("device d{i} 1U {2 + i * 7 % 19}kg depth full\nrear dac a b\nrear cat6 c d\n")
   }
 
   for i in 2..20 { text.add("connect d{i - 2}:a d{i}:b\n") }

@@ -43,7 +43,8 @@ pub data Device {
   rear_places: Size = 0,
 }
 
-// A device of `full` depth has its rear ports at the back of whichever rack it's in.
+// A device of `full` depth has its rear ports at the back of whichever rack it's in. Only one
+// with no cable on its rear may leave its depth unstated.
 pub type Depth = unstated | full | exactly(Length)
 
 // Where the technician says that a device has to go.

@@ -12,6 +12,7 @@ type Reader {
   site: Site = Site {},
   racks: Map<Text, Size> = Map(),
   devices: Map<Text, Size> = Map(),
+  device_lines: List<Int> = [],
   cable_types: Map<Text, Size> = Map(),
   ports: Map<(Size, Text), Size> = Map(),  // By the device, and the port's name.
   taken_on_line: Map<End, Int> = Map(),
@@ -137,6 +138,7 @@ fn Reader.read_device(edit self, edit words: Words) {
   if words.accept("depth") { device.depth = read_depth(edit words) }
   if words.accept("in") { device.pin = @read_pin(edit words) }
   @site.devices.push(device)
+  @device_lines.push(words.line)
 }
 
 fn read_depth(edit words: Words) -> Depth {
@@ -249,7 +251,19 @@ fn Reader.connect(edit self, words: Words, from: End, to: End, slack: Length) {
     @taken_on_line[end] = words.line
   }
 
+  @check_depth(from)
+  @check_depth(to)
   @site.connections.push(Connection { from, to, cable_type, slack })
+}
+
+// The device's line is blamed, since that's the one to change.
+fn Reader.check_depth(self, end: End) {
+  device = @site.devices[end.device]
+  if @site.port(end).face == :front or device.depth != :unstated { return }
+  problem = "{device.name} has a cable on its rear, so it needs a depth"
+  advice = "After its weight, add one such as 'depth 300mm'"
+  other = "or 'depth full' if its rear ports are at the back of the rack"
+  fail Mistake { line: @device_lines[end.device], message: "{problem}. {advice}, {other}" }
 }
 
 fn Reader.what_fits(self, end: End) -> Text {

@@ -9,11 +9,11 @@ set -e
   for rack in 1 2 3 4; do
     echo "rack R$rack 42U 700kg"
     printf 'device switch%s 1U 6kg\nfront cat6 1..48\n' $rack
-    printf 'device pdu%s 1U 5kg\nrear iec 1..48\n' $rack
+    printf 'device pdu%s 1U 5kg depth full\nrear iec 1..48\n' $rack
     for n in $(seq 1 20); do
       server=server$rack-$n
       ports=$((2 * n - 1))..$((2 * n))
-      printf 'device %s 2U %skg\nrear iec psu1..2\nrear cat6 eth1..2\n' $server $((10 + n))
+      printf 'device %s 2U %skg depth full\nrear iec psu1..2\nrear cat6 eth1..2\n' $server $((10 + n))
       echo "connect $server:psu1..2 pdu$rack:$ports"
       echo "connect $server:eth1..2 switch$rack:$ports"
     done
@@ -33,7 +33,7 @@ tray data 1000m
 stock cat6 data 10000m
 device a 100U 100000kg
 front cat6 0..9999
-device b 1U 0kg
+device b 1U 0kg depth full
 rear cat6 0..9999
 connect a:0..9999 b:0..9999 slack 1000m
 END
