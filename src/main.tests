@@ -208,6 +208,27 @@ test "a device whose rear ports are free needs no depth" with scenarios {
   })
 }
 
+test "a slack line with no connection below it is refused" with scenarios {
+  with_tool(() => {
+    equipment = """
+      rack A 4U 100kg
+      stock iec power 0.5m 1m 2m 3m
+      device ups 2U 30kg depth 1m
+        rear iec out
+      device server 2U 20kg depth 1m
+        rear iec psu
+
+      """
+    connected = "slack 100mm\nconnect ups:out server:psu\n"
+    rule = "slack applies to the connections below it, and there are none before"
+    expect run_on("{equipment}{connected}slack 1m\n")
+      == refusal(2, "site:9: {rule} the end of the file")
+    expect run_on("{equipment}slack 1m\n# the servers\n{connected}")
+      == refusal(2, "site:7: {rule} the next slack line")
+    expect run_on("{equipment}slack 1m") == refusal(2, "site:7: {rule} the end of the file")
+  })
+}
+
 test "equipment that doesn't fit exits with 1" with scenarios {
   with_tool(() => {
     expect run_on("rack A 3U 50kg\ndevice a 2U 1kg\ndevice b 2U 1kg")
