@@ -118,6 +118,37 @@ test "a depth can be left out just when its device has no cable on its rear" (se
   }
 }
 
+type Line = slack | connection | connection_with_slack | comment | device
+type Lines = List<Line> where it.size <= 12
+
+test "a file is read just when each slack line has a connection below it" (lines: Lines) {
+  var text = "{start}stock x data 1m\nfront x a0..11 b0..11\n"
+  for i, line in lines {
+    text.add(match line {
+      :slack => "slack {i}m\n"
+      :connection => "connect ups:a{i} ups:b{i}\n"
+      :connection_with_slack => "connect ups:a{i} ups:b{i} slack 1mm\n"
+      :comment => "# connect ups:a{i} ups:b{i}\n"
+      :device => "device d{i} 1U 1kg\n"
+    })
+  }
+
+  // The other mistake that these lines can make is a connection with no slack at all.
+  mistake = List.filled_by(lines.size, i => i).first_where(i => match lines[i] {
+    :slack =>
+      lines[i + 1..].first_where(below => below is not :comment | :device) is none | some(:slack)
+    :connection => not lines[..i].has(:slack)
+    else => false
+  })
+
+  if mistake is some(i) {
+    expect read(text) fails Mistake { line, .. } and line == i + 5
+  } else {
+    expect read(text).connections.size
+      == lines.count(line => line is :connection | :connection_with_slack)
+  }
+}
+
 test "a file from Windows reads the same" {
   expect read("\u{feff}{start.replace("\n", "\r\n")}") == read(start)
 }
