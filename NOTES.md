@@ -16,8 +16,6 @@
   for now one rack's data channel may be right beside the next rack's power channel, as it is by
   default. The two trays may be given the same height, which puts them in the same place, though
   the drawings still show two.
-- **Is a `slack` line with no connection below it a mistake?** It may have been meant for the
-  connection above. For now it's allowed, and changes nothing.
 
 ## Rules that must always hold
 1. Every device gets whole slots inside one rack, and no two devices share a slot.
@@ -29,6 +27,8 @@
 7. A mistake in my file, or equipment that doesn't fit, stops the plan. Nothing is skipped quietly.
 8. No cable is measured from a depth that I didn't give. A device with a cable on its rear has to
    give a length or `full`.
+9. Every `slack` line has a connection below it, before the next one, or the plan stops. A
+   connection with its own slack counts.
 
 ## Other rules
 - A file with connections has to ask for its slack, even if that's `0m`. There's no default.

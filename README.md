@@ -54,7 +54,7 @@ The plan for that ends with:
 | `stock TYPE power\|data LENGTH...` | A type of cable, and the lengths that it comes in. |
 | `device NAME 2U 20kg [depth LENGTH\|full] [in RACK [at SLOT]]` | A device, which may be pinned to a rack, or to a slot for its bottom edge. Slot 1 is the lowest. It needs a `depth` if it has a cable on its rear. With `depth full`, it fits any rack, and its rear ports are at the back of that rack. |
 | `front TYPE PORT...`, `rear TYPE PORT...` | Ports of the device above, from left to right as you face them. `_` leaves an empty place. Each type of cable needs a line of its own. |
-| `slack LENGTH` | The slack for the connections below it. |
+| `slack LENGTH` | The slack for the connections below it. There has to be a `connect` line below it, before the next `slack` line or the end of the file. |
 | `connect DEVICE:PORT DEVICE:PORT [slack LENGTH]` | A cable between two ports of the same type. Two ranges are connected in pairs. |
 
 Options go in the order shown, and a name has to be declared above its first use. Lengths are in

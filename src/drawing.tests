@@ -199,10 +199,10 @@ fn color_of(source: Str, tip: Str) -> Text {
 
 // Connects one cable of each type that's used.
 fn drawn_with(types: [(Text, Kind, Bool)]) -> Text {
-  var text = "rack A 1U 9kg\ndevice panel 1U 1kg\nslack 0m\n"
+  var text = "rack A 1U 9kg\ndevice panel 1U 1kg\n"
   for (name, kind, is_used) in types {
     text.add("stock {name} {kind} 9m\nfront {name} {name}-a {name}-b\n")
-    if is_used { text.add("connect panel:{name}-a panel:{name}-b\n") }
+    if is_used { text.add("connect panel:{name}-a panel:{name}-b slack 0m\n") }
   }
 
   draw(plan.for_layout(site_file.read(text), [Spot { rack: 0, slot: 1 }]), :front)

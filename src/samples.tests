@@ -80,7 +80,6 @@ fn Writer.add_settings(edit self) {
     @site.title = "Pit 3"
   }
 
-  @change_slack()
   @add_stock("iec", :power, [
     ("20m", 20_000_000),
     ("1m", 1_000_000),
@@ -243,7 +242,7 @@ fn Writer.add_connections(edit self, cable_type: Size) {
 fn Bank.end(self, offset: Int) -> End { End { ..@first, port: @first.port + offset } }
 
 fn Writer.connect(edit self, from: Bank, to: Bank, cable_type: Size) {
-  if @rng.chance(0.1) { @change_slack() }
+  if @site.connections.is_empty() or @rng.chance(0.1) { @change_slack() }
   var line = "connect d{from.first.device}:{@range(from)} d{to.first.device}:{@range(to)}"
   slack = @option(edit line, "slack", 0, 1500) else @slack
   @write(line)

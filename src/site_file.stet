@@ -18,6 +18,7 @@ type Reader {
   taken_on_line: Map<End, Int> = Map(),
   trays: Set<Kind> = Set(),
   slack: Length? = none,
+  unused_slack_line: Int? = none,  // The last slack line, until there's a connection below it.
 }
   claim has_matching_ports(@site.devices, @site.connections)
   claim has_depths(@site.devices, @site.connections)
@@ -66,6 +67,7 @@ pub fn read(text: Str) -> Site {
     words.finish()
   }
 
+  reader.check_slack_is_used("the end of the file")
   if reader.site.racks.is_empty() { fail Omission { message: "there are no racks" } }
   if reader.site.devices.is_empty() { fail Omission { message: "there are no devices" } }
   take reader.site
@@ -84,7 +86,7 @@ fn Reader.read_statement(edit self, edit words: Words) {
     :device => @read_device(edit words)
     :front => @read_ports(edit words, :front)
     :rear => @read_ports(edit words, :rear)
-    :slack => @slack = words.length()
+    :slack => @read_slack(edit words)
     :connect => @read_connections(edit words)
   }
 }
@@ -208,6 +210,20 @@ fn Reader.is_misplaced(self, word: Str, next: Str, own_type: Str) -> Bool {
     or units.read_length(next) is not none
 }
 
+// slack LENGTH
+fn Reader.read_slack(edit self, edit words: Words) {
+  @check_slack_is_used("the next slack line")
+  @slack = words.length()
+  @unused_slack_line = words.line
+}
+
+// A slack line that applies to nothing was likely meant for the connection above it.
+fn Reader.check_slack_is_used(self, limit: Str) {
+  line = @unused_slack_line else return
+  message = "slack applies to the connections below it, and there are none before {limit}"
+  fail Mistake { line, message }
+}
+
 // connect DEVICE:PORT DEVICE:PORT [slack LENGTH]
 fn Reader.read_connections(edit self, edit words: Words) {
   starts = @read_ends(edit words)
@@ -220,6 +236,7 @@ fn Reader.read_connections(edit self, edit words: Words) {
   slack =
     requested else fail words.mistake("say how much slack to leave first, as in 'slack 300mm'")
   for i, from in starts { @connect(words, from, ends[i], slack) }
+  @unused_slack_line = none
 }
 
 fn Reader.read_ends(self, edit words: Words) -> List<End> {

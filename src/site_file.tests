@@ -295,5 +295,6 @@ test "a # in a port's name doesn't drop the rest of the line" {
   expect complaint("{ports}rear iec in#1 in#2") == "8: 'in#1' {advice}"
   expect complaint("{ports}slack 0m\nconnect switch:1 switch:2#b slack 2m")
     == "9: 'switch:2#b' {advice}"
-  expect complaint(each("#a#b", "slack 0m #a#b", "slack 0m# note on psu#1")) == "none"
+  commented = each("#a#b\nslack 0m", "slack 0m #a#b", "slack 0m# note on psu#1")
+  expect complaint("{ports}{commented}\nconnect switch:1 switch:2") == "none"
 }
