@@ -169,3 +169,59 @@ test "a rescue brings chains of short cables into reach, though other cables pul
   expect layout.obeys_rules(site, found.stacking.spots)
   expect score.of_layout(site, found.stacking.spots, :balance).shortfall == 0
 }
+
+// Two or three racks with no free slot, and up to 30 devices. It's made around a layout that works,
+// with groups that are joined by cables too short to go between racks.
+data Full { seed: u32, has_no_spare_weight: Bool, has_pins: Bool, has_long_cables: Bool }
+
+// Returns the site, and the layout that it was made around.
+fn full_site(full: Full) -> (Site, List<Spot>) {
+  var rng = random.new(full.seed), racks = "", cables = "", devices = List<(Text, Spot)>()
+  rack_count = rng.between(2, 3)
+  for rack in 0..rack_count {
+    depth = [600, 1000][rng.below(2)]
+    var top = 0, kilograms = 0, group_size = 0
+    for _ in 0..rng.between(4, 30 / rack_count) {
+      i = devices.size
+      (height, weight) = (rng.between(1, 4), rng.between(1, 40))
+      pins = [" in R{rack}", " in R{rack} at {top + 1}"]
+      pin = if full.has_pins and rng.chance(0.15) { pins[rng.below(2)] } else { "" }
+      line = "device d{i} {height}U {weight}kg depth {[400, 400, depth][rng.below(3)]}mm{pin}"
+      devices.push(("{line}\nfront dac 0..3\nrear cat6 e0..29\n", Spot { rack, slot: top + 1 }))
+      top += height
+      kilograms += weight
+
+      // It starts a group, or joins one of the three devices below it.
+      if rng.chance(0.15) { group_size = 0 }
+      if group_size > 0 {
+        below = rng.between(1, min(group_size, 3))
+        cables.add("connect d{i}:0 d{i - below}:{below}\n")
+      }
+
+      group_size += 1
+      if full.has_long_cables and i > 0 { cables.add("connect d{i}:e0 d{rng.below(i)}:e{i}\n") }
+    }
+
+    limit = if full.has_no_spare_weight { kilograms } else { 900 }
+    racks.add("rack R{rack} {top}U {limit}kg depth {depth}mm\n")
+  }
+
+  rng.shuffle(edit devices)
+  stock = "stock dac data 1m 2m\nstock cat6 data 3m 20m\n"
+  lines = devices.map(device => device.0).join("")
+  site = site_file.read("{racks}{stock}{lines}{cables.replace("\n", " slack 100mm\n")}")
+  (site, devices.map(device => device.1))
+}
+
+fn is_a_plan(site: Site, spots: [Spot]) -> Bool {
+  layout.obeys_rules(site, spots) and score.of_layout(site, spots, :balance).shortfall == 0
+}
+
+// The search gets so few moves that it can't be relied on to come across a layout that works.
+test "full racks get a plan, though their groups can't be split" (full: Full, seed: u32) {
+  set_time_limit(120s)
+  (site, known) = full_site(full)
+  expect is_a_plan(site, known)
+  options = Options { seed, moves_per_device: 200 }
+  expect is_a_plan(site, best_layout(site, Room(site), start_for(site), options))
+}
