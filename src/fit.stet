@@ -10,13 +10,18 @@ import ./units { weight_text }
 const max_placements = 2_000_000
 
 pub fn share_out(site: Site, room: Room) -> Shares {
-  check_each_device(site, room)
-  check_totals(site)
-  var packer = Packer.new(room)
   tallest_first =
     room.loose.sorted_by(device => { (-site.devices[device].height, -site.devices[device].weight) })
 
-  match packer.place_all(site, room, tallest_first) {
+  share_out_in_order(site, room, tallest_first)
+}
+
+// `order` lists the loose devices, and those that come first get the first choice of bays.
+pub fn share_out_in_order(site: Site, room: Room, order: [Size]) -> Shares {
+  check_each_device(site, room)
+  check_totals(site)
+  var packer = Packer.new(room)
+  match packer.place_all(site, room, order) {
     :placed => take packer.shares
     :impossible => fail NoFit {
       reason: "every way to share out the devices leaves a rack short of slots or overloaded",

@@ -349,3 +349,21 @@ test "a damaged file is refused or planned, and never crashes" (
   expect report.text(finished).contains("PACKING LIST: {damaged.connections.size} cable")
   for face in site.Face.all { expect drawing.draw(finished, face).ends_with("</svg>\n") }
 }
+
+test "a group that fits in no rack, or not around a fixed device, stops the plan" with scenarios {
+  with_tool(() => {
+    site = """
+      rack A 3U 50kg
+      rack B 3U 50kg
+      stock dac data 1m
+      device a 2U 1kg
+        front dac 1
+      device b {each("2U 1kg", "1U 1kg in A at 2")}
+        front dac 1
+      connect a:1 b:1 slack 0m
+      """
+    refused = run_on(site)
+    expect refused.exit_code == 1 and refused.stdout == ""
+    expect refused.stderr.contains("the search found no layout in which every cable reaches")
+  })
+}

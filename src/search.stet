@@ -1,7 +1,9 @@
 // Searches for a layout with a good score, by simulated annealing.
 import parallel
 import random
-import ./room { Room }
+import ./fit
+import ./groups { Group, Level }
+import ./room { NoFit, Room }
 import ./route { Row }
 import ./score { Favor, Score }
 import ./site { Site, Spot }
@@ -19,6 +21,11 @@ const penalties: [F64] = [1.0, 3.0, 10.0, 300.0]
 const rescues = 4
 const rescue_rounds = 3
 const overriding = 1e6
+
+// If those fail too, rounds of brief attempts each share out whole groups in another way.
+const regroup_rounds = 6
+const regroups = 4
+const regroup_brevity = 10  // They make this many times fewer moves.
 
 const final_temperature = F64(10 * millimeter)
 const sample_moves = 200
@@ -41,6 +48,12 @@ pub fn best_layout(site: Site, room: Room, start: Stacking, options: Options) ->
     }))
   }
 
+  for level in Level.all {
+    if best.score.shortfall > 0 and regroup(problem, level, moves, options.seed) is some(found) {
+      best = found
+    }
+  }
+
   // Annealing ends while it's still warm enough to leave a light device too high.
   var search = Search.new(problem, best.stacking, random.new(options.seed))
   while search.settle(problem) {}
@@ -59,9 +72,45 @@ fn rescue(problem: Problem, start: Stacking, moves: Int, rng: random.Rng) -> Can
     if search.best.score.shortfall == 0 { break }
   }
 
-  var polish = Search.new(problem, search.best.stacking, search.rng)
-  polish.cool(problem, moves, overriding, F64(meter), final_temperature)
-  take polish.best
+  polish(problem, search.best.stacking, moves, search.rng)
+}
+
+fn polish(problem: Problem, start: Stacking, moves: Int, rng: random.Rng) -> Candidate {
+  var search = Search.new(problem, start, rng)
+  search.cool(problem, moves, overriding, F64(meter), final_temperature)
+  take search.best
+}
+
+// Starts again with each group whole in one rack. Returns a layout only if every cable reaches.
+fn regroup(problem: Problem, level: Level, moves: Int, seed: u32) -> Candidate? {
+  all_groups = try groups.find(problem.site, level)
+  for round in 0..regroup_rounds {
+    attempts = parallel.filled_by(regroups, attempt => {
+      var rng = random.stream(seed, penalties.size + rescues + round * regroups + attempt)
+      rescue_groups(problem, all_groups, moves.ceil_div(regroup_brevity), edit rng)
+    })
+
+    if attempts.filter_map(found => found).min_by(found => found.score) is some(best) {
+      return polish(problem, best.stacking, moves, random.new(seed))
+    }
+  }
+
+  none
+}
+
+// The groups stay pinned throughout, or the heat of the rescue would split them again. Returns none
+// if they don't fit, or if a cable is left short.
+fn rescue_groups(
+  problem: Problem,
+  all_groups: [Group],
+  moves: Int,
+  edit rng: random.Rng,
+) -> Candidate? {
+  site = groups.pin_to_racks(problem.site, all_groups, edit rng) catch NoFit(_) { return none }
+  shares = fit.share_out(site, problem.room) catch NoFit(_) { return none }
+  start = Stacking(site, problem.room, shares)
+  found = rescue(Problem.new(site, problem.room, problem.favor), start, moves, rng)
+  if found.score.shortfall == 0 { found } else { none }
 }
 
 // What stays the same throughout a search.

@@ -1,0 +1,119 @@
+// Shares out whole groups of devices among the racks, where a group is joined by cables that are
+// too short to go between racks.
+//
+// If the racks are full, the search can seldom bring together a group that it has split, since that
+// takes many devices changing racks at once.
+import graph
+import random
+import ./fit
+import ./room { Room, may_go_in }
+import ./route { Row }
+import ./score
+import ./site { Connection, Device, Site, Spot }
+import ./units { Grams, Slots }
+
+// `merged` stands for all the members at once, so it may go in just the racks that they all can.
+pub data Group { members: List<Size>, merged: Device }
+
+// Where in their racks the ends of a cable are tried. One that can't go between racks from the top
+// never can. One that can't from the bottom may, but few devices can be high enough for that.
+pub type Level = top | bottom
+
+// Puts each device in a group, which may be of just itself. Returns none if a cable doesn't reach
+// in any racks, or if no rack could hold some group.
+pub fn find(site: Site, level: Level) -> List<Group>? {
+  row = Row(site)
+  var joined = graph.UnionFind.new()
+  for connection in site.connections {
+    pairs = racks_in_reach(site, row, connection, level)
+    if pairs.is_empty() { return none }
+    if pairs.all(((from, to)) => from == to) {
+      _ = joined.union(connection.from.device, connection.to.device)
+    }
+  }
+
+  devices = List.filled_by(site.devices.size, i => Size(i))
+  var groups = List<Group>()
+  for _, members in devices.group_by(device => joined.find(device)) {
+    groups.push(Group { members, merged: try merge(members.map(i => site.devices[i])) })
+  }
+
+  groups
+}
+
+// The pairs of racks that a connection's ends could be in. In one rack its devices are tried in the
+// same place, so a cable that doesn't reach there never will.
+fn racks_in_reach(
+  site: Site,
+  row: Row,
+  connection: Connection,
+  level: Level,
+) -> List<(Size, Size)> {
+  var pairs = List<(Size, Size)>()
+
+  // Only the two spots that are set below are read.
+  var spots = List.filled(site.devices.size, Spot { rack: 0, slot: 1 })
+  for from in spots_at(site, site.devices[connection.from.device], level) {
+    for to in spots_at(site, site.devices[connection.to.device], level) {
+      spots[connection.from.device] = from
+      spots[connection.to.device] = to
+      if score.of_connection(site, row, spots, connection).shortfall == 0 {
+        pairs.push((from.rack, to.rack))
+      }
+    }
+  }
+
+  pairs
+}
+
+// A spot in each rack that the device may go in.
+fn spots_at(site: Site, device: Device, level: Level) -> List<Spot> {
+  var spots = List<Spot>()
+  for index, rack in site.racks {
+    if device.height > rack.slots or not may_go_in(site, device, index) { continue }
+    slot = if level == :top { rack.slots - device.height + 1 } else { 1 }
+    spots.push(Spot { rack: index, slot })
+  }
+
+  spots
+}
+
+// Returns none if no rack could hold them all.
+fn merge(members: [Device]) -> Device? {
+  var merged = Device {
+    name: members[0].name,
+    height: try Slots.of(members.sum(member => Int(member.height))),
+    weight: try Grams.of(members.sum(member => Int(member.weight))),
+  }
+
+  depths = members.filter_map(member => if member.depth is :exactly(depth) { depth } else { none })
+  if depths.max() is some(deepest) { merged.depth = :exactly(deepest) }
+  for member in members {
+    rack = match member.pin {
+      :anywhere => continue
+      :in_rack(pinned) => pinned
+      :at(spot) => spot.rack
+    }
+
+    if merged.pin is :in_rack(other) and other != rack { return none }
+    merged.pin = :in_rack(rack)
+  }
+
+  merged
+}
+
+// Returns the site with each group pinned to a rack that has the slots and strength for it. Where
+// there are several ways to do that, `rng` picks one. It fails with NoFit if it finds none.
+pub fn pin_to_racks(site: Site, groups: [Group], edit rng: random.Rng) -> Site {
+  merged = Site { racks: site.racks, devices: groups.map(group => group.merged) }
+  var room = Room(merged), pinned = copy site
+  rng.shuffle(edit room.loose)
+  for bay, share in fit.share_out_in_order(merged, room, room.loose) {
+    for member in share.flat_map(group => groups[group].members) {
+      edit device = pinned.devices[member]
+      if device.pin == :anywhere { device.pin = :in_rack(room.bays[bay].rack) }
+    }
+  }
+
+  pinned
+}
