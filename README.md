@@ -119,6 +119,20 @@ of its own inside a rack that's deep enough, pins are kept to, and no rack is ov
   colors differ for up to six types of power and six of data.
 - What's saved, even by two runs at once, the options and the exit codes.
 - The search, which matches trying every layout on sites of four devices. On larger ones it may miss
-  the best layout. If the racks are full and some cables are too short to go between them, it can
-  miss every layout that works, even with under 20 devices. Then it says that it found none. Try
-  another seed, or pin the devices on those cables to a rack.
+  the best layout, or even every layout that works, as the next section says.
+
+## When the search can miss a plan
+
+Devices whose cables are too short to go between racks have to share one. If the search leaves a
+cable short, it packs such groups into the racks whole, and tries again. That's no guarantee.
+`PROGRAM=tmp/main slow/misses.py` counts the misses, on random sites that are known to have a plan.
+Their racks are all full, and some have pins or no weight to spare. Each is tried with one seed.
+
+| Sites | Missed |
+|-|-|
+| 2 or 3 racks and 12 to 30 devices, in groups whose cables can't go between racks | 0 of 1,000 |
+| The same, with 4 to 6 racks and 40 to 80 devices | 0 of 100 |
+| 2 or 3 racks and 12 to 30 devices, with cables that go between racks only from some slots, and a few that may have to | 23 of 300 |
+
+After a miss, it exits with 1 and says that it found no layout. Try another seed, or pin the devices
+on the short cables to a rack. Giving up can take ten times as long as finding a plan.
