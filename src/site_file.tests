@@ -247,13 +247,35 @@ test "a connection that couldn't be made is refused" {
     == "10: switch:2 is already connected, on line 9"
 }
 
+// An editor may start a new line at any of these.
+const line_breaks: [Str] = ["\r", "\u{b}", "\u{c}", "\u{85}", "\u{2028}", "\u{2029}"]
+
 test "a comment can't hide what an editor shows as the next line" {
-  line_break = each("\r", "\u{b}", "\u{c}", "\u{85}", "\u{2028}", "\u{2029}")
+  line_break = each(line_breaks)
   expect complaint("{ports}slack 0m # uplink{line_break}connect switch:1 switch:2")
     == "8: the comment has an unusual line break in it, which would hide what follows"
 
   // With nothing after it, nothing is lost.
   expect read("{start}# uplink{line_break} \n") == read(start)
+}
+
+const title_pieces: [Str] = ["Shaft", "2", "é", "#", " #", " ", "\t", "title", "connect a:1 b:1"]
+
+type Picks = List<u8> where it.size <= 8
+
+fn title_from(picks: Picks) -> Text {
+  picks.map(pick => title_pieces[pick % title_pieces.size]).join("")
+}
+
+test "a title is all the words on its line, and no more" (picks: Picks) {
+  title = title_from(picks)
+  found = read("{start}{ports}\ttitle {title}\nconnect switch:1 switch:2 slack 0m # uplink")
+  expect found.title == title.words().list().join(" ") and found.connections.size == 1
+}
+
+test "a title can't hide what an editor shows as the next line" (before: Picks, after: Picks) {
+  hidden = "{each(line_breaks)}connect switch:1 switch:2 slack 0m {title_from(after)}"
+  expect read("{start}{ports}title {title_from(before)}{hidden}") fails Mistake { line: 8, .. }
 }
 
 test "a row's measurements are read and checked" {
