@@ -29,11 +29,13 @@
    give a length or `full`.
 9. Every `slack` line has a connection below it, before the next one, or the plan stops. A
    connection with its own slack counts.
+10. A title can't hide a connection.
 
 ## Other rules
 - A file with connections has to ask for its slack, even if that's `0m`. There's no default.
 - Lines end with LF or CR LF. A comment that goes on past any other line break, such as a lone CR,
-  is a mistake, since it could hide a connection.
+  is a mistake, since it could hide a connection. So is a title with such a break in it.
+- A title's words are printed with one space between them.
 - A port takes one cable. Names are case-sensitive, and have no spaces, colons or `#`.
 - On a line of ports, two words that read as an option, a statement or another cable type's ports,
   such as `depth 300mm`, `in A` or `om4 sfp`, are a mistake. Ports may still have those names, if

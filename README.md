@@ -48,7 +48,7 @@ The plan for that ends with:
 
 | Line | Meaning |
 |-|-|
-| `title TEXT` | A heading for the plan and the drawings. |
+| `title TEXT` | A heading for the plan and the drawings. It runs to the end of its line, and may have a `#` in it. |
 | `rack NAME 42U 600kg [width 600mm] [depth 1000mm] [gap 0mm] [power left]` | A rack, with its slots and weight limit. Racks stand from left to right, and `gap` is the space before this one. Power takes the `left` or `right` channel, as seen from the front, and data takes the other. The defaults are shown. |
 | `tray power 300mm`, `tray data 600mm` | How far a tray is above the top slot of the tallest rack. The defaults are shown. |
 | `stock TYPE power\|data LENGTH...` | A type of cable, and the lengths that it comes in. |
@@ -58,8 +58,8 @@ The plan for that ends with:
 | `connect DEVICE:PORT DEVICE:PORT [slack LENGTH]` | A cable between two ports of the same type. Two ranges are connected in pairs. |
 
 Options go in the order shown, and a name has to be declared above its first use. Lengths are in
-`mm`, `cm`, `m` or `ft`. `eth1..4` is a range of ports. `#` starts a comment, even in a title, and
-is refused in the middle of a word.
+`mm`, `cm`, `m` or `ft`. `eth1..4` is a range of ports. Except in a title, `#` starts a comment,
+and is refused in the middle of a word.
 
 ## How a route is measured
 

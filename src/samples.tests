@@ -76,8 +76,8 @@ fn Writer.option(edit self, edit line: Text, name: Str, low: Int, high: Int) -> 
 
 fn Writer.add_settings(edit self) {
   if @rng.chance(0.5) {
-    @write("title Pit 3")
-    @site.title = "Pit 3"
+    @site.title = @one_of(["Pit 3", "Shaft #2, level#4"])
+    @text.add("title {@site.title}\n")
   }
 
   @add_stock("iec", :power, [

@@ -61,7 +61,7 @@ pub fn read(text: Str) -> Site {
 
   var reader = Reader {}
   for index, line in text.trim_prefix("\u{feff}").lines() {
-    var words = Words(index + 1, line)
+    var words = split_line(index + 1, line)
     if words.is_done() { continue }
     reader.read_statement(edit words)
     words.finish()
@@ -71,6 +71,12 @@ pub fn read(text: Str) -> Site {
   if reader.site.racks.is_empty() { fail Omission { message: "there are no racks" } }
   if reader.site.devices.is_empty() { fail Omission { message: "there are no devices" } }
   take reader.site
+}
+
+// Any line but a title may end with a comment.
+fn split_line(number: Int, line: Str) -> Words {
+  is_title = line.words().first() == Statement.title.name
+  if is_title { Words.whole(number, line) } else { Words.before_comment(number, line) }
 }
 
 fn Reader.read_statement(edit self, edit words: Words) {

@@ -10,8 +10,8 @@ fn complaint(lines: Str) -> Text {
 
 test "racks and devices are read with their options" {
   found = read("""
-    title  Pit 3   # a comment
-    rack A 42U 600kg
+    title  Pit 3
+    rack A 42U 600kg   # a comment
     rack B 24U 250.5kg depth 60cm
 
     device ups 3U 45kg depth 500mm in B at 2
@@ -87,8 +87,8 @@ test "an option is refused on any line but its own" (seed: u32, pick: u16) {
   expect read(lines.join("\n")) fails Mistake { line, .. } and line == index + 1
 }
 
-test "a # in the middle of any word is refused" (seed: u32, pick: u16) {
-  text = "title Shaft No2\n{statements(seed).join("\n")}"
+test "a # in the middle of any word but a title's is refused" (seed: u32, pick: u16) {
+  text = "title S\n{statements(seed).join("\n")}"
   middles = List
     .filled_by(text.size - 1, i => i + 1)
     .filter(i => { not text[i - 1].is_space() and not text[i].is_space() })

@@ -9,14 +9,20 @@ pub data Mistake { line: Int, message: Text }
 
 pub type Words { pub readonly line: Int, words: List<Str>, taken: Size = 0 }
 
-// A # starts a comment, which runs to the end of the line.
-pub fn Words.new(line: Int, text: Str) -> Words {
-  (content, comment) = text.cut('#')
-  words = Words { line, words: content.words().list() }
-  if content.chars.any(c => c != '\t' and c.is_unsafe_to_print()) {
+// Reads the whole line, with # as an ordinary character.
+pub fn Words.whole(line: Int, text: Str) -> Words {
+  words = Words { line, words: text.words().list() }
+  if text.chars.any(c => c != '\t' and c.is_unsafe_to_print()) {
     fail words.mistake("the line has a control character in it")
   }
 
+  words
+}
+
+// A # starts a comment, which runs to the end of the line.
+pub fn Words.before_comment(line: Int, text: Str) -> Words {
+  (content, comment) = text.cut('#')
+  words = Words.whole(line, content)
   if hides_a_line(comment else "") {
     fail words.mistake("the comment has an unusual line break in it, which would hide what follows")
   }
