@@ -2,20 +2,8 @@
 
 ## Open questions about the spec
 - **Should a rack have to give its depth too?** Rule 8 is taken to be about devices, since the
-  owner's own cases leave a rack's depth out. So for now a rack with none is 1000mm deep, and if it's
-  really deeper, its cables can be planned too short.
-- **How much cable is a low center of weight worth?** The spec asks for both and doesn't rank them.
-  For now, raising 2 kg by a meter counts the same as a meter more of cable.
-  `--favor weight` makes that 0.2 kg, and `--favor cables` 20 kg.
-- **What if no stock length is long enough?** For now there is no plan at all, since a packing list
-  with a cable left off it is the mistake that this program is meant to prevent.
-- **Do cables that leave the racks count,** such as the mains feed or an uplink to the pit? For now
-  only connections between listed devices do.
-- **Do channels and trays fill up?** The spec gives them no capacity, so for now they have none.
-- **How far apart do power and data have to be?** The spec only asks for separate side channels. So
-  for now one rack's data channel may be right beside the next rack's power channel, as it is by
-  default. The two trays may be given the same height, which puts them in the same place, though
-  the drawings still show two.
+  owner's own cases leave a rack's depth out. So for now a rack with none is 1000mm deep, and if
+  it's really deeper, its cables can be planned too short.
 
 ## Rules that must always hold
 1. Every device gets whole slots inside one rack, and no two devices share a slot.
@@ -32,6 +20,12 @@
 10. A title can't hide a connection.
 
 ## Other rules
+- Raising 2 kg by a meter counts the same as a meter more of cable. `--favor weight` makes that
+  0.2 kg, and `--favor cables` 20 kg.
+- If a cable can't reach with any stock length, there is no plan at all.
+- Channels and trays have no capacity.
+- Power and data need separate channels, but no least distance. One rack's data channel may be right
+  beside the next rack's power channel, as it is by default.
 - A file with connections has to ask for its slack, even if that's `0m`. There's no default.
 - Lines end with LF or CR LF. A comment that goes on past any other line break, such as a lone CR,
   is a mistake, since it could hide a connection. So is a title with such a break in it.
@@ -39,7 +33,7 @@
 - A port takes one cable. Names are case-sensitive, and have no spaces, colons or `#`.
 - On a line of ports, two words that read as an option, a statement or another cable type's ports,
   such as `depth 300mm`, `in A` or `om4 sfp`, are a mistake. Ports may still have those names, if
-  they're on separate lines. A misspelled or undeclared type there is taken for a port's name.
+  they're on separate lines.
 - Cables are labeled P1, P2… for power and D1, D2… for data, in the order of the file, so a new
   layout doesn't change them.
 - The search may leave empty slots between devices, if that shortens cables.

@@ -61,6 +61,10 @@ Options go in the order shown, and a name has to be declared above its first use
 `mm`, `cm`, `m` or `ft`. `eth1..4` is a range of ports. Except in a title, `#` starts a comment,
 and is refused in the middle of a word.
 
+**Check the spelling of types on lines of ports.** A misspelled or undeclared type after the first
+reads as a port. `front cat6 1..4 om44 sfp` makes two more cat6 ports, named `om44` and `sfp`, so a
+fiber link there would be packed as copper.
+
 ## How a route is measured
 
 A cable goes sideways from its port to the channel for its kind, and along that to its other end,
@@ -75,6 +79,8 @@ slack has to cover bends, plugs and any error in these assumptions:
   mounted on the rear rails.
 - A channel is midway between the edge of a 19-inch device and the side of the rack.
 - The racks' fronts and bottom slots line up, and the trays run over the middle of the shallowest.
+- The two trays may be at one height, hanging side by side. Both are still measured over that same
+  middle, so the slack has to cover the offset.
 
 Only the connections in the file are packed, so add mains feeds, outside lines and spares yourself.
 The plan's LEFT UNPLUGGED section lists ports that you may have forgotten to connect.
@@ -111,7 +117,8 @@ of its own inside a rack that's deep enough, pins are kept to, and no rack is ov
 **Only tested:**
 - Reading the file, and refusing its mistakes. Random sites are written out as files, and each has
   to read back the same. They have ranges, empty places, pins, slack on single connections, and
-  racks with no slot or weight to spare.
+  racks with no slot or weight to spare. Other random files check that each `slack` line needs a
+  connection below it, and that a title is read whole and can't hide a connection.
 - The printed text, against an independent model that starts from those sites as they were written.
 - The drawings, by reading the SVG back: each device is in its slots, each label sits on its own
   port, and each cable keeps to channels and trays of its kind. The sizes of text are estimated,
