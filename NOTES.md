@@ -1,9 +1,9 @@
 # Notes
 
 ## Open questions about the spec
-- **Should a rack have to give its depth too?** Rule 8 is taken to be about devices, since the
-  owner's own cases leave a rack's depth out. So for now a rack with none is 1000mm deep, and if
-  it's really deeper, its cables can be planned too short.
+- **Should `spare cat6 10%` at the end of a line of cat6 ports be refused?** It may be two lines
+  that were joined by mistake, and then no spares are packed. But it has always read as three more
+  ports, named `spare`, `cat6` and `10%`, so by rule 13 it still does.
 
 ## Rules that must always hold
 1. Every device gets whole slots inside one rack, and no two devices share a slot.
@@ -14,10 +14,15 @@
 6. Both ends of every cable are labeled in the drawings, as they are in the list of runs.
 7. A mistake in my file, or equipment that doesn't fit, stops the plan. Nothing is skipped quietly.
 8. No cable is measured from a depth that I didn't give. A device with a cable on its rear has to
-   give a length or `full`.
+   give a length or `full`. This is about devices, and a rack keeps its default depth.
 9. Every `slack` line has a connection below it, before the next one, or the plan stops. A
    connection with its own slack counts.
 10. A title can't hide a connection.
+11. An outside cable covers its whole way to the place, plus my slack.
+12. Every cable of a type with spares has a spare of its own length, and spares never change the
+    layout or any run.
+13. A file that worked before there were outside places and spares prints the same plan, even with
+    ports named `outside` or `spare`.
 
 ## Other rules
 - Raising 2 kg by a meter counts the same as a meter more of cable. `--favor weight` makes that
@@ -33,7 +38,7 @@
 - A port takes one cable. Names are case-sensitive, and have no spaces, colons or `#`.
 - On a line of ports, two words that read as an option, a statement or another cable type's ports,
   such as `depth 300mm`, `in A` or `om4 sfp`, are a mistake. Ports may still have those names, if
-  they're on separate lines.
+  they're on separate lines. `outside` and `spare` don't count as statements here.
 - Cables are labeled P1, P2… for power and D1, D2… for data, in the order of the file, so a new
   layout doesn't change them.
 - The search may leave empty slots between devices, if that shortens cables.
@@ -41,9 +46,20 @@
 - Routes are measured in whole micrometers, and stock is chosen by that length. Printed routes and
   slack are rounded up to the millimeter.
 - LEFT UNPLUGGED has every free power port, and the data ports of a device that has none connected.
-  It doesn't change the exit code.
+  After the devices, it has every free port of each outside place, in the order of the file. It
+  doesn't change the exit code.
+- Devices and outside places share one set of names. A connection can't have both ends outside. A
+  `front` or `rear` line can't follow an `outside` line without a `device` line between them.
+- In the list of runs, an outside end is at `outside left` or `outside right`. Via has the one
+  channel and the tray, in order from From to To.
+- A packing line's quantity includes its spares, and so does the heading's. Both say how many are
+  spare, if any are. Spares have no labels, and aren't drawn.
 - A view shows the cables that have an end on its face. It isn't to scale. On a crowded device,
   the leads from the ports to the channel merge into a bundle.
+- An outside cable is drawn in the view of its device's port. Its place is beyond its end of the
+  row, mirrored in the rear, and shows just the ports whose cables are in that view.
+- If a label has no room for its far end, the device's name is shortened first. A port's name that
+  still doesn't fit loses its start.
 - Each cable type in use has its own color, the same in both views. After six types of power, or six
   of data, the colors repeat.
 - Saving removes the three old files first, and runs that save to one folder take turns, so a folder
