@@ -1,5 +1,6 @@
 // Draws the cables, the labels on their ends, and the key to their colors.
 import markup
+import unicode
 import ./plan { Plan }
 import ./report
 import ./sheet { Sheet }
@@ -53,7 +54,7 @@ fn tag(place: Rect, label: Str, far_end: Str) -> List<Html> {
   label_width = svg.text_width(label, label_size)
   if place.width() >= roomy_place {
     area = sheet.socket(place, max(label_width, svg.text_width(far_end, small_size)) + 12)
-    destination = svg.shorten(far_end, small_size, area.width() - 2)
+    destination = shorten_end(far_end, svg.columns_in(area.width() - 2, small_size))
     return [
       svg.rect("tag", area),
       svg.text("pale bold middle", Point { x, y: y - 2 }, label_size, label),
@@ -76,6 +77,15 @@ fn tag(place: Rect, label: Str, far_end: Str) -> List<Html> {
     svg.rect("tag", sheet.socket(place, 26)),
     svg.upright_text("pale bold middle", Point { x: x + 4, y }, size, label),
   ]
+}
+
+// Shortens DEVICE:PORT. The device's name gives way first, and then the start of the port's, since
+// its end has the number.
+fn shorten_end(end_name: Str, columns: Int) -> Text {
+  (device, some(port)) = end_name.cut(':') else panic("an end's name has a colon")
+  room = columns - unicode.display_width(":{port}")
+  if room < 1 { return unicode.truncate_start(port, columns) }
+  "{unicode.truncate(device, room)}:{port}"
 }
 
 // Returns the key, which is one row at height `y`, and its width.

@@ -63,6 +63,30 @@ test "a label says where its cable goes if there's room, and stands upright if i
   expect draw(crowded, :front).contains("<title>D1: switch:7 to server:eth, cat6 9m</title>")
 }
 
+test "a label with too little room shortens its far end's device before its port" {
+  (device, port, shown) = each(
+    ("storage", "psu1", "storage:psu1"),
+    ("dispatch", "psu1", "dispat…:psu1"),
+    ("historian", "psu2", "histor…:psu2"),
+    ("历史数据库", "psu2", "历史数…:psu2"),
+    ("historian", "psu-left-2", "…:psu-left-2"),
+    ("historian", "psu-right-2", "psu-right-2"),
+    ("historian", "power-supply-2", "…er-supply-2"),
+  )
+
+  site = site_file.read("""
+    rack A 2U 50kg
+    stock iec power 9m
+    device pdu 1U 4kg
+      front iec in 1..8
+    device {device} 1U 9kg depth full
+      rear iec {port}
+    connect pdu:5 {device}:{port} slack 0m
+    """)
+  tight = plan.for_layout(site, [Spot { rack: 0, slot: 2 }, Spot { rack: 0, slot: 1 }])
+  expect draw(tight, :front).contains(">{shown}</text>")
+}
+
 // The tests from here on look only at the SVG, and at the site as it was written.
 
 test "each device is drawn in its rack and slots, with its ports in their places" (
