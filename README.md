@@ -52,6 +52,7 @@ The plan for that ends with:
 | `rack NAME 42U 600kg [width 600mm] [depth 1000mm] [gap 0mm] [power left]` | A rack, with its slots and weight limit. Racks stand from left to right, and `gap` is the space before this one. Power takes the `left` or `right` channel, as seen from the front, and data takes the other. The defaults are shown. |
 | `tray power 300mm`, `tray data 600mm` | How far a tray is above the top slot of the tallest rack. The defaults are shown. |
 | `stock TYPE power\|data LENGTH...` | A type of cable, and the lengths that it comes in. |
+| `spare TYPE 10%` | Adds that share to each of the type's lines on the packing list, rounded up for each line. So 10 cables get one spare, and 11 get two. It's a whole number from 1 to 100, given once for a type. |
 | `device NAME 2U 20kg [depth LENGTH\|full] [in RACK [at SLOT]]` | A device, which may be pinned to a rack, or to a slot for its bottom edge. Slot 1 is the lowest. It needs a `depth` if it has a cable on its rear. With `depth full`, it fits any rack, and its rear ports are at the back of that rack. |
 | `front TYPE PORT...`, `rear TYPE PORT...` | Ports of the device above, from left to right as you face them. `_` leaves an empty place. Each type of cable needs a line of its own. |
 | `slack LENGTH` | The slack for the connections below it. There has to be a `connect` line below it, before the next `slack` line or the end of the file. |

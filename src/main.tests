@@ -1,5 +1,6 @@
 // These tests run the real main on a simulated machine.
 import server/scenarios { CommandResult, read_file, run_command, write_file }
+import ./packing
 import ./samples
 
 fn with_tool(scene: fn()) { scenarios.run(main, autostart: false, scene) }
@@ -91,6 +92,44 @@ test "the packing list counts each stock cable, and says which runs take it" wit
 
       """)
   })
+}
+
+test "spares are rounded up for each line, and have a column of their own" with scenarios {
+  with_tool(() => {
+    more = """
+      device panel 1U 1kg in A at 4
+        front cat6 1..48
+      connect panel:1..23 panel:25..47
+      connect panel:24 panel:48 slack 4m
+      spare cat6 50%
+      """
+    expect run_on("{two_racks}\n{more}").stdout.ends_with("""
+      PACKING LIST: 39 cables (13 spare)
+        [ ]   1 x  iec   3ft            P1
+        [ ]  30 x  cat6   1m  10 spare  D5 D6 D7 D8 D9 D10 D11 D12 D13 D14 D15 D16 D17 D18 D19 D20
+                                        D21 D22 D23 D24
+        [ ]   5 x  cat6   3m   2 spare  D2 D3 D4
+        [ ]   3 x  cat6   5m   1 spare  D1 D25
+
+      """)
+  })
+}
+
+test "a type with no cables gets no spares" with scenarios {
+  with_tool(() => {
+    expect run_on("{two_racks}\nstock om4 data 2m\nspare om4 100%") == run_on(two_racks)
+  })
+}
+
+test "spares change nothing but the packing list" (seed: u32, face: site.Face) {
+  lines = samples.generate(seed).text.lines().filter(line => not line.trim().starts_with("spare"))
+  (without, with_spares) = ("", "\nspare iec 100%\nspare cat6 10%\nspare om4 1%")
+  plans = [without, with_spares].map(spares => {
+    plan.make(site_file.read("{lines.join("\n")}{spares}"), search.Options { moves_per_device: 20 })
+  })
+
+  expect report.text(plans[0]).cut_text("PACKING").0 == report.text(plans[1]).cut_text("PACKING").0
+  expect drawing.draw(plans[0], face) == drawing.draw(plans[1], face)
 }
 
 test "ports that may have been forgotten are pointed out" with scenarios {
@@ -380,6 +419,8 @@ const odd_words: [Str] = [
   "power",
   "data",
   "iec",
+  "spare",
+  "100%",
   "é\u{fffe}<",
 ]
 
@@ -394,7 +435,8 @@ test "a damaged file is refused or planned, and never crashes" (
 
   damaged = site_file.read(pieces.join(" ")) catch _ { return }
   finished = plan.make(damaged, search.Options { moves_per_device: 20 }) catch _ { return }
-  expect report.text(finished).contains("PACKING LIST: {damaged.connections.size} cable")
+  spares = packing.list(damaged.cable_types, finished.runs).sum(line => line.spares)
+  expect report.text(finished).contains("PACKING LIST: {damaged.connections.size + spares} cable")
   for face in site.Face.all { expect drawing.draw(finished, face).ends_with("</svg>\n") }
 }
 

@@ -2,8 +2,10 @@
 import ./cabling { Run }
 import ./site { CableType }
 
-// The runs that take one stock cable, by their labels.
-pub data Line { cable_type: Size, stock: Size, labels: List<Text> }
+// The runs that take one stock cable, by their labels, and how many more to take as spares.
+pub data Line { cable_type: Size, stock: Size, labels: List<Text>, spares: Int }
+
+pub fn Line.quantity(self) -> Int { @labels.size + @spares }
 
 fn takes(run: Run, cable_type: Size, stock: Size) -> Bool {
   run.connection.cable_type == cable_type and run.stock == stock
@@ -34,6 +36,18 @@ pub fn list(cable_types: [CableType], runs: [Run]) -> List<Line> {
     }
   }
 
+  // A line's spares are its type's share of its runs, rounded up.
+  claim every line in result { has_right_spares(line, cable_types) }
+
+  // So a cable has a spare of its own length just if its type has spares.
+  claim every run in runs {
+    every line in result {
+      if is_for(line, run) {
+        (line.spares >= 1) == (cable_types[run.connection.cable_type].spare_share > 0)
+      }
+    }
+  }
+
   var lines = List<Line>()
   for cable_type in 0..cable_types.size {
     for stock in 0..cable_types[cable_type].stock.size {
@@ -45,10 +59,12 @@ pub fn list(cable_types: [CableType], runs: [Run]) -> List<Line> {
         (line.cable_type, line.stock) < (cable_type, stock)
           and has_right_quantity(line, runs)
           and has_own_labels(line, runs)
+          and has_right_spares(line, cable_types)
       }
 
       labels = runs.filter(run => takes(run, cable_type, stock)).map(run => run.label)
-      if not labels.is_empty() { lines.push(Line { cable_type, stock, labels }) }
+      spares = (labels.size * cable_types[cable_type].spare_share).ceil_div(100)
+      if not labels.is_empty() { lines.push(Line { cable_type, stock, labels, spares }) }
     }
   }
 
@@ -69,6 +85,12 @@ spec fn has_right_quantity(line: Line, runs: [Run]) -> Bool {
 
 spec fn has_own_labels(line: Line, runs: [Run]) -> Bool {
   line.labels == runs.filter(run => is_for(line, run)).map(run => run.label)
+}
+
+spec fn has_right_spares(line: Line, cable_types: [CableType]) -> Bool {
+  if line.cable_type >= cable_types.size { return false }
+  hundredths = line.labels.size * cable_types[line.cable_type].spare_share
+  100 * (line.spares - 1) < hundredths <= 100 * line.spares
 }
 
 spec fn is_before(a: Line, b: Line) -> Bool {

@@ -121,15 +121,27 @@ fn add_wrapped(edit rows: List<List<Text>>, cells: List<Text>, words: [Text]) {
 }
 
 fn packing_section(plan: Plan) -> Text {
+  lines = packing.list(plan.site.cable_types, plan.runs)
+  spares = lines.sum(line => line.spares)
   var rows = List<List<Text>>()
-  for line in packing.list(plan.site.cable_types, plan.runs) {
+  for line in lines {
     cable_type = plan.site.cable_types[line.cable_type]
     length = cable_type.stock[line.stock].label
-    add_wrapped(edit rows, ["[ ]", "{line.labels.size} x", cable_type.name, length], line.labels)
+    var cells: List<Text> = ["[ ]", "{line.quantity()} x", cable_type.name, length]
+    if spares > 0 {
+      cells.push(if line.spares > 0 { "{line.spares} spare" } else { "" })
+    }
+
+    add_wrapped(edit rows, cells, line.labels)
   }
 
-  heading = "PACKING LIST: {plan.runs.size.with_noun("cable", "cables")}"
-  section(heading, rows, [:left, :right, :left, :right])
+  var heading = "PACKING LIST: {(plan.runs.size + spares).with_noun("cable", "cables")}"
+  if spares == 0 {
+    return section(heading, rows, [:left, :right, :left, :right])
+  }
+
+  heading.add(" ({spares.with_commas()} spare)")
+  section(heading, rows, [:left, :right, :left, :right, :right])
 }
 
 pub fn out_of_reach(site: Site, problem: OutOfReach) -> Text {

@@ -135,15 +135,26 @@ test "the printed plan keeps every rule" (seed: u32) {
     }
   }
 
-  // Each entry is "[ ] COUNT x TYPE LENGTH LABEL...", and may go on for several rows.
-  var packed = List<Text>()
-  words = rows_under(printed, "PACKING LIST: {site.connections.size} cable").flat_map(row => row)
+  // Each entry is "[ ] COUNT x TYPE LENGTH [COUNT spare] LABEL...", and may go on for several rows.
+  var packed = List<Text>(), all_spares = 0
+  words = rows_under(printed, "PACKING LIST: ").flat_map(row => row)
   for entry in words.split_where(word => word == "[") {
     if entry.is_empty() { continue }
-    expect number(entry[1]) == entry.size - 5
-    for label in entry[5..] { packed.push("{label} {entry[3]} {entry[4]}") }
+    labels = entry[if entry.has("spare") { 7 } else { 5 }..]
+    share = site.cable_types.first_where(cable_type => cable_type.name == entry[3])?.spare_share
+      else panic("there's no such type")
+    var spares = 0
+    while 100 * spares < share * labels.size { spares += 1 }
+    expect entry[5..entry.size - labels.size].join(" ")
+      == if share > 0 { "{spares} spare" } else { "" }
+    expect number(entry[1]) == labels.size + spares
+    all_spares += spares
+    for label in labels { packed.push("{label} {entry[3]} {entry[4]}") }
   }
 
+  total = (site.connections.size + all_spares).with_noun("cable", "cables")
+  note = if all_spares > 0 { " ({all_spares} spare)" } else { "" }
+  expect printed.contains("PACKING LIST: {total}{note}\n")
   expect packed.sorted() == needed.sorted()
   expect Set.of(packed.map(cable => cable.cut(' ').0)).size == packed.size
 }

@@ -16,7 +16,11 @@ pub fn generate(seed: u32) -> Sample {
   var writer = Writer { rng: random.new(seed) }
   writer.add_settings()
   for device in writer.add_racks() { writer.add_device(device) }
-  for cable_type in 0..writer.site.cable_types.size { writer.add_connections(cable_type) }
+  for cable_type in 0..writer.site.cable_types.size {
+    writer.add_connections(cable_type)
+    if writer.rng.chance(0.3) { writer.add_spares(cable_type) }
+  }
+
   Sample { text: writer.text, site: writer.site }
 }
 
@@ -112,6 +116,12 @@ fn Writer.add_stock(edit self, name: Str, kind: Kind, lengths: [(Str, Int)]) {
   stock = lengths.map(((label, length)) => Stock { length, label })
   @write("stock {name} {kind} {stock.map(item => item.label).join(" ")}")
   @site.cable_types.push(CableType { name, kind, stock: stock.sorted_by(item => item.length) })
+}
+
+fn Writer.add_spares(edit self, index: Size) {
+  share = [1, 10, 50, 100, @rng.between(1, 100)][@rng.below(5)]
+  @write("spare {@site.cable_types[index].name} {share}%")
+  @site.cable_types[index].spare_share = share
 }
 
 // Each rack is made to hold some devices, often with little or nothing to spare, so the limits
@@ -261,6 +271,7 @@ test "the samples have ranges, empty places, pins, their own slack and limits th
     ("rear", ".."),
     ("device", " at "),
     ("device", " depth full"),
+    ("spare", "%"),
   ] {
     expect lines.count(line => line.starts_with(start) and line.contains(part)) >= 10
   }

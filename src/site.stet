@@ -60,7 +60,10 @@ pub data Port { name: Text, cable_type: Size, face: Face, place: Size }
 
 pub type Kind = power | data
 
-pub data CableType { name: Text, kind: Kind, stock: List<Stock> }
+pub type Percent = Int where 0 <= it <= 100
+
+// `spare_share` is 0 for a type with no spares. Only the packing list goes by it.
+pub data CableType { name: Text, kind: Kind, stock: List<Stock>, spare_share: Percent = 0 }
 
 // A length that can be bought. Its label is as the technician wrote it, such as 7ft.
 pub data Stock { length: Length, label: Text }

@@ -1,11 +1,12 @@
 // Reads a site file, which README.md describes. A name has to be declared above its first use.
 import ./site {
-  CableType, Connection, Depth, Device, End, Face, Kind, Pin, Port, Rack, Side, Site, Spot, Stock,
+  CableType, Connection, Depth, Device, End, Face, Kind, Percent, Pin, Port, Rack, Side, Site, Spot,
+  Stock,
 }
 import ./units { Length }
 import ./words { Mistake, Words }
 
-type Statement = title | rack | tray | stock | device | front | rear | slack | connect
+type Statement = title | rack | tray | stock | spare | device | front | rear | slack | connect
 
 // The site so far, with what's needed to check the lines that follow.
 type Reader {
@@ -89,6 +90,7 @@ fn Reader.read_statement(edit self, edit words: Words) {
     :rack => @read_rack(edit words)
     :tray => @read_tray(edit words)
     :stock => @read_stock(edit words)
+    :spare => @read_spare(edit words)
     :device => @read_device(edit words)
     :front => @read_ports(edit words, :front)
     :rear => @read_ports(edit words, :rear)
@@ -176,6 +178,22 @@ fn Reader.read_stock(edit self, edit words: Words) {
   @site.cable_types.push(CableType { name, kind, stock: stock.sorted_by(item => item.length) })
 }
 
+// spare CABLE_TYPE SHARE
+fn Reader.read_spare(edit self, edit words: Words) {
+  name = words.name()
+  edit cable_type = @site.cable_types[look_up(words, @cable_types, "cable type", name)]
+  if cable_type.spare_share > 0 {
+    fail words.mistake("there's already a spare line for {name}")
+  }
+
+  cable_type.spare_share = words.value("a whole share from 1% to 100%", read_share)
+}
+
+fn read_share(word: Str) -> Percent? {
+  share = try Percent.of(try (try word.strip_suffix("%")).parse_digits(10))
+  if share > 0 { share } else { none }
+}
+
 // front|rear CABLE_TYPE PORT...
 fn Reader.read_ports(edit self, edit words: Words, face: Face) {
   if @site.devices.is_empty() { fail words.mistake("ports go below their device's line") }
@@ -209,7 +227,8 @@ fn Reader.read_ports(edit self, edit words: Words, face: Face) {
 // A port may have any name, so an option, a statement or a second cable type would pass for more
 // ports. This tells whether two words in a row on a line of ports read as the start of one.
 fn Reader.is_misplaced(self, word: Str, next: Str, own_type: Str) -> Bool {
-  Statement.from_name(word) is not none
+  // Files that are older than the spare statement may have ports of that name anywhere.
+  (Statement.from_name(word) is some(statement) and statement is not :spare)
     or word is "depth" | "at"
     or (word == "in" and @racks.has(next))
     or (word != own_type and @cable_types.has(word))

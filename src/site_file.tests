@@ -64,6 +64,10 @@ test "two statements on one line are refused" (seed: u32, pick: u16) {
     return
   }
 
+  // This one reads as three more ports, as it did before there were spares.
+  first = lines[index].words().list()
+  if first[0] is "front" | "rear" and next.starts_with("spare {first[1]} ") { return }
+
   lines[index].add(" {next}")
   expect read(lines.join("\n")) fails Mistake { line, .. } and line == index + 1
 }
@@ -319,4 +323,27 @@ test "a # in a port's name doesn't drop the rest of the line" {
     == "9: 'switch:2#b' {advice}"
   commented = each("#a#b\nslack 0m", "slack 0m #a#b", "slack 0m# note on psu#1")
   expect complaint("{ports}{commented}\nconnect switch:1 switch:2") == "none"
+}
+
+test "a type's spares are a whole share, given once below its stock" {
+  share = each(1, 10, 100)
+  expect read("{start}{ports}spare iec {share}%").cable_types.map(found => found.spare_share)
+    == [0, share]
+  expect complaint("spare iec 10%\n{ports}") == "3: no cable type named 'iec' is listed above"
+  expect complaint("{ports}spare iec 10%\nspare cat6 10%\nspare iec {share}%")
+    == "10: there's already a spare line for iec"
+}
+
+test "any other share is refused" {
+  share =
+    each("0%", "101%", "10", "%", "-5%", "+5%", "2.5%", "10.0%", "10%%", "99999999999999999999%")
+  expect complaint("{ports}spare iec {share}")
+    == "8: expected a whole share from 1% to 100%, but found '{share}'"
+}
+
+test "ports that are named like the newer statements are still ports" {
+  names = each("spare a", "a spare b", "spare cat6 10%")
+  found = read("{start}{ports}rear cat6 {names}")
+  expect found.devices[1].ports[5..].map(port => port.name).join(" ") == names
+  expect found.cable_types.all(cable_type => cable_type.spare_share == 0)
 }
