@@ -156,6 +156,25 @@ test "ports that may have been forgotten are pointed out" with scenarios {
   })
 }
 
+test "free outside ports are pointed out after the devices', in the file's order" with scenarios {
+  with_tool(() => {
+    more = """
+      outside telco right 3m cat6 line1..2
+      outside mains left 2m iec 1
+      device pdu 1U 2kg
+        rear iec in
+      """
+    expect run_on("{two_racks}\n{more}").stdout.contains("""
+      LEFT UNPLUGGED
+        pdu    power  in
+        telco  data   line1 line2
+        mains  power  1
+
+      PACKING
+      """)
+  })
+}
+
 test "a cable that can't reach stops the plan" with scenarios {
   with_tool(() => {
     message = """

@@ -93,7 +93,7 @@ fn channel_name(site: Site, channel: Channel) -> Text {
 }
 
 // A connection that's missing from the site file is a forgotten cable too. So this lists every free
-// power port, and the data ports of any device that has none connected.
+// power port, the data ports of any device that has none connected, and every free outside port.
 fn unplugged_rows(site: Site) -> List<List<Text>> {
   plugged = Set.of(site.connections.flat_map(connection => [connection.from, connection.to]))
   var rows = List<List<Text>>()
@@ -105,6 +105,11 @@ fn unplugged_rows(site: Site) -> List<List<Text>> {
       if free.is_empty() or (kind == :data and free.size < ports.size) { continue }
       add_wrapped(edit rows, [device.name, kind.name], free.map(end => site.port(end).name))
     }
+  }
+
+  for place in site.outside_places {
+    kind = site.cable_types[place.cable_type].kind
+    if not place.ports.is_empty() { add_wrapped(edit rows, [place.name, kind.name], place.ports) }
   }
 
   rows

@@ -1,4 +1,5 @@
-// What the technician describes: the racks, the devices to put in them, and their connections.
+// What the technician describes: the racks, the devices to put in them, the places beyond them, and
+// their connections.
 //
 // Records refer to each other by their positions in the Site's lists.
 import ./units { Grams, Length, Slots, millimeter }
@@ -13,6 +14,7 @@ pub data Site {
   title: Text = "",
   racks: List<Rack> = [],
   devices: List<Device> = [],
+  outside_places: List<OutsidePlace> = [],
   cable_types: List<CableType> = [],
   connections: List<Connection> = [],
   power_tray: Length = 300 * millimeter,  // How far each tray is above the highest slot in the row.
@@ -29,7 +31,7 @@ pub data Rack {
   power_side: Side = :left,
 }
 
-// A side of a rack, as seen from the front.
+// A side of a rack or an end of the row, as seen from the front.
 pub type Side = left | right
 
 pub data Device {
@@ -57,6 +59,15 @@ pub type Face = front | rear
 
 // `place` counts from 0 at the left, as seen by someone looking at that face.
 pub data Port { name: Text, cable_type: Size, face: Face, place: Size }
+
+// Somewhere beyond the racks, such as a wall socket. It's `distance` past one end of the tray.
+pub data OutsidePlace {
+  name: Text,
+  side: Side,
+  distance: Length,
+  cable_type: Size,
+  ports: List<Text> = [],
+}
 
 pub type Kind = power | data
 

@@ -1,12 +1,23 @@
 // Reads a site file, which README.md describes. A name has to be declared above its first use.
 import ./site {
-  CableType, Connection, Depth, Device, End, Face, Kind, Percent, Pin, Port, Rack, Side, Site, Spot,
-  Stock,
+  CableType, Connection, Depth, Device, End, Face, Kind, OutsidePlace, Percent, Pin, Port, Rack,
+  Side, Site, Spot, Stock,
 }
 import ./units { Length }
 import ./words { Mistake, Words }
 
-type Statement = title | rack | tray | stock | spare | device | front | rear | slack | connect
+type Statement =
+  | title
+  | rack
+  | tray
+  | stock
+  | spare
+  | device
+  | front
+  | rear
+  | outside
+  | slack
+  | connect
 
 // The site so far, with what's needed to check the lines that follow.
 type Reader {
@@ -14,8 +25,10 @@ type Reader {
   racks: Map<Text, Size> = Map(),
   devices: Map<Text, Size> = Map(),
   device_lines: List<Int> = [],
+  open_device: Size? = none,  // The device that a line of ports would belong to.
+  outside_places: Map<Text, Size> = Map(),
   cable_types: Map<Text, Size> = Map(),
-  ports: Map<(Size, Text), Size> = Map(),  // By the device, and the port's name.
+  ports: Map<(Text, Text), Size> = Map(),  // By the names of the device or place, and the port.
   taken_on_line: Map<End, Int> = Map(),
   trays: Set<Kind> = Set(),
   slack: Length? = none,
@@ -94,6 +107,7 @@ fn Reader.read_statement(edit self, edit words: Words) {
     :device => @read_device(edit words)
     :front => @read_ports(edit words, :front)
     :rear => @read_ports(edit words, :rear)
+    :outside => @read_outside(edit words)
     :slack => @read_slack(edit words)
     :connect => @read_connections(edit words)
   }
@@ -144,9 +158,11 @@ fn Reader.read_tray(edit self, edit words: Words) {
 // device NAME HEIGHT WEIGHT [depth LENGTH|full] [in RACK [at SLOT]]
 fn Reader.read_device(edit self, edit words: Words) {
   name = declare(edit words, edit @devices, "device")
+  if @outside_places.has(name) { fail words.mistake("there's already a place named '{name}'") }
   var device = Device { name, height: words.height(), weight: words.weight() }
   if words.accept("depth") { device.depth = read_depth(edit words) }
   if words.accept("in") { device.pin = @read_pin(edit words) }
+  @open_device = @site.devices.size
   @site.devices.push(device)
   @device_lines.push(words.line)
 }
@@ -196,10 +212,39 @@ fn read_share(word: Str) -> Percent? {
 
 // front|rear CABLE_TYPE PORT...
 fn Reader.read_ports(edit self, edit words: Words, face: Face) {
-  if @site.devices.is_empty() { fail words.mistake("ports go below their device's line") }
+  index = @open_device else fail words.mistake("ports go below their device's line")
+  (cable_type, names) = @read_port_names(edit words)
+  edit device = @site.devices[index]
+  for name in names {
+    place = device.places(face)
+    if face == :front { device.front_places += 1 } else { device.rear_places += 1 }
+    if name == "_" { continue }
+    declare_port(words, edit @ports, device.name, name, device.ports.size)
+    device.ports.push(Port { name, cable_type, face, place })
+  }
+}
+
+// outside NAME left|right LENGTH CABLE_TYPE PORT...
+fn Reader.read_outside(edit self, edit words: Words) {
+  name = declare(edit words, edit @outside_places, "place")
+  if @devices.has(name) {
+    fail words.mistake("there's already a device named '{name}'")
+  }
+
+  side = words.value("left or right", Side.from_name)
+  distance = words.length()
+  (cable_type, names) = @read_port_names(edit words)
+  ports = names.filter(port => port != "_")
+  for i, port in ports { declare_port(words, edit @ports, name, port, i) }
+  @site.outside_places.push(OutsidePlace { name, side, distance, cable_type, ports })
+  @open_device = none
+}
+
+// Reads CABLE_TYPE PORT... to the end of the line, and spells out the ranges.
+fn Reader.read_port_names(self, edit words: Words) -> (Size, List<Text>) {
   type_name = words.name()
   cable_type = look_up(words, @cable_types, "cable type", type_name)
-  index = @site.devices.size - 1
+  var names = List<Text>()
   loop {
     word = words.name()
     if words.peek() is some(next) and @is_misplaced(word, next, type_name) {
@@ -207,28 +252,31 @@ fn Reader.read_ports(edit self, edit words: Words, face: Face) {
       fail words.mistake("'{word} {next}' doesn't belong among the ports. {advice}")
     }
 
-    edit device = @site.devices[index]
-    for name in words.expand(word) {
-      place = device.places(face)
-      if face == :front { device.front_places += 1 } else { device.rear_places += 1 }
-      if name == "_" { continue }
-      if @ports.has((index, name)) {
-        fail words.mistake("{device.name} already has a port named '{name}'")
-      }
-
-      @ports[(index, name)] = device.ports.size
-      device.ports.push(Port { name, cable_type, face, place })
-    }
-
-    if words.is_done() { return }
+    names.append(words.expand(word))
+    if words.is_done() { return (cable_type, names) }
   }
+}
+
+fn declare_port(
+  words: Words,
+  edit ports: Map<(Text, Text), Size>,
+  owner: Str,
+  name: Str,
+  position: Size,
+) {
+  key: (Text, Text) = (owner, name)
+  if ports.has(key) {
+    fail words.mistake("{owner} already has a port named '{name}'")
+  }
+
+  ports[key] = position
 }
 
 // A port may have any name, so an option, a statement or a second cable type would pass for more
 // ports. This tells whether two words in a row on a line of ports read as the start of one.
 fn Reader.is_misplaced(self, word: Str, next: Str, own_type: Str) -> Bool {
-  // Files that are older than the spare statement may have ports of that name anywhere.
-  (Statement.from_name(word) is some(statement) and statement is not :spare)
+  // Files that are older than these two statements may have ports of those names anywhere.
+  (Statement.from_name(word) is some(statement) and statement is not :outside | :spare)
     or word is "depth" | "at"
     or (word == "in" and @racks.has(next))
     or (word != own_type and @cable_types.has(word))
@@ -271,8 +319,8 @@ fn Reader.read_ends(self, edit words: Words) -> List<End> {
   device = look_up(words, @devices, "device", device_name)
   var ends = List<End>()
   for name in words.expand(ports) {
-    port =
-      @ports.get((device, name)) else fail words.mistake("{device_name} has no port named '{name}'")
+    port = @ports.get((device_name, name))
+      else fail words.mistake("{device_name} has no port named '{name}'")
     ends.push(End { device, port })
   }
 

@@ -342,8 +342,54 @@ test "any other share is refused" {
 }
 
 test "ports that are named like the newer statements are still ports" {
-  names = each("spare a", "a spare b", "spare cat6 10%")
+  names = each("spare a", "a spare b", "spare cat6 10%", "outside inside", "outside spare left")
   found = read("{start}{ports}rear cat6 {names}")
   expect found.devices[1].ports[5..].map(port => port.name).join(" ") == names
   expect found.cable_types.all(cable_type => cable_type.spare_share == 0)
+}
+
+test "an outside place has a side, a distance, and ports as on a front line" {
+  found =
+    read("{start}{ports}outside mains left 2m iec 1..2\noutside telco right 0m cat6 a _ b08..09")
+  expect found.outside_places == [
+    OutsidePlace {
+      name: "mains",
+      side: :left,
+      distance: 2_000_000,
+      cable_type: 1,
+      ports: ["1", "2"],
+    },
+    OutsidePlace {
+      name: "telco",
+      side: :right,
+      distance: 0,
+      cable_type: 0,
+      ports: ["a", "b08", "b09"],
+    },
+  ]
+}
+
+test "a mistake in an outside place names its line" {
+  mains = "{ports}outside mains"
+  expect complaint("{mains} up 2m iec 1") == "8: expected left or right, but found 'up'"
+  expect complaint("{mains} left iec 1").starts_with("8: expected a length")
+  expect complaint("{mains} left 2m c13 1") == "8: no cable type named 'c13' is listed above"
+  expect complaint("{mains} left 2m iec").ends_with("but the line ends")
+  expect complaint("{mains} left 2m iec 1..2 2") == "8: mains already has a port named '2'"
+  expect complaint("{mains} left 2m iec 1 cat6 wan").starts_with("8: 'cat6 wan' doesn't belong")
+}
+
+test "a place can't share a name with a device or another place" {
+  mains = "{ports}outside mains left 2m iec 1\n"
+  expect complaint("{mains}outside ups left 2m iec 1") == "9: there's already a device named 'ups'"
+  expect complaint("{mains}{each("device mains 1U 1kg", "outside mains right 1m iec 2")}")
+    == "9: there's already a place named 'mains'"
+}
+
+test "a line of ports below an outside line needs a device between them" {
+  mains = "{ports}outside mains left 2m iec 1\n"
+  line = "{each("front", "rear")} iec 2"
+  expect complaint("{mains}{each("", "tray data 1m")}\n{line}")
+    == "10: ports go below their device's line"
+  expect read("{start}{mains}device pdu 1U 1kg\n{line}").devices[2].ports.size == 1
 }
