@@ -29,7 +29,7 @@ pub fn assign_colors(site: Site) -> List<Text> {
 
 pub fn cable(plan: Plan, view: Sheet, wire: Wire, colors: [Text]) -> Html {
   run = wire.run
-  names = wire.leads.map(lead => plan.site.end_name(lead.end))
+  names = wire.leads.map(lead => plan.site.end_name(:device(lead.end)))
   var shapes: List<Html> = [svg.line("wire", wire.trunk)]
   for i, lead in wire.leads {
     if lead.is_hidden {

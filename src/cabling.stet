@@ -27,7 +27,8 @@ pub spec fn has_right_cable(site: Site, run: Run) -> Bool {
 }
 
 pub spec fn share_a_channel(a: Route, b: Route) -> Bool {
-  a.from == b.from or a.from == b.to or a.to == b.from or a.to == b.to
+  (a.from is not none and (a.from == b.from or a.from == b.to))
+    or (a.to is not none and (a.to == b.from or a.to == b.to))
 }
 
 pub spec fn is_well_cabled(site: Site, spots: [Spot], runs: [Run]) -> Bool {

@@ -6,7 +6,7 @@ import ./plan { Plan }
 import ./report
 import ./route { Channel }
 import ./sheet { Sheet, rail_width }
-import ./site { End, Face, Kind }
+import ./site { DevicePort, Face, Kind }
 import ./svg { Point, Rect }
 import ./units { weight_text }
 import ./wiring
@@ -97,7 +97,7 @@ fn draw_device(plan: Plan, view: Sheet, index: Size) -> List<Html> {
 
   for number, port in device.ports {
     if port.face != view.face { continue }
-    place = view.place(plan, End { device: index, port: number })
+    place = view.place(plan, DevicePort { device: index, port: number })
     shapes.push(svg.rect("port", sheet.socket(place, 26)))
     shapes.push(port_name(place, port.name))
   }

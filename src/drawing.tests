@@ -1,7 +1,7 @@
 import ./picture { Area, Picture, only }
 import ./samples
 import ./site_file
-import ./site { Site, Spot }
+import ./site { DevicePort, Site, Spot }
 
 fn sample() -> Plan {
   site = site_file.read("""
@@ -40,7 +40,7 @@ test "each end of each cable is labeled once, in the view of its face" (seed: u3
   random_plan = samples.planned(seed)
   source = draw(random_plan, face)
   for run in random_plan.runs {
-    ends = [run.connection.from, run.connection.to]
+    ends = run.connection.device_ports()
     expect source.count(">{run.label}</text>")
       == ends.count(end => random_plan.site.port(end).face == face)
   }
@@ -126,7 +126,7 @@ fn labels_of(written: Site) -> List<Text> {
 }
 
 // Returns none if the port is on the other face.
-fn socket_of(view: Picture, written: Site, end: End, face: Face) -> Area? {
+fn socket_of(view: Picture, written: Site, end: DevicePort, face: Face) -> Area? {
   device = written.devices[end.device]
   port = device.ports[end.port]
   if port.face == face { view.port(view.device(device.name), port.name) } else { none }
@@ -151,7 +151,7 @@ test "each label sits on its own port, and no other port has one" (seed: u32, fa
   view = picture.read(draw(samples.planned(seed), face))
   var labeled = 0
   for i, label in labels_of(written) {
-    ends = [written.connections[i].from, written.connections[i].to]
+    ends = written.connections[i].device_ports()
     for j, end in ends {
       socket = socket_of(view, written, end, face) else continue
       far = written.devices[ends[1 - j].device]
@@ -172,7 +172,7 @@ test "each cable is drawn from its port to its other end, by channels of its kin
   for i, label in labels_of(written) {
     cable = written.connections[i]
     kind = written.cable_types[cable.cable_type].kind
-    ends = [cable.from, cable.to]
+    ends = cable.device_ports()
     sockets = ends.map(end => socket_of(view, written, end, face))
     strokes = view.strokes.filter(stroke => stroke.tip.starts_with("{label}:"))
     expect strokes.size == if sockets.all(socket => socket is none) { 0 } else { 3 }

@@ -25,11 +25,10 @@ pub fn find(site: Site, level: Level) -> List<Group>? {
   row = Row(site)
   var joined = graph.UnionFind.new()
   for connection in site.connections {
-    pairs = racks_in_reach(site, row, connection, level)
+    (:device(start), :device(end)) = (connection.from, connection.to) else continue
+    pairs = racks_in_reach(site, row, connection, (start.device, end.device), level)
     if pairs.is_empty() { return none }
-    if pairs.all(((from, to)) => from == to) {
-      _ = joined.union(connection.from.device, connection.to.device)
-    }
+    if pairs.all(((from, to)) => from == to) { _ = joined.union(start.device, end.device) }
   }
 
   devices = List.filled_by(site.devices.size, i => Size(i))
@@ -47,16 +46,17 @@ fn racks_in_reach(
   site: Site,
   row: Row,
   connection: Connection,
+  devices: (Size, Size),
   level: Level,
 ) -> List<(Size, Size)> {
   var pairs = List<(Size, Size)>()
 
   // Only the two spots that are set below are read.
   var spots = List.filled(site.devices.size, Spot { rack: 0, slot: 1 })
-  for from in spots_at(site, site.devices[connection.from.device], level) {
-    for to in spots_at(site, site.devices[connection.to.device], level) {
-      spots[connection.from.device] = from
-      spots[connection.to.device] = to
+  for from in spots_at(site, site.devices[devices.0], level) {
+    for to in spots_at(site, site.devices[devices.1], level) {
+      spots[devices.0] = from
+      spots[devices.1] = to
       if score.of_connection(site, row, spots, connection).shortfall == 0 {
         pairs.push((from.rack, to.rack))
       }

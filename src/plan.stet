@@ -5,7 +5,7 @@ import ./layout
 import ./room { Room }
 import ./route_rules
 import ./search
-import ./site { End, Rack, Site, Spot }
+import ./site { DevicePort, End, Rack, Site, Spot }
 import ./stacking { Stacking }
 
 pub type Plan {
@@ -37,16 +37,22 @@ pub fn for_layout(site: Site, take spots: List<Spot>) -> Plan {
 // rule for a route, and don't care where on its device a port is.
 
 // With its slack left over, a cable passes every slot between its two devices.
-pub proof fn cable_spans_the_slots(plan: Plan, run: Run, low: End, high: End) {
-  require plan.runs.has(run), joins(run, low, high)
+pub proof fn cable_spans_the_slots(plan: Plan, run: Run, low: DevicePort, high: DevicePort) {
+  require plan.runs.has(run), joins(run, :device(low), :device(high))
   claim usable_length(plan, run)
     >= (plan.spots[high.device].slot - 1 - top_slot(plan, low)) * 44_450
 }
 
 // Between racks, it climbs from both devices to its tray, clear of any rack in the row. It still
 // has enough left to cross every rack and gap between the two.
-pub proof fn cable_goes_over_the_racks(plan: Plan, run: Run, left: End, right: End, rack: Rack) {
-  require plan.runs.has(run), joins(run, left, right), plan.site.racks.has(rack)
+pub proof fn cable_goes_over_the_racks(
+  plan: Plan,
+  run: Run,
+  left: DevicePort,
+  right: DevicePort,
+  rack: Rack,
+) {
+  require plan.runs.has(run), joins(run, :device(left), :device(right)), plan.site.racks.has(rack)
   require plan.spots[left.device].rack < plan.spots[right.device].rack
 
   spec site = plan.site
@@ -70,8 +76,8 @@ pub proof fn cable_goes_over_the_racks(plan: Plan, run: Run, left: End, right: E
 }
 
 // No cable is measured from a depth that wasn't given.
-pub proof fn rear_cable_has_a_depth(plan: Plan, run: Run, end: End, other: End) {
-  require plan.runs.has(run), joins(run, end, other)
+pub proof fn rear_cable_has_a_depth(plan: Plan, run: Run, end: DevicePort, other: End) {
+  require plan.runs.has(run), joins(run, :device(end), other)
 
   spec device = plan.site.devices[end.device]
   claim if device.ports[end.port].face == :rear { device.depth != :unstated }
@@ -82,7 +88,7 @@ spec fn joins(run: Run, a: End, b: End) -> Bool {
     or (b, a) == (run.connection.from, run.connection.to)
 }
 
-spec fn top_slot(plan: Plan, end: End) -> Int {
+spec fn top_slot(plan: Plan, end: DevicePort) -> Int {
   require end.device < plan.spots.size
 
   plan.spots[end.device].slot + plan.site.devices[end.device].height - 1

@@ -6,7 +6,7 @@ import ./layout
 import ./packing
 import ./plan { Plan }
 import ./route { Channel }
-import ./site { End, Kind, Site }
+import ./site { DevicePort, End, Kind, OutsidePort, Site }
 import ./units { length_text, weight_text }
 
 pub fn text(plan: Plan) -> Text {
@@ -78,14 +78,24 @@ pub fn cable_name(site: Site, run: Run) -> Text {
 }
 
 fn whereabouts(plan: Plan, end: End) -> Text {
-  spot = plan.spots[end.device]
-  "{plan.site.racks[spot.rack].name} U{spot.slot} {plan.site.port(end).face}"
+  match end {
+    :device(at) => {
+      spot = plan.spots[at.device]
+      "{plan.site.racks[spot.rack].name} U{spot.slot} {plan.site.port(at).face}"
+    }
+    :outside(at) => "outside {plan.site.outside_places[at.place].side}"
+  }
 }
 
 fn way(site: Site, run: Run) -> Text {
-  start = channel_name(site, run.route.from)
-  tray = run.route.tray else return start
-  "{start}, {tray} tray, {channel_name(site, run.route.to)}"
+  var legs = List<Text>()
+  if run.route.from is some(channel) { legs.push(channel_name(site, channel)) }
+  if run.route.tray is some(tray) {
+    legs.push("{tray} tray")
+    if run.route.to is some(channel) { legs.push(channel_name(site, channel)) }
+  }
+
+  legs.join(", ")
 }
 
 fn channel_name(site: Site, channel: Channel) -> Text {
@@ -98,18 +108,21 @@ fn unplugged_rows(site: Site) -> List<List<Text>> {
   plugged = Set.of(site.connections.flat_map(connection => [connection.from, connection.to]))
   var rows = List<List<Text>>()
   for index, device in site.devices {
-    ends = List.filled_by(device.ports.size, port => End { device: index, port })
+    ends = List.filled_by(device.ports.size, port => DevicePort { device: index, port })
     for kind in Kind.all {
       ports = ends.filter(end => site.cable_types[site.port(end).cable_type].kind == kind)
-      free = ports.filter(end => not plugged.has(end))
+      free = ports.filter(end => not plugged.has(:device(end)))
       if free.is_empty() or (kind == :data and free.size < ports.size) { continue }
       add_wrapped(edit rows, [device.name, kind.name], free.map(end => site.port(end).name))
     }
   }
 
-  for place in site.outside_places {
+  for index, place in site.outside_places {
+    ends = List.filled_by(place.ports.size, port => OutsidePort { place: index, port })
+    free = ends.filter(end => not plugged.has(:outside(end)))
+    if free.is_empty() { continue }
     kind = site.cable_types[place.cable_type].kind
-    if not place.ports.is_empty() { add_wrapped(edit rows, [place.name, kind.name], place.ports) }
+    add_wrapped(edit rows, [place.name, kind.name], free.map(end => place.ports[end.port]))
   }
 
   rows

@@ -63,7 +63,7 @@ fn printed_places(site: Site, printed: Str) -> Places {
 // One end of a cable, in micrometers. `lead` is the length from the port to the channel.
 data ModelEnd { cells: Text, rack: Size, side: Text, lead: Int, x: Int, y: Int, z: Int }
 
-fn model_end(site: Site, places: Places, end: End, is_power: Bool) -> ModelEnd {
+fn model_end(site: Site, places: Places, end: DevicePort, is_power: Bool) -> ModelEnd {
   device = site.devices[end.device]
   port = device.ports[end.port]
   (index, slot) = places.get(device.name) else panic("the device isn't listed")
@@ -103,8 +103,8 @@ fn model_length(site: Site, a: ModelEnd, b: ModelEnd, is_power: Bool) -> Int {
 fn check_run(site: Site, places: Places, connection: Connection, row: [Text]) -> Text {
   cable_type = site.cable_types[connection.cable_type]
   is_power = cable_type.kind == :power
-  a = model_end(site, places, connection.from, is_power)
-  b = model_end(site, places, connection.to, is_power)
+  a = model_end(site, places, connection.device_ports()[0], is_power)
+  b = model_end(site, places, connection.device_ports()[1], is_power)
   var via = "R{a.rack} {a.side}"
   if a.rack != b.rack { via.add(", {cable_type.kind} tray, R{b.rack} {b.side}") }
   expect row[1..row.size - 6].join(" ") == "{a.cells} {b.cells} {via}"
@@ -169,7 +169,7 @@ test "every free power port is pointed out, and the data ports of a device with 
       var free = List<Text>(), has_cable = false
       for position, port in device.ports {
         if site.cable_types[port.cable_type].kind != kind { continue }
-        end = End { device: index, port: position }
+        end = End.device(DevicePort { device: index, port: position })
         is_plugged = site.connections.any(cable => cable.from == end or cable.to == end)
         if is_plugged { has_cable = true } else { free.push(port.name) }
       }

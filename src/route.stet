@@ -2,9 +2,12 @@
 //
 // A cable leaves its port sideways, for the rack's channel of its kind. It stays in that channel if
 // its other end is in the same rack. Otherwise it climbs to the tray of its kind, and comes down
-// the other rack's channel. It only turns at right angles.
+// the other rack's channel, or leaves by an end of the row for an outside place. It only turns at
+// right angles.
 import ./route_rules
-import ./site { Connection, Device, End, Kind, Rack, Side, Site, Spot, device_width }
+import ./site {
+  Connection, Device, DevicePort, Kind, OutsidePlace, Rack, Side, Site, Spot, device_width,
+}
 import ./units { Length, millimeter, slot_height }
 
 // The part of a device's face that its ports are spread across.
@@ -15,14 +18,17 @@ data Point { x: Int, y: Int, z: Int }
 
 pub data Channel { rack: Size, side: Side }
 
-pub data Route { from: Channel, to: Channel, tray: Kind?, length: Int }
+// An end that's outside has no channel.
+pub data Route { from: Channel?, to: Channel?, tray: Kind?, length: Int }
 
 // The measurements that every route needs, worked out once.
-pub type Row { centers: List<Int>, top: Int, tray_depth: Int }
+pub type Row { centers: List<Int>, left_end: Int, right_end: Int, top: Int, tray_depth: Int }
 
 pub spec fn Row.measures(self, racks: [Rack]) -> Bool {
   @centers.size == racks.size
     and (every i in 0..racks.size { @centers[i] == route_rules.middle(racks, i) })
+    and @left_end == route_rules.row_end(racks, :left)
+    and @right_end == route_rules.row_end(racks, :right)
     and @top == route_rules.most_slots(racks) * slot_height
     and @tray_depth == route_rules.least_depth(racks) / 2
 }
@@ -38,7 +44,13 @@ pub fn Row.new(site: Site) -> Row {
 
   tallest = site.racks.max_by(rack => rack.slots) else panic("a site has a rack")
   shallowest = site.racks.min_by(rack => rack.depth) else panic("a site has a rack")
-  Row { centers, top: tallest.slots * slot_height, tray_depth: shallowest.depth / 2 }
+  Row {
+    centers,
+    left_end: site.racks[0].gap,
+    right_end: edge,
+    top: tallest.slots * slot_height,
+    tray_depth: shallowest.depth / 2,
+  }
 }
 
 pub fn channel_side(rack: Rack, kind: Kind) -> Side {
@@ -48,23 +60,44 @@ pub fn channel_side(rack: Rack, kind: Kind) -> Side {
 pub fn Row.route(self, site: Site, spots: [Spot], connection: Connection) -> Route {
   claim if @measures(site.racks) { route_rules.is_right_route(site, spots, connection, result) }
 
-  // No route is a shortcut: it's at least as long as the ports are apart along the three axes.
-  claim result.length
-    >= distance(@port_point(site, spots, connection.from), @port_point(site, spots, connection.to))
-
   kind = site.kind(connection)
-  from = channel_for(site, spots, connection.from, kind)
-  to = channel_for(site, spots, connection.to, kind)
-  start = @port_point(site, spots, connection.from)
-  end = @port_point(site, spots, connection.to)
-  entry = @channel_point(site, from, connection.from, start.y)
-  exit = @channel_point(site, to, connection.to, end.y)
+  match (connection.from, connection.to) {
+    (:device(from), :device(to)) => @between_devices(site, spots, from, to, kind)
+    (:device(from), :outside(to)) => {
+      (channel, length) = @way_out(site, spots, from, site.outside_places[to.place], kind)
+      Route { from: channel, to: none, tray: kind, length }
+    }
+    (:outside(from), :device(to)) => {
+      (channel, length) = @way_out(site, spots, to, site.outside_places[from.place], kind)
+      Route { from: none, to: channel, tray: kind, length }
+    }
+    (:outside(_), :outside(_)) => panic("a connection has a device at one end")
+  }
+}
+
+fn Row.between_devices(
+  self,
+  site: Site,
+  spots: [Spot],
+  first: DevicePort,
+  last: DevicePort,
+  kind: Kind,
+) -> Route {
+  // No route is a shortcut: it's at least as long as the ports are apart along the three axes.
+  claim result.length >= distance(@port_point(site, spots, first), @port_point(site, spots, last))
+
+  from = channel_for(site, spots, first, kind)
+  to = channel_for(site, spots, last, kind)
+  start = @port_point(site, spots, first)
+  end = @port_point(site, spots, last)
+  entry = @channel_point(site, from, first, start.y)
+  exit = @channel_point(site, to, last, end.y)
   prove if @measures(site.racks) {
-    is_lead(start, entry, route_rules.lead(site, spots, connection.from, kind))
+    is_lead(start, entry, route_rules.lead(site, spots, first, kind))
   }
 
   prove if @measures(site.racks) {
-    is_lead(end, exit, route_rules.lead(site, spots, connection.to, kind))
+    is_lead(end, exit, route_rules.lead(site, spots, last, kind))
   }
 
   leads = distance(start, entry) + distance(exit, end)
@@ -72,11 +105,31 @@ pub fn Row.route(self, site: Site, spots: [Spot], connection: Connection) -> Rou
     return Route { from, to, tray: none, length: leads + distance(entry, exit) }
   }
 
-  y = @top + site.tray_height(kind)
-  up = Point { x: entry.x, y, z: @tray_depth }
-  down = Point { x: exit.x, y, z: @tray_depth }
+  up = @tray_point(site, kind, entry.x)
+  down = @tray_point(site, kind, exit.x)
   overhead = distance(entry, up) + distance(up, down) + distance(down, exit)
   Route { from, to, tray: kind, length: leads + overhead }
+}
+
+// Returns the channel that a cable takes from a port to an outside place, and its whole length.
+fn Row.way_out(
+  self,
+  site: Site,
+  spots: [Spot],
+  port: DevicePort,
+  place: OutsidePlace,
+  kind: Kind,
+) -> (Channel, Int) {
+  channel = channel_for(site, spots, port, kind)
+  start = @port_point(site, spots, port)
+  entry = @channel_point(site, channel, port, start.y)
+  up = @tray_point(site, kind, entry.x)
+  exit = @tray_point(site, kind, if place.side == :left { @left_end } else { @right_end })
+  (channel, distance(start, entry) + distance(entry, up) + distance(up, exit) + place.distance)
+}
+
+fn Row.tray_point(self, site: Site, kind: Kind, x: Int) -> Point {
+  Point { x, y: @top + site.tray_height(kind), z: @tray_depth }
 }
 
 spec fn is_lead(port: Point, corner: Point, lead: route_rules.Lead) -> Bool {
@@ -86,7 +139,7 @@ spec fn is_lead(port: Point, corner: Point, lead: route_rules.Lead) -> Bool {
     and lead.depth == corner.z
 }
 
-fn channel_for(site: Site, spots: [Spot], end: End, kind: Kind) -> Channel {
+fn channel_for(site: Site, spots: [Spot], end: DevicePort, kind: Kind) -> Channel {
   rack = spots[end.device].rack
   Channel { rack, side: channel_side(site.racks[rack], kind) }
 }
@@ -94,7 +147,7 @@ fn channel_for(site: Site, spots: [Spot], end: End, kind: Kind) -> Channel {
 fn distance(a: Point, b: Point) -> Int { (a.x - b.x).abs() + (a.y - b.y).abs() + (a.z - b.z).abs() }
 
 // A port is halfway up its device, in the middle of its place on the face.
-fn Row.port_point(self, site: Site, spots: [Spot], end: End) -> Point {
+fn Row.port_point(self, site: Site, spots: [Spot], end: DevicePort) -> Point {
   device = site.devices[end.device]
   port = device.ports[end.port]
   spot = spots[end.device]
@@ -117,7 +170,7 @@ fn rear_depth(device: Device, rack: Rack) -> Length {
 
 // Where an end's cable meets its channel: at the rack's front or rear corner, midway between the
 // devices and the rack's side.
-fn Row.channel_point(self, site: Site, channel: Channel, end: End, y: Int) -> Point {
+fn Row.channel_point(self, site: Site, channel: Channel, end: DevicePort, y: Int) -> Point {
   rack = site.racks[channel.rack]
   reach = (rack.width + device_width) / 4
   x = @centers[channel.rack] + if channel.side == :left { -reach } else { reach }

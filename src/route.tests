@@ -40,7 +40,7 @@ test "a cable to the other face crosses the rack's depth, where left and right a
 
 test "a shallow device's rear cable has to reach the back of the rack" {
   found = route_of("switch:psu server:psu", 0)
-  expect found.from.side == :left and found.length == 700_000 + 380_650 + rise + 160_650
+  expect found.from?.side == :left and found.length == 700_000 + 380_650 + rise + 160_650
 }
 
 test "between racks, data takes the data tray" {

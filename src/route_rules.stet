@@ -3,20 +3,31 @@
 // Only claims use this. It shares no function or constant with the router, so that one slip can't
 // change both. The router joins up points, and this adds up the legs that a technician would.
 import ./route { Channel, Route }
-import ./site { Connection, Device, End, Kind, Port, Rack, Site, Spot }
+import ./site {
+  Connection, Device, DevicePort, End, Kind, OutsidePlace, Port, Rack, Side, Site, Spot,
+}
 
 const slot_pitch = 44_450
 const ports_width = 440_000
 const nineteen_inches = 482_600
 
-// Everything that the connection refers to exists, and a rear port's depth is known.
+// Everything that the connection refers to exists, a rear port's depth is known, and at least one
+// end is on a device.
 pub spec fn is_placed(site: Site, spots: [Spot], connection: Connection) -> Bool {
   connection.cable_type < site.cable_types.size
-    and has_spot(site, spots, connection.from)
-    and has_spot(site, spots, connection.to)
+    and is_known(site, spots, connection.from)
+    and is_known(site, spots, connection.to)
+    and (connection.from is :device(_) or connection.to is :device(_))
 }
 
-spec fn has_spot(site: Site, spots: [Spot], end: End) -> Bool {
+spec fn is_known(site: Site, spots: [Spot], end: End) -> Bool {
+  match end {
+    :device(at) => has_spot(site, spots, at)
+    :outside(at) => at.place < site.outside_places.size
+  }
+}
+
+spec fn has_spot(site: Site, spots: [Spot], end: DevicePort) -> Bool {
   end.device < site.devices.size
     and end.port < site.devices[end.device].ports.size
     and end.device < spots.size
@@ -31,8 +42,8 @@ spec fn places_beside(device: Device, port: Port) -> Int {
   if port.face == :front { device.front_places } else { device.rear_places }
 }
 
-// It uses the channels of its devices' racks, and the tray of its kind just if those differ. Its
-// length is that of all its legs.
+// It uses the channels of its devices' racks, and the tray of its kind just if it leaves a rack.
+// Its length is that of all its legs.
 pub spec fn is_right_route(
   site: Site,
   spots: [Spot],
@@ -41,16 +52,26 @@ pub spec fn is_right_route(
 ) -> Bool {
   if not is_placed(site, spots, connection) { return false }
   kind = site.cable_types[connection.cable_type].kind
-  from = spots[connection.from.device].rack
-  to = spots[connection.to.device].rack
-  is_channel_for(site, from, kind, route.from)
-    and is_channel_for(site, to, kind, route.to)
-    and (if from == to { route.tray is none } else { route.tray == kind })
+  is_channel_for(site, spots, connection.from, kind, route.from)
+    and is_channel_for(site, spots, connection.to, kind, route.to)
+    and (if is_in_one_rack(spots, connection) { route.tray is none } else { route.tray == kind })
     and route.length == length(site, spots, connection)
 }
 
-spec fn is_channel_for(site: Site, rack: Size, kind: Kind, channel: Channel) -> Bool {
-  rack < site.racks.size
+spec fn is_in_one_rack(spots: [Spot], connection: Connection) -> Bool {
+  connection.from is :device(from)
+    and connection.to is :device(to)
+    and from.device < spots.size
+    and to.device < spots.size
+    and spots[from.device].rack == spots[to.device].rack
+}
+
+spec fn is_channel_for(site: Site, spots: [Spot], end: End, kind: Kind, used: Channel?) -> Bool {
+  require is_known(site, spots, end)
+
+  :device(at) = end else return used is none
+  rack = spots[at.device].rack
+  used is some(channel)
     and channel.rack == rack
     and (channel.side == site.racks[rack].power_side) == (kind == :power)
 }
@@ -59,19 +80,52 @@ pub spec fn length(site: Site, spots: [Spot], connection: Connection) -> Int {
   require is_placed(site, spots, connection)
 
   kind = site.cable_types[connection.cable_type].kind
-  a = lead(site, spots, connection.from, kind)
-  b = lead(site, spots, connection.to, kind)
-  if spots[connection.from.device].rack == spots[connection.to.device].rack {
+  match (connection.from, connection.to) {
+    (:device(from), :device(to)) => length_between(site, spots, from, to, kind)
+    (:device(port), :outside(far)) | (:outside(far), :device(port)) =>
+      length_out(site, spots, port, site.outside_places[far.place], kind)
+    (:outside(_), :outside(_)) => 0  // Such a connection isn't placed.
+  }
+}
+
+pub spec fn length_between(
+  site: Site,
+  spots: [Spot],
+  from: DevicePort,
+  to: DevicePort,
+  kind: Kind,
+) -> Int {
+  require has_spot(site, spots, from), has_spot(site, spots, to)
+
+  a = lead(site, spots, from, kind)
+  b = lead(site, spots, to, kind)
+  if spots[from.device].rack == spots[to.device].rack {
     return a.length + (a.height - b.height).abs() + (a.depth - b.depth).abs() + b.length
   }
 
   a.length + climb(site, a, kind) + (a.along - b.along).abs() + climb(site, b, kind) + b.length
 }
 
+pub spec fn length_out(
+  site: Site,
+  spots: [Spot],
+  from: DevicePort,
+  place: OutsidePlace,
+  kind: Kind,
+) -> Int {
+  require has_spot(site, spots, from)
+
+  a = lead(site, spots, from, kind)
+  a.length
+    + climb(site, a, kind)
+    + (a.along - row_end(site.racks, place.side)).abs()
+    + place.distance
+}
+
 // The part of a cable from its port to its channel, and where it meets that channel.
 pub spec data Lead { length: Int, along: Int, height: Int, depth: Int }
 
-pub spec fn lead(site: Site, spots: [Spot], end: End, kind: Kind) -> Lead {
+pub spec fn lead(site: Site, spots: [Spot], end: DevicePort, kind: Kind) -> Lead {
   require has_spot(site, spots, end)
 
   device = site.devices[end.device]
@@ -107,6 +161,12 @@ pub spec fn middle(racks: [Rack], index: Int) -> Int {
   require 0 <= index < racks.size
 
   racks[..index].sum(rack => rack.gap + rack.width) + racks[index].gap + racks[index].width / 2
+}
+
+// How far along the row the outer side of its first or last rack is.
+pub spec fn row_end(racks: [Rack], side: Side) -> Int {
+  first = racks.first() else return 0
+  if side == :left { Int(first.gap) } else { racks.sum(rack => rack.gap + rack.width) }
 }
 
 pub proof fn middles_are_apart(racks: [Rack], first: Int, last: Int) {

@@ -6,7 +6,9 @@ import random
 import ./layout
 import ./plan { Plan }
 import ./search
-import ./site { CableType, Connection, Device, End, Face, Kind, Port, Rack, Site, Spot, Stock }
+import ./site {
+  CableType, Connection, Device, DevicePort, Face, Kind, Port, Rack, Site, Spot, Stock,
+}
 import ./site_file
 
 // Up to three racks and eight devices, with power and data ports on both faces.
@@ -30,7 +32,7 @@ pub fn planned(seed: u32) -> Plan {
 }
 
 // Neighboring ports of one device, which a range can name.
-data Bank { first: End, count: Int }
+data Bank { first: DevicePort, count: Int }
 
 type Writer {
   rng: random.Rng,
@@ -208,7 +210,7 @@ fn Writer.add_places(edit self, face: Face, cable_type: Size) -> Text {
   digits = @rng.between(1, 2)
   index = @site.devices.size - 1
   edit device = @site.devices[index]
-  bank = Bank { first: End { device: index, port: device.ports.size }, count }
+  bank = Bank { first: DevicePort { device: index, port: device.ports.size }, count }
   for _ in 0..max(count, 1) {
     place = if face == :front { device.front_places } else { device.rear_places }
     if face == :front { device.front_places += 1 } else { device.rear_places += 1 }
@@ -226,7 +228,7 @@ fn Writer.add_places(edit self, face: Face, cable_type: Size) -> Text {
   @range(bank)
 }
 
-fn Writer.port(self, end: End) -> read Port { @site.devices[end.device].ports[end.port] }
+fn Writer.port(self, end: DevicePort) -> read Port { @site.devices[end.device].ports[end.port] }
 
 fn Writer.range(self, bank: Bank) -> Text {
   name = @port(bank.first).name
@@ -249,7 +251,7 @@ fn Writer.add_connections(edit self, cable_type: Size) {
   }
 }
 
-fn Bank.end(self, offset: Int) -> End { End { ..@first, port: @first.port + offset } }
+fn Bank.end(self, offset: Int) -> DevicePort { DevicePort { ..@first, port: @first.port + offset } }
 
 fn Writer.connect(edit self, from: Bank, to: Bank, cable_type: Size) {
   if @site.connections.is_empty() or @rng.chance(0.1) { @change_slack() }
@@ -257,7 +259,12 @@ fn Writer.connect(edit self, from: Bank, to: Bank, cable_type: Size) {
   slack = @option(edit line, "slack", 0, 1500) else @slack
   @write(line)
   for i in 0..from.count {
-    @site.connections.push(Connection { from: from.end(i), to: to.end(i), cable_type, slack })
+    @site.connections.push(Connection {
+      from: :device(from.end(i)),
+      to: :device(to.end(i)),
+      cable_type,
+      slack,
+    })
   }
 }
 

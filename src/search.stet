@@ -125,10 +125,7 @@ type Problem {
 fn Problem.new(site: Site, room: Room, favor: Favor) -> Problem {
   var connections_of = site.devices.map(_ => List<Size>())
   for index, connection in site.connections {
-    connections_of[connection.from.device].push(index)
-    if connection.to.device != connection.from.device {
-      connections_of[connection.to.device].push(index)
-    }
+    for end in connection.device_ports() { connections_of[end.device].push_unique(index) }
   }
 
   Problem { site, room, row: Row(site), favor, connections_of }
@@ -259,7 +256,12 @@ fn Search.rescore(edit self, problem: Problem, bays: [Size]) -> Score {
         connection = site.connections[index]
 
         // If both ends moved, the connection is counted with the device at its start.
-        if connection.from.device != device and @has_moved(connection.from.device) { continue }
+        if connection.from is :device(start)
+            and start.device != device
+            and @has_moved(start.device) {
+          continue
+        }
+
         new_score = score.of_connection(site, problem.row, @trial.spots, connection)
         change = change.plus(new_score).minus(@connection_scores[index])
         @rescored.push((index, new_score))
@@ -340,8 +342,8 @@ fn Problem.group_around(self, first: Size, candidates: [Size], size: Int) -> Lis
     group.push(member)
     if group.size >= size { return group }
     for index in @connections_of[member] {
-      links[@site.connections[index].from.device] += 1
-      links[@site.connections[index].to.device] += 1
+      if @site.connections[index].from is :device(end) { links[end.device] += 1 }
+      if @site.connections[index].to is :device(end) { links[end.device] += 1 }
     }
 
     member = candidates.filter(device => not group.has(device)).max_by(device => links[device])

@@ -68,7 +68,7 @@ test "no device is left where one step down would be better" (seed: u32, favor: 
   found = score.of_layout(site, spots, favor)
   for i in over_a_gap(site, spots) {
     if site.devices[i].pin is :at(_) { continue }
-    expect site.connections.any(cable => cable.from.device == i or cable.to.device == i)
+    expect site.connections.any(cable => cable.device_ports().any(end => end.device == i))
 
     var lowered = copy spots
     lowered[i].slot -= 1

@@ -4,7 +4,7 @@
 // wide as their cables need. The top of the highest slot is at y = 0.
 import ./plan { Plan }
 import ./route { Channel }
-import ./site { End, Face, Side }
+import ./site { DevicePort, Face, Side }
 import ./svg { Rect }
 
 const used_slot_height = 84
@@ -98,7 +98,7 @@ pub const ports_top = 30
 pub const ports_bottom = 58
 
 // The space that a port on this face has to itself.
-pub fn Sheet.place(self, plan: Plan, end: End) -> Rect {
+pub fn Sheet.place(self, plan: Plan, end: DevicePort) -> Rect {
   body = @device(plan, end.device)
   places = plan.site.devices[end.device].places(@face)
   place = plan.site.port(end).place

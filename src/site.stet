@@ -79,9 +79,22 @@ pub data CableType { name: Text, kind: Kind, stock: List<Stock>, spare_share: Pe
 // A length that can be bought. Its label is as the technician wrote it, such as 7ft.
 pub data Stock { length: Length, label: Text }
 
+// At least one of its ends is on a device.
 pub data Connection { from: End, to: End, cable_type: Size, slack: Length }
 
-pub data End { device: Size, port: Size }
+pub type End = device(DevicePort) | outside(OutsidePort)
+
+pub data DevicePort { device: Size, port: Size }
+pub data OutsidePort { place: Size, port: Size }
+
+pub fn End.device_port(self) -> DevicePort? {
+  if self is :device(end) { end } else { none }
+}
+
+// Its one or two ends that are on devices.
+pub fn Connection.device_ports(self) -> List<DevicePort> {
+  [@from, @to].filter_map(end => end.device_port())
+}
 
 pub fn Device.places(self, face: Face) -> Size {
   if face == :front { @front_places } else { @rear_places }
@@ -91,9 +104,21 @@ pub fn CableType.longest(self) -> read Stock {
   @stock.max_by(item => item.length) else panic("a cable type has a stock length")
 }
 
-pub fn Site.port(self, end: End) -> read Port { @devices[end.device].ports[end.port] }
+pub fn Site.port(self, end: DevicePort) -> read Port { @devices[end.device].ports[end.port] }
 
-pub fn Site.end_name(self, end: End) -> Text { "{@devices[end.device].name}:{@port(end).name}" }
+pub fn Site.end_name(self, end: End) -> Text {
+  match end {
+    :device(at) => "{@devices[at.device].name}:{@port(at).name}"
+    :outside(at) => "{@outside_places[at.place].name}:{@outside_places[at.place].ports[at.port]}"
+  }
+}
+
+pub fn Site.cable_type_at(self, end: End) -> Size {
+  match end {
+    :device(at) => @port(at).cable_type
+    :outside(at) => @outside_places[at.place].cable_type
+  }
+}
 
 pub fn Site.kind(self, connection: Connection) -> Kind { @cable_types[connection.cable_type].kind }
 

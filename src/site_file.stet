@@ -1,7 +1,7 @@
 // Reads a site file, which README.md describes. A name has to be declared above its first use.
 import ./site {
-  CableType, Connection, Depth, Device, End, Face, Kind, OutsidePlace, Percent, Pin, Port, Rack,
-  Side, Site, Spot, Stock,
+  CableType, Connection, Depth, Device, DevicePort, End, Face, Kind, OutsidePlace, OutsidePort,
+  Percent, Pin, Port, Rack, Side, Site, Spot, Stock,
 }
 import ./units { Length }
 import ./words { Mistake, Words }
@@ -28,27 +28,34 @@ type Reader {
   open_device: Size? = none,  // The device that a line of ports would belong to.
   outside_places: Map<Text, Size> = Map(),
   cable_types: Map<Text, Size> = Map(),
-  ports: Map<(Text, Text), Size> = Map(),  // By the names of the device or place, and the port.
+  ports: Map<(Text, Text), End> = Map(),  // By the names of the device or place, and the port.
   taken_on_line: Map<End, Int> = Map(),
   trays: Set<Kind> = Set(),
   slack: Length? = none,
   unused_slack_line: Int? = none,  // The last slack line, until there's a connection below it.
 }
-  claim has_matching_ports(@site.devices, @site.connections)
+  claim has_matching_ports(@site.devices, @site.outside_places, @site.connections)
   claim has_depths(@site.devices, @site.connections)
 
 // The planner goes by a connection's cable type, so that has to be what both of its ports take.
-pub spec fn has_matching_ports(devices: [Device], connections: [Connection]) -> Bool {
+pub spec fn has_matching_ports(
+  devices: [Device],
+  places: [OutsidePlace],
+  connections: [Connection],
+) -> Bool {
   every connection in connections {
-    takes(devices, connection.from, connection.cable_type)
-      and takes(devices, connection.to, connection.cable_type)
+    takes(devices, places, connection.from, connection.cable_type)
+      and takes(devices, places, connection.to, connection.cable_type)
   }
 }
 
-spec fn takes(devices: [Device], end: End, cable_type: Size) -> Bool {
-  end.device < devices.size
-    and end.port < devices[end.device].ports.size
-    and devices[end.device].ports[end.port].cable_type == cable_type
+spec fn takes(devices: [Device], places: [OutsidePlace], end: End, cable_type: Size) -> Bool {
+  match end {
+    :device(at) => at.device < devices.size
+      and at.port < devices[at.device].ports.size
+      and devices[at.device].ports[at.port].cable_type == cable_type
+    :outside(at) => at.place < places.size and places[at.place].cable_type == cable_type
+  }
 }
 
 // A rear port is as far back as its device is deep, so a cable there can't be measured without
@@ -60,17 +67,20 @@ pub spec fn has_depths(devices: [Device], connections: [Connection]) -> Bool {
 }
 
 spec fn is_located(devices: [Device], end: End) -> Bool {
-  end.device < devices.size
-    and end.port < devices[end.device].ports.size
-    and (devices[end.device].ports[end.port].face == :front
-      or devices[end.device].depth != :unstated)
+  :device(at) = end else return true
+  at.device < devices.size
+    and at.port < devices[at.device].ports.size
+    and (devices[at.device].ports[at.port].face == :front or devices[at.device].depth != :unstated)
 }
 
 // Something that the whole file lacks, and so has no line to blame.
 pub data Omission { message: Text }
 
 pub fn read(text: Str) -> Site {
-  claim if succeeds { has_matching_ports(result.devices, result.connections) }
+  claim if succeeds {
+    has_matching_ports(result.devices, result.outside_places, result.connections)
+  }
+
   claim if succeeds { has_depths(result.devices, result.connections) }
 
   var reader = Reader {}
@@ -219,7 +229,8 @@ fn Reader.read_ports(edit self, edit words: Words, face: Face) {
     place = device.places(face)
     if face == :front { device.front_places += 1 } else { device.rear_places += 1 }
     if name == "_" { continue }
-    declare_port(words, edit @ports, device.name, name, device.ports.size)
+    end = End.device(DevicePort { device: index, port: device.ports.size })
+    declare_port(words, edit @ports, device.name, name, end)
     device.ports.push(Port { name, cable_type, face, place })
   }
 }
@@ -235,7 +246,11 @@ fn Reader.read_outside(edit self, edit words: Words) {
   distance = words.length()
   (cable_type, names) = @read_port_names(edit words)
   ports = names.filter(port => port != "_")
-  for i, port in ports { declare_port(words, edit @ports, name, port, i) }
+  for i, port in ports {
+    end = End.outside(OutsidePort { place: @site.outside_places.size, port: i })
+    declare_port(words, edit @ports, name, port, end)
+  }
+
   @site.outside_places.push(OutsidePlace { name, side, distance, cable_type, ports })
   @open_device = none
 }
@@ -257,19 +272,13 @@ fn Reader.read_port_names(self, edit words: Words) -> (Size, List<Text>) {
   }
 }
 
-fn declare_port(
-  words: Words,
-  edit ports: Map<(Text, Text), Size>,
-  owner: Str,
-  name: Str,
-  position: Size,
-) {
+fn declare_port(words: Words, edit ports: Map<(Text, Text), End>, owner: Str, name: Str, end: End) {
   key: (Text, Text) = (owner, name)
   if ports.has(key) {
     fail words.mistake("{owner} already has a port named '{name}'")
   }
 
-  ports[key] = position
+  ports[key] = end
 }
 
 // A port may have any name, so an option, a statement or a second cable type would pass for more
@@ -297,7 +306,7 @@ fn Reader.check_slack_is_used(self, limit: Str) {
   fail Mistake { line, message }
 }
 
-// connect DEVICE:PORT DEVICE:PORT [slack LENGTH]
+// connect DEVICE:PORT DEVICE:PORT [slack LENGTH], where one device may be an outside place
 fn Reader.read_connections(edit self, edit words: Words) {
   starts = @read_ends(edit words)
   ends = @read_ends(edit words)
@@ -314,22 +323,22 @@ fn Reader.read_connections(edit self, edit words: Words) {
 
 fn Reader.read_ends(self, edit words: Words) -> List<End> {
   word = words.word("DEVICE:PORT")
-  (device_name, some(ports)) =
+  (owner, some(ports)) =
     word.cut(':') else fail words.mistake("expected DEVICE:PORT, but found '{word}'")
-  device = look_up(words, @devices, "device", device_name)
-  var ends = List<End>()
-  for name in words.expand(ports) {
-    port = @ports.get((device_name, name))
-      else fail words.mistake("{device_name} has no port named '{name}'")
-    ends.push(End { device, port })
-  }
-
-  ends
+  if not @outside_places.has(owner) { _ = look_up(words, @devices, "device", owner) }
+  words.expand(ports).map(name => {
+    @ports.get((owner, name)) else fail words.mistake("{owner} has no port named '{name}'")
+  })
 }
 
 fn Reader.connect(edit self, words: Words, from: End, to: End, slack: Length) {
-  cable_type = @site.port(from).cable_type
-  if @site.port(to).cable_type != cable_type {
+  if from is :outside(_) and to is :outside(_) {
+    both = "{@site.end_name(from)} and {@site.end_name(to)}"
+    fail words.mistake("{both} are both outside, and a cable needs a device at one end")
+  }
+
+  cable_type = @site.cable_type_at(from)
+  if @site.cable_type_at(to) != cable_type {
     fail words.mistake("{@what_fits(from)}, but {@what_fits(to)}")
   }
 
@@ -341,13 +350,13 @@ fn Reader.connect(edit self, words: Words, from: End, to: End, slack: Length) {
     @taken_on_line[end] = words.line
   }
 
-  @check_depth(from)
-  @check_depth(to)
+  if from is :device(end) { @check_depth(end) }
+  if to is :device(end) { @check_depth(end) }
   @site.connections.push(Connection { from, to, cable_type, slack })
 }
 
 // The device's line is blamed, since that's the one to change.
-fn Reader.check_depth(self, end: End) {
+fn Reader.check_depth(self, end: DevicePort) {
   device = @site.devices[end.device]
   if @site.port(end).face == :front or device.depth != :unstated { return }
   problem = "{device.name} has a cable on its rear, so it needs a depth"
@@ -357,5 +366,5 @@ fn Reader.check_depth(self, end: End) {
 }
 
 fn Reader.what_fits(self, end: End) -> Text {
-  "{@site.end_name(end)} takes {@site.cable_types[@site.port(end).cable_type].name}"
+  "{@site.end_name(end)} takes {@site.cable_types[@site.cable_type_at(end)].name}"
 }

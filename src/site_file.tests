@@ -104,7 +104,7 @@ test "a # in the middle of any word but a title's is refused" (seed: u32, pick: 
 
 test "a depth can be left out just when its device has no cable on its rear" (seed: u32) {
   site = samples.generate(seed).site
-  ends = site.connections.flat_map(cable => [cable.from, cable.to])
+  ends = site.connections.flat_map(cable => cable.device_ports())
   for index, device in site.devices {
     var lines = statements(seed)
     at = lines.find_where(line => line.starts_with("device {device.name} "))
@@ -392,4 +392,19 @@ test "a line of ports below an outside line needs a device between them" {
   expect complaint("{mains}{each("", "tray data 1m")}\n{line}")
     == "10: ports go below their device's line"
   expect read("{start}{mains}device pdu 1U 1kg\n{line}").devices[2].ports.size == 1
+}
+
+test "an outside port is connected like any other, but only to a device" {
+  connect =
+    "{ports}outside mains left 2m iec 1..2\noutside telco left 2m cat6 1..2\nslack 0m\nconnect"
+  expect complaint("{connect} telco:1..2 switch:1..2\nconnect switch:3 telco:2")
+    == "12: telco:2 is already connected, on line 11"
+  expect complaint("{connect} mains:3 switch:psu") == "11: mains has no port named '3'"
+  expect complaint("{connect} mains:1 switch:1") == "11: mains:1 takes iec, but switch:1 takes cat6"
+  expect complaint("{connect} {each("mains:1 switch:psu", "switch:psu mains:1")}")
+    .starts_with("5: switch has a cable on its rear")
+
+  other = each("mains:2", "telco:1")
+  expect complaint("{connect} mains:1 {other}")
+    == "11: mains:1 and {other} are both outside, and a cable needs a device at one end"
 }

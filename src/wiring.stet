@@ -4,7 +4,7 @@ import ./lanes { Stretch }
 import ./plan { Plan }
 import ./route { Channel }
 import ./sheet { Levels, Sheet, is_drawn_left, ports_bottom }
-import ./site { End, Face, Kind }
+import ./site { DevicePort, Face, Kind }
 import ./svg { Point, Rect }
 
 const lane_width = 6
@@ -15,16 +15,19 @@ const max_lead_spacing = 6
 
 // The part of a cable from its port to its channel. If the port is on the other face, the lead is
 // hidden, and only starts at the device's edge.
-pub data Lead { end: End, is_hidden: Bool, points: List<Point> }
+pub data Lead { end: DevicePort, is_hidden: Bool, points: List<Point> }
 
 // The trunk joins the last point of one lead to that of the other.
 pub data Wire { run: Run, leads: [Lead; 2], trunk: List<Point> }
 
 pub data Wiring { view: Sheet, wires: List<Wire>, trays: Map<Kind, Rect> }
 
-// A cable is shown if either of its ends is on this face.
+// A cable is shown if either of its ends is on this face. Outside cables aren't drawn yet.
 pub fn lay_out(plan: Plan, face: Face) -> Wiring {
-  runs = plan.runs.filter(run => ends_of(run).any(((end, _)) => plan.site.port(end).face == face))
+  runs = plan.runs.filter(run => {
+    ends_of(run).size == 2 and ends_of(run).any(((end, _)) => plan.site.port(end).face == face)
+  })
+
   heights = lead_heights(plan, face, runs)
   (lane_of, lane_counts) = channel_lanes(runs, heights)
   view = Sheet.new(plan, face, channel => lanes_width(lane_counts.get(channel) else 0))
@@ -60,11 +63,13 @@ pub fn lay_out(plan: Plan, face: Face) -> Wiring {
   Wiring { view, wires, trays }
 }
 
-fn ends_of(run: Run) -> [(End, Channel); 2] {
-  [(run.connection.from, run.route.from), (run.connection.to, run.route.to)]
+// The ends that are on devices, with their channels.
+fn ends_of(run: Run) -> List<(DevicePort, Channel)> {
+  ends = [(run.connection.from, run.route.from), (run.connection.to, run.route.to)]
+  ends.filter_map(((end, channel)) => (try end.device_port(), try channel))
 }
 
-fn height_of(heights: Map<End, Int>, end: End) -> Int {
+fn height_of(heights: Map<DevicePort, Int>, end: DevicePort) -> Int {
   heights.get(end) else panic("each end has a height")
 }
 
@@ -75,8 +80,8 @@ pub fn Lead.corner(self) -> Point { @points[@points.size - 1] }
 
 // Visible leads pass below a device's ports, and hidden ones end beside them. Ports nearer to the
 // channel get the higher lines, so that leads don't cross.
-fn lead_heights(plan: Plan, face: Face, runs: [Run]) -> Map<End, Int> {
-  var groups = Map<(Size, Face), List<(Int, End)>>()
+fn lead_heights(plan: Plan, face: Face, runs: [Run]) -> Map<DevicePort, Int> {
+  var groups = Map<(Size, Face), List<(Int, DevicePort)>>()
   for run in runs {
     for (end, channel) in ends_of(run) {
       port = plan.site.port(end)
@@ -86,7 +91,7 @@ fn lead_heights(plan: Plan, face: Face, runs: [Run]) -> Map<End, Int> {
   }
 
   levels = Levels(plan)
-  var heights = Map<End, Int>()
+  var heights = Map<DevicePort, Int>()
   for (device, port_face), ends in groups {
     (top, bottom) = levels.of_device(plan, device)
     (first, last) = if port_face == face {
@@ -106,13 +111,15 @@ fn lead_heights(plan: Plan, face: Face, runs: [Run]) -> Map<End, Int> {
 }
 
 // Returns each end's lane in its channel, and how many lanes each channel has.
-fn channel_lanes(runs: [Run], heights: Map<End, Int>) -> (Map<End, Size>, Map<Channel, Size>) {
-  var users = Map<Channel, List<(List<End>, Stretch)>>()
+fn channel_lanes(
+  runs: [Run],
+  heights: Map<DevicePort, Int>,
+) -> (Map<DevicePort, Size>, Map<Channel, Size>) {
+  var users = Map<Channel, List<(List<DevicePort>, Stretch)>>()
   for run in runs {
-    (from, to) = (run.connection.from, run.connection.to)
-    if run.route.tray is none {
+    if run.route.tray is none and ends_of(run) is [(from, channel), (to, _)] {
       stretch = Stretch.between(height_of(heights, from), height_of(heights, to))
-      users.get_or_insert(run.route.from, []).push(([from, to], stretch))
+      users.get_or_insert(channel, []).push(([from, to], stretch))
       continue
     }
 
@@ -121,7 +128,7 @@ fn channel_lanes(runs: [Run], heights: Map<End, Int>) -> (Map<End, Size>, Map<Ch
     }
   }
 
-  var lane_of = Map<End, Size>(), counts = Map<Channel, Size>()
+  var lane_of = Map<DevicePort, Size>(), counts = Map<Channel, Size>()
   for channel, cables in users {
     assigned = lanes.assign(cables.map(((_, stretch)) => stretch))
     counts[channel] = Set.of(assigned).size
@@ -134,7 +141,7 @@ fn channel_lanes(runs: [Run], heights: Map<End, Int>) -> (Map<End, Size>, Map<Ch
 }
 
 // Lane 0 is the nearest to the devices.
-fn lead(plan: Plan, view: Sheet, end: End, channel: Channel, lane: Size, y: Int) -> Lead {
+fn lead(plan: Plan, view: Sheet, end: DevicePort, channel: Channel, lane: Size, y: Int) -> Lead {
   area = view.channel(channel)
   is_left = is_drawn_left(channel.side, view.face)
   inset = lane_margin + lane * lane_width

@@ -36,12 +36,12 @@ const lead_rows = 19
 
 // Whether both ends are on one face of a device that has so many cables that their leads merge.
 fn is_within_a_bundle(plan: Plan, wire: Wire) -> Bool {
-  from = wire.run.connection.from
-  neighbors = plan.site.connections.flat_map(cable => [cable.from, cable.to]).filter(end => {
+  [from, to] = wire.run.connection.device_ports() else return false
+  neighbors = plan.site.connections.flat_map(cable => cable.device_ports()).filter(end => {
     end.device == from.device and plan.site.port(end).face == plan.site.port(from).face
   })
 
-  neighbors.has(wire.run.connection.to) and neighbors.size > lead_rows
+  neighbors.has(to) and neighbors.size > lead_rows
 }
 
 fn expect_distinct_corners(plan: Plan, face: Face) {
