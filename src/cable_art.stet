@@ -3,10 +3,10 @@ import markup
 import unicode
 import ./plan { Plan }
 import ./report
-import ./sheet { Sheet }
+import ./sheet
 import ./site { Site }
 import ./svg { Point, Rect }
-import ./wiring { Wire }
+import ./wiring { Wire, Wiring }
 
 // style.html has this many warm colors for power, and as many cool ones for data.
 const colors_per_kind = 6
@@ -27,16 +27,16 @@ pub fn assign_colors(site: Site) -> List<Text> {
   })
 }
 
-pub fn cable(plan: Plan, view: Sheet, wire: Wire, colors: [Text]) -> Html {
+pub fn cable(plan: Plan, cables: Wiring, wire: Wire, colors: [Text]) -> Html {
   run = wire.run
-  names = wire.leads.map(lead => plan.site.end_name(:device(lead.end)))
+  names = wire.leads.map(lead => plan.site.end_name(lead.end))
   var shapes: List<Html> = [svg.line("wire", wire.trunk)]
   for i, lead in wire.leads {
     if lead.is_hidden {
       shapes.append(hidden_lead(lead.points))
     } else {
       shapes.push(svg.line("wire", lead.points))
-      shapes.append(tag(view.place(plan, lead.end), run.label, names[1 - i]))
+      shapes.append(tag(cables.place(plan, lead.end), run.label, names[1 - i]))
     }
   }
 

@@ -2,11 +2,12 @@
 import markup
 import unicode
 import ./cable_art
+import ./outskirts { Outskirts }
 import ./plan { Plan }
 import ./report
 import ./route { Channel }
 import ./sheet { Sheet, rail_width }
-import ./site { DevicePort, Face, Kind }
+import ./site { DevicePort, Face, Kind, Site }
 import ./svg { Point, Rect }
 import ./units { weight_text }
 import ./wiring
@@ -22,6 +23,7 @@ pub fn draw(plan: Plan, face: Face) -> Text {
   var shapes = List<Html>()
   for rack in 0..plan.site.racks.size { shapes.append(draw_rack(plan, view, rack)) }
   for device in 0..plan.site.devices.size { shapes.append(draw_device(plan, view, device)) }
+  shapes.append(draw_outside(plan.site, cables.outside))
   for kind, area in cables.trays {
     shapes.push(svg.rect(kind.name, area))
 
@@ -31,7 +33,7 @@ pub fn draw(plan: Plan, face: Face) -> Text {
   }
 
   colors = cable_art.assign_colors(plan.site)
-  for wire in cables.wires { shapes.push(cable_art.cable(plan, view, wire, colors)) }
+  for wire in cables.wires { shapes.push(cable_art.cable(plan, cables, wire, colors)) }
 
   top = (cables.trays.map((_, area) => area.top).min() else 0) - heading_height
   (legend, legend_width) = cable_art.legend(plan.site, cables.wires, colors, top + 50)
@@ -39,10 +41,16 @@ pub fn draw(plan: Plan, face: Face) -> Text {
   name = "{face.name.upper_ascii()} VIEW"
   title = if plan.site.title.is_empty() { name } else { "{name}: {plan.site.title}" }
   shapes.push(svg.text("bold", Point { x: 0, y: top + 20 }, 26, title))
+  var left = 0, right = max(max(view.width, legend_width), svg.text_width(title, 26))
+  for _, box in cables.outside.boxes {
+    left = min(left, box.left)
+    right = max(right, box.right)
+  }
+
   page = Rect {
-    left: -margin,
+    left: left - margin,
     top: top - margin,
-    right: max(max(view.width, legend_width), svg.text_width(title, 26)) + margin,
+    right: right + margin,
     bottom: view.levels.floor() + caption_height + margin,
   }
 
@@ -100,6 +108,25 @@ fn draw_device(plan: Plan, view: Sheet, index: Size) -> List<Html> {
     place = view.place(plan, DevicePort { device: index, port: number })
     shapes.push(svg.rect("port", sheet.socket(place, 26)))
     shapes.push(port_name(place, port.name))
+  }
+
+  shapes
+}
+
+// The cables come down from above, so the names are below the ports.
+fn draw_outside(site: Site, outside: Outskirts) -> List<Html> {
+  var shapes = List<Html>()
+  for index, box in outside.boxes {
+    shapes.push(svg.rect("outside", box))
+    at = Point { x: box.center().x, y: box.bottom - 10 }
+    shapes.push(svg.text("bold middle", at, outskirts.name_size, site.outside_places[index].name))
+  }
+
+  for end, place in outside.ports {
+    shapes.push(svg.rect("port", sheet.socket(place, 26)))
+    at = Point { x: place.center().x, y: place.bottom + 11 }
+    name = site.outside_places[end.place].ports[end.port]
+    shapes.push(svg.text("faint middle", at, outskirts.port_name_size, name))
   }
 
   shapes

@@ -196,6 +196,35 @@ test "each cable is drawn from its port to its other end, by channels of its kin
   }
 }
 
+test "an outside place is beyond its end of the row, in the views of its devices' ports" {
+  written = site_file.read("""
+    rack A 1U 50kg
+    stock cat6 data 20m
+    outside telephone-exchange-hut left 2m cat6 line1..3
+    outside office right 2m cat6 a-very-long-name-for-a-port
+    device a-long-name-for-a-router 1U 4kg depth full
+      front cat6 wan1
+      rear cat6 wan2 lan
+    slack 0m
+    connect telephone-exchange-hut:line1..2 a-long-name-for-a-router:wan1..2
+    connect a-long-name-for-a-router:lan office:a-very-long-name-for-a-port
+    """)
+  finished = plan.for_layout(written, [Spot { rack: 0, slot: 1 }])
+  (front, rear) = (picture.read(draw(finished, :front)), picture.read(draw(finished, :rear)))
+
+  hut = front.outside_place("telephone-exchange-hut")
+  expect front.areas("outside") == [hut] and hut.right < front.rack("A").left
+  expect_label(front, front.outside_port(hut, "line1"), "D1", "a-long-name-for-a-router:wan1")
+  expect front.find("line2").is_empty() and rear.find("line1").is_empty()
+
+  (hut_behind, office) =
+    (rear.outside_place("telephone-exchange-hut"), rear.outside_place("office"))
+  expect office.right < rear.rack("A").left and rear.rack("A").right < hut_behind.left
+  expect_label(rear, rear.outside_port(hut_behind, "line2"), "D2", "a-long-name-for-a-router:wan2")
+  socket = rear.outside_port(office, "a-very-long-name-for-a-port")
+  expect_label(rear, socket, "D3", "a-long-name-for-a-router:lan")
+}
+
 test "a label of any length fits on its port, however crowded that is" {
   set_time_limit(120s)
   count = each(1, 4, 9, 12, 24, 100, 1000, 10_000)

@@ -121,3 +121,14 @@ pub fn Picture.slots(self, frame: Area, body: Area) -> List<Text> {
   beside = @writings.filter(writing => rail.holds(writing.area))
   beside.sorted_by(writing => -writing.area.top).map(writing => writing.content)
 }
+
+pub fn Picture.outside_place(self, name: Str) -> Area {
+  caption = only(@find(name)).area
+  only(@areas("outside").filter(box => box.holds(caption)))
+}
+
+// An outside port's name is just below its socket.
+pub fn Picture.outside_port(self, box: Area, name: Str) -> Area {
+  caption = only(@find(name).filter(writing => box.holds(writing.area))).area
+  only(@areas("port").filter(socket => socket.has(caption.x(), caption.top - 8)))
+}

@@ -9,6 +9,7 @@ text { font-family: "DejaVu Sans Mono", Menlo, Consolas, monospace; fill: #1c253
 .frame { fill: #cbd2da; stroke: #39434f; stroke-width: 1.5 }
 .slot { fill: #f8f9fa; stroke: #dde1e6 }
 .device { fill: #e3e7ec; stroke: #39434f; stroke-width: 1.5; rx: 3px }
+.outside { fill: #f8f9fa; stroke: #39434f; stroke-width: 1.5; stroke-dasharray: 6 3; rx: 3px }
 .port { fill: #f8f9fa; stroke: #9aa5b1; rx: 2px }
 .power { fill: #fdf0e4; stroke: #e9c9ab }
 .data { fill: #e9f2fb; stroke: #b7cfe8 }

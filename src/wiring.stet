@@ -1,10 +1,11 @@
 // The line that each cable follows in the drawing of one face.
 import ./cabling { Run }
 import ./lanes { Stretch }
+import ./outskirts { Outskirts }
 import ./plan { Plan }
 import ./route { Channel }
 import ./sheet { Levels, Sheet, is_drawn_left, ports_bottom }
-import ./site { DevicePort, Face, Kind }
+import ./site { DevicePort, End, Face, Kind }
 import ./svg { Point, Rect }
 
 const lane_width = 6
@@ -14,35 +15,38 @@ const tray_spacing = 22
 const max_lead_spacing = 6
 
 // The part of a cable from its port to its channel. If the port is on the other face, the lead is
-// hidden, and only starts at the device's edge.
-pub data Lead { end: DevicePort, is_hidden: Bool, points: List<Point> }
+// hidden, and only starts at the device's edge. An outside port's lead goes up to its box's edge.
+pub data Lead { end: End, is_hidden: Bool, points: List<Point> }
 
 // The trunk joins the last point of one lead to that of the other.
 pub data Wire { run: Run, leads: [Lead; 2], trunk: List<Point> }
 
-pub data Wiring { view: Sheet, wires: List<Wire>, trays: Map<Kind, Rect> }
+pub data Wiring { view: Sheet, outside: Outskirts, wires: List<Wire>, trays: Map<Kind, Rect> }
 
-// A cable is shown if either of its ends is on this face. Outside cables aren't drawn yet.
+// A cable is shown if either of its ends is on this face.
 pub fn lay_out(plan: Plan, face: Face) -> Wiring {
-  runs = plan.runs.filter(run => {
-    ends_of(run).size == 2 and ends_of(run).any(((end, _)) => plan.site.port(end).face == face)
-  })
-
+  runs = plan.runs.filter(run => ends_of(run).any(((end, _)) => plan.site.port(end).face == face))
   heights = lead_heights(plan, face, runs)
   (lane_of, lane_counts) = channel_lanes(runs, heights)
   view = Sheet.new(plan, face, channel => lanes_width(lane_counts.get(channel) else 0))
+  outside = Outskirts(plan.site, view, runs)
 
   var wires = List<Wire>()
   for run in runs {
-    leads = ends_of(run).map(((end, channel)) => {
-      lead(
+    ends = [(run.connection.from, run.route.from), (run.connection.to, run.route.to)]
+    leads = ends.map(((end, channel)) => match end {
+      :device(at) => lead(
         plan,
         view,
-        end,
-        channel,
-        lane_of.get(end) else panic("each end has a lane"),
-        height_of(heights, end),
+        at,
+        channel else panic("a device's end has a channel"),
+        lane_of.get(at) else panic("each end has a lane"),
+        height_of(heights, at),
       )
+      :outside(at) => {
+        port = outside.port(at).center()
+        Lead { end, is_hidden: false, points: [port, Point { x: port.x, y: 0 }] }
+      }
     })
 
     wires.push(Wire {
@@ -60,7 +64,15 @@ pub fn lay_out(plan: Plan, face: Face) -> Wiring {
     bottom = tray.top - tray_spacing
   }
 
-  Wiring { view, wires, trays }
+  Wiring { view, outside, wires, trays }
+}
+
+// The space that a port in this view has to itself.
+pub fn Wiring.place(self, plan: Plan, end: End) -> Rect {
+  match end {
+    :device(at) => @view.place(plan, at)
+    :outside(at) => @outside.port(at)
+  }
 }
 
 // The ends that are on devices, with their channels.
@@ -149,14 +161,14 @@ fn lead(plan: Plan, view: Sheet, end: DevicePort, channel: Channel, lane: Size, 
   if plan.site.port(end).face != view.face {
     body = view.device(plan, end.device)
     edge = Point { x: if is_left { body.left } else { body.right }, y }
-    return Lead { end, is_hidden: true, points: [edge, corner] }
+    return Lead { end: :device(end), is_hidden: true, points: [edge, corner] }
   }
 
   port = view.place(plan, end).center()
-  Lead { end, is_hidden: false, points: [port, Point { x: port.x, y }, corner] }
+  Lead { end: :device(end), is_hidden: false, points: [port, Point { x: port.x, y }, corner] }
 }
 
-// Sends the trunks of one kind that go between racks by way of their tray, and returns its area.
+// Sends the trunks of one kind that leave a rack by way of their tray, and returns its area.
 fn lift_into_tray(edit wires: [Wire], kind: Kind, width: Int, bottom: Int) -> Rect {
   lifted = List.filled_by(wires.size, i => i).filter(i => wires[i].run.route.tray == kind)
   assigned =
