@@ -1,7 +1,7 @@
 import ./picture { Area, Picture, only }
 import ./samples
 import ./site_file
-import ./site { DevicePort, Site, Spot }
+import ./site { Connection, End, Site, Spot }
 
 fn sample() -> Plan {
   site = site_file.read("""
@@ -36,13 +36,19 @@ test "the rear is the front's mirror image" {
   expect front.device(sample(), 0).bottom == front.levels.floor()
 }
 
+// An outside end is shown along with its cable's other end.
+fn face_of(site: Site, cable: Connection, end: End) -> Face {
+  at = end.device_port() else cable.device_ports()[0]
+  site.devices[at.device].ports[at.port].face
+}
+
 test "each end of each cable is labeled once, in the view of its face" (seed: u32, face: Face) {
   random_plan = samples.planned(seed)
   source = draw(random_plan, face)
   for run in random_plan.runs {
-    ends = run.connection.device_ports()
+    ends = [run.connection.from, run.connection.to]
     expect source.count(">{run.label}</text>")
-      == ends.count(end => random_plan.site.port(end).face == face)
+      == ends.count(end => face_of(random_plan.site, run.connection, end) == face)
   }
 }
 
@@ -125,11 +131,23 @@ fn labels_of(written: Site) -> List<Text> {
   })
 }
 
-// Returns none if the port is on the other face.
-fn socket_of(view: Picture, written: Site, end: DevicePort, face: Face) -> Area? {
-  device = written.devices[end.device]
-  port = device.ports[end.port]
-  if port.face == face { view.port(view.device(device.name), port.name) } else { none }
+// The names of the device or place, and of the port.
+fn names_of(written: Site, end: End) -> (Text, Text) {
+  match end {
+    :device(at) => (written.devices[at.device].name, written.devices[at.device].ports[at.port].name)
+    :outside(at) =>
+      (written.outside_places[at.place].name, written.outside_places[at.place].ports[at.port])
+  }
+}
+
+// Returns none if the port is in the other view.
+fn socket_of(view: Picture, written: Site, cable: Connection, end: End, face: Face) -> Area? {
+  if face_of(written, cable, end) != face { return none }
+  (owner, port) = names_of(written, end)
+  match end {
+    :device(_) => view.port(view.device(owner), port)
+    :outside(_) => view.outside_port(view.outside_place(owner), port)
+  }
 }
 
 // The label is pale, so it has to be wholly on its tag. That covers this socket and no other, and
@@ -151,11 +169,12 @@ test "each label sits on its own port, and no other port has one" (seed: u32, fa
   view = picture.read(draw(samples.planned(seed), face))
   var labeled = 0
   for i, label in labels_of(written) {
-    ends = written.connections[i].device_ports()
+    cable = written.connections[i]
+    ends = [cable.from, cable.to]
     for j, end in ends {
-      socket = socket_of(view, written, end, face) else continue
-      far = written.devices[ends[1 - j].device]
-      expect_label(view, socket, label, "{far.name}:{far.ports[ends[1 - j].port].name}")
+      socket = socket_of(view, written, cable, end, face) else continue
+      (owner, port) = names_of(written, ends[1 - j])
+      expect_label(view, socket, label, "{owner}:{port}")
       labeled += 1
     }
   }
@@ -172,17 +191,35 @@ test "each cable is drawn from its port to its other end, by channels of its kin
   for i, label in labels_of(written) {
     cable = written.connections[i]
     kind = written.cable_types[cable.cable_type].kind
-    ends = cable.device_ports()
-    sockets = ends.map(end => socket_of(view, written, end, face))
+    ends = [cable.from, cable.to]
+    sockets = ends.map(end => socket_of(view, written, cable, end, face))
     strokes = view.strokes.filter(stroke => stroke.tip.starts_with("{label}:"))
     expect strokes.size == if sockets.all(socket => socket is none) { 0 } else { 3 }
     if strokes.is_empty() { continue }
 
     trunk = strokes[0].points
+    var indoors = copy trunk
     for j, (x, y) in [trunk[0], trunk[trunk.size - 1]] {
       lead = strokes[1 + j].points
-      body = view.device(written.devices[ends[j].device].name)
+      owner = names_of(written, ends[j]).0
+      body = if ends[j] is :device(_) { view.device(owner) } else { view.outside_place(owner) }
       expect (sockets[j] else body).has(lead[0].0, lead[0].1) and lead.last() == (x, y)
+
+      // It goes straight on from the tray, past one end of the row, and down to the place.
+      if ends[j] is :outside(far) {
+        (turn_x, turn_y) = trunk[1 + j]
+        tray = only(view.areas(kind.name).filter(area => area.has(trunk[2 - j].0, turn_y)))
+        is_left = (written.outside_places[far.place].side == :left) == (face == :front)
+        expect if is_left { body.right < tray.left } else { tray.right < body.left }
+        expect trunk.size == 4 and trunk[2 - j].1 == turn_y and turn_x == x and body.has(x, y)
+        expect view.page.holds(body)
+          and view.blocks.count(block => {
+            block.class is "outside" | "frame" | "power" | "data" and block.area.overlaps(body)
+          }) == 1
+
+        indoors.remove_range(2 * j, 2 * j + 2)
+        continue
+      }
 
       rack = only(written.racks.filter(each_rack => view.rack(each_rack.name).holds(body)))
       frame = view.rack(rack.name)
@@ -192,7 +229,7 @@ test "each cable is drawn from its port to its other end, by channels of its kin
       expect if is_left { channel.right == frame.left } else { channel.left == frame.right }
     }
 
-    for (x, y) in trunk { expect view.areas(kind.name).any(area => area.has(x, y)) }
+    for (x, y) in indoors { expect view.areas(kind.name).any(area => area.has(x, y)) }
   }
 }
 

@@ -438,6 +438,9 @@ const odd_words: [Str] = [
   "power",
   "data",
   "iec",
+  "outside",
+  "o0",
+  "o0:p0",
   "spare",
   "100%",
   "é\u{fffe}<",

@@ -2,7 +2,7 @@
 // starts from the site that a file was written from, and not from what the program read. It works
 // from README.md's account of a route, and calls none of the planning code.
 import ./samples
-import ./site { Connection }
+import ./site { Connection, OutsidePlace }
 
 // Returns the rows under a heading, each split into words.
 fn rows_under(printed: Str, heading: Str) -> List<List<Text>> {
@@ -93,23 +93,63 @@ fn model_length(site: Site, a: ModelEnd, b: ModelEnd, is_power: Bool) -> Int {
     return a.lead + (a.y - b.y).abs() + (a.z - b.z).abs() + b.lead
   }
 
+  (a.x - b.x).abs() + to_tray(site, a, is_power) + to_tray(site, b, is_power)
+}
+
+fn to_tray(site: Site, end: ModelEnd, is_power: Bool) -> Int {
   top = 44_450 * (site.racks.map(rack => Int(rack.slots)).max() else 0)
   y = top + if is_power { site.power_tray } else { site.data_tray }
   z = (site.racks.map(rack => Int(rack.depth)).min() else 0) / 2
-  (a.x - b.x).abs() + [a, b].sum(end => end.lead + y - end.y + (end.z - z).abs())
+  end.lead + y - end.y + (end.z - z).abs()
+}
+
+// It crosses the rest of its own rack, and then each gap and rack on the way to the end of the row.
+fn model_length_out(site: Site, end: ModelEnd, place: OutsidePlace, is_power: Bool) -> Int {
+  rack = site.racks[end.rack]
+  clearance = (rack.width - 482_600) / 4
+  var along = if end.side == place.side.name { clearance } else { rack.width - clearance }
+  for i in 1..site.racks.size {
+    if place.side == :left and i <= end.rack {
+      along += site.racks[i].gap + site.racks[i - 1].width
+    }
+
+    if place.side == :right and i > end.rack { along += site.racks[i].gap + site.racks[i].width }
+  }
+
+  to_tray(site, end, is_power) + along + place.distance
+}
+
+// Returns what a connection's row says from From to Via, and the length of its route.
+fn model_run(site: Site, places: Places, connection: Connection, kind: Kind) -> (Text, Int) {
+  is_power = kind == :power
+  ends = connection.device_ports().map(end => model_end(site, places, end, is_power))
+  a = ends[0]
+  match (connection.from, connection.to) {
+    (:outside(far), _) | (_, :outside(far)) => {
+      place = site.outside_places[far.place]
+      cells = "{place.name}:{place.ports[far.port]} outside {place.side}"
+      row = if connection.from is :outside(_) {
+        "{cells} {a.cells} {kind} tray, R{a.rack} {a.side}"
+      } else {
+        "{a.cells} {cells} R{a.rack} {a.side}, {kind} tray"
+      }
+
+      (row, model_length_out(site, a, place, is_power))
+    }
+    else => {
+      b = ends[1]
+      var via = "R{a.rack} {a.side}"
+      if a.rack != b.rack { via.add(", {kind} tray, R{b.rack} {b.side}") }
+      ("{a.cells} {b.cells} {via}", model_length(site, a, b, is_power))
+    }
+  }
 }
 
 // Checks a connection's row, and returns its cable's type and length.
 fn check_run(site: Site, places: Places, connection: Connection, row: [Text]) -> Text {
   cable_type = site.cable_types[connection.cable_type]
-  is_power = cable_type.kind == :power
-  a = model_end(site, places, connection.device_ports()[0], is_power)
-  b = model_end(site, places, connection.device_ports()[1], is_power)
-  var via = "R{a.rack} {a.side}"
-  if a.rack != b.rack { via.add(", {cable_type.kind} tray, R{b.rack} {b.side}") }
-  expect row[1..row.size - 6].join(" ") == "{a.cells} {b.cells} {via}"
-
-  length = model_length(site, a, b, is_power)
+  (cells, length) = model_run(site, places, connection, cable_type.kind)
+  expect row[1..row.size - 6].join(" ") == cells
   expect thousandths(row[row.size - 6]) == length.ceil_div(1000)
   expect thousandths(row[row.size - 4]) == connection.slack.ceil_div(1000)
   long_enough = cable_type.stock.filter(item => item.length >= length + connection.slack)
@@ -178,6 +218,18 @@ test "every free power port is pointed out, and the data ports of a device with 
         expected.push("{device.name} {kind} {free.join(" ")}")
       }
     }
+  }
+
+  // Then comes every free outside port, of either kind.
+  ends = site.connections.flat_map(cable => [cable.from, cable.to])
+  for index, place in site.outside_places {
+    var free = List<Text>()
+    for port, name in place.ports {
+      if not ends.has(:outside(OutsidePort { place: index, port })) { free.push(name) }
+    }
+
+    kind = site.cable_types[place.cable_type].kind
+    if free.size > 0 { expected.push("{place.name} {kind} {free.join(" ")}") }
   }
 
   rows = rows_under(text(samples.planned(seed)), "LEFT UNPLUGGED")

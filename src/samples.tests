@@ -7,17 +7,23 @@ import ./layout
 import ./plan { Plan }
 import ./search
 import ./site {
-  CableType, Connection, Device, DevicePort, Face, Kind, Port, Rack, Site, Spot, Stock,
+  CableType, Connection, Device, DevicePort, End, Face, Kind, OutsidePlace, OutsidePort, Port, Rack,
+  Site, Spot, Stock,
 }
 import ./site_file
 
-// Up to three racks and eight devices, with power and data ports on both faces.
+// Up to three racks and eight devices, with power and data ports on both faces, and some outside
+// places among them.
 pub data Sample { text: Text, site: Site }
 
 pub fn generate(seed: u32) -> Sample {
   var writer = Writer { rng: random.new(seed) }
   writer.add_settings()
-  for device in writer.add_racks() { writer.add_device(device) }
+  for device in writer.add_racks() {
+    writer.add_device(device)
+    if writer.rng.chance(0.3) { writer.add_outside_place() }
+  }
+
   for cable_type in 0..writer.site.cable_types.size {
     writer.add_connections(cable_type)
     if writer.rng.chance(0.3) { writer.add_spares(cable_type) }
@@ -235,14 +241,44 @@ fn Writer.range(self, bank: Bank) -> Text {
   if bank.count == 1 { name } else { "{name}..{bank.first.port + bank.count - 1}" }
 }
 
+fn Writer.add_outside_place(edit self) {
+  name = "o{@site.outside_places.size}"
+  side = if @rng.chance(0.5) { site.Side.left } else { :right }
+  (word, distance) = if @rng.chance(0.2) { ("0m", 0) } else { @length(0, 3000) }
+  cable_type = @rng.below(@site.cable_types.size)
+  ports = List.filled_by(@rng.between(1, 4), i => "p{i}")
+  blank = @one_of(["", "_ "])
+  type_name = @site.cable_types[cable_type].name
+  @write("outside {name} {side} {word} {type_name} {blank}p0..{ports.size - 1}")
+  @site.outside_places.push(OutsidePlace { name, side, distance, cable_type, ports })
+}
+
+// Connects some ports of each outside place to one of the banks, and leaves the rest of that free.
+fn Writer.connect_outside(edit self, edit free: List<Bank>, cable_type: Size) {
+  for index, place in copy @site.outside_places {
+    if place.cable_type != cable_type or free.is_empty() { continue }
+    bank = free.swap_remove(@rng.below(free.size))
+    count = @rng.between(1, min(bank.count, place.ports.size))
+    first = @rng.between(0, place.ports.size - count)
+    ends = List.filled_by(count, i => End.outside(OutsidePort { place: index, port: first + i }))
+    far = Ends { word: "{place.name}:p{first}..{first + count - 1}", ends }
+    near = @ends(Bank { ..bank, count })
+    if @rng.chance(0.5) { @connect(far, near, cable_type) } else { @connect(near, far, cable_type) }
+    if bank.count > count {
+      free.push(Bank { first: bank.end(count), count: bank.count - count })
+    }
+  }
+}
+
 // Connects the starts of two banks at a time, and puts back what's left of them.
 fn Writer.add_connections(edit self, cable_type: Size) {
   var free = @banks.filter(bank => @port(bank.first).cable_type == cable_type)
+  @connect_outside(edit free, cable_type)
   while free.size >= 2 {
     from = free.swap_remove(@rng.below(free.size))
     to = free.swap_remove(@rng.below(free.size))
     count = @rng.between(1, min(from.count, to.count))
-    @connect(Bank { ..from, count }, Bank { ..to, count }, cable_type)
+    @connect(@ends(Bank { ..from, count }), @ends(Bank { ..to, count }), cable_type)
     for bank in [from, to] {
       if bank.count > count {
         free.push(Bank { first: bank.end(count), count: bank.count - count })
@@ -253,18 +289,21 @@ fn Writer.add_connections(edit self, cable_type: Size) {
 
 fn Bank.end(self, offset: Int) -> DevicePort { DevicePort { ..@first, port: @first.port + offset } }
 
-fn Writer.connect(edit self, from: Bank, to: Bank, cable_type: Size) {
+// One side of a connect line, and the ends that it names.
+data Ends { word: Text, ends: List<End> }
+
+fn Writer.ends(self, bank: Bank) -> Ends {
+  ends = List.filled_by(bank.count, i => End.device(bank.end(i)))
+  Ends { word: "d{bank.first.device}:{@range(bank)}", ends }
+}
+
+fn Writer.connect(edit self, from: Ends, to: Ends, cable_type: Size) {
   if @site.connections.is_empty() or @rng.chance(0.1) { @change_slack() }
-  var line = "connect d{from.first.device}:{@range(from)} d{to.first.device}:{@range(to)}"
+  var line = "connect {from.word} {to.word}"
   slack = @option(edit line, "slack", 0, 1500) else @slack
   @write(line)
-  for i in 0..from.count {
-    @site.connections.push(Connection {
-      from: :device(from.end(i)),
-      to: :device(to.end(i)),
-      cable_type,
-      slack,
-    })
+  for i, start in from.ends {
+    @site.connections.push(Connection { from: start, to: to.ends[i], cable_type, slack })
   }
 }
 
@@ -279,6 +318,10 @@ test "the samples have ranges, empty places, pins, their own slack and limits th
     ("device", " at "),
     ("device", " depth full"),
     ("spare", "%"),
+    ("outside", " left "),
+    ("outside", " right "),
+    ("connect o", " d"),
+    ("connect d", " o"),
   ] {
     expect lines.count(line => line.starts_with(start) and line.contains(part)) >= 10
   }

@@ -88,16 +88,29 @@ test "no device is left where one step down would be better" (seed: u32, favor: 
 
 type Few = Int where 0 <= it <= 3
 type Height = Int where 1 <= it <= 2
-data Small { devices: [(Height, u8); 4], links: [(Few, Few); 5], is_pinned: Bool }
+
+data Small {
+  devices: [(Height, u8); 4],
+  links: [(Few, Few); 5],
+  is_pinned: Bool,
+  feeds: [(Few, site.Side)?; 2],
+}
 
 fn small_site(small: Small) -> Site {
   var text = "rack A 5U 60kg\nrack B 4U 60kg\nstock cat6 data 0.5m 1m 1.5m 3m\nslack 100mm\n"
   for i, (height, weight) in small.devices {
     pin = if small.is_pinned and i == 0 { "in A at 3" } else { "" }
-    text.add("device d{i} {height}U {weight % 30}kg {pin}\nfront cat6 0..9\n")
+    text.add("device d{i} {height}U {weight % 30}kg {pin}\nfront cat6 0..11\n")
   }
 
   for i, (from, to) in small.links { text.add("connect d{from}:{i} d{to}:{i + 5}\n") }
+  for i, feed in small.feeds {
+    (device, side) = feed else continue
+    (near, far) = ("d{device}:{i + 10}", "o{i}:1")
+    text.add("outside o{i} {side} 0.5m cat6 1\n")
+    text.add(if i == 0 { "connect {near} {far}\n" } else { "connect {far} {near}\n" })
+  }
+
   site_file.read(text)
 }
 

@@ -10,8 +10,10 @@ test "each wire goes from port to port by its own channels and tray" (seed: u32,
   sample = samples.planned(seed)
   wiring = lay_out(sample, face)
   for wire in wiring.wires {
-    for i, (end, channel) in ends_of(wire.run) {
-      drawn = wire.leads[i]
+    expect wire.leads.map(drawn => drawn.end) == [wire.run.connection.from, wire.run.connection.to]
+    for (end, channel) in ends_of(wire.run) {
+      drawn =
+        wire.leads.first_where(found => found.end == :device(end)) else panic("it has no lead")
       expect drawn.is_hidden == (sample.site.port(end).face != face)
       expect is_inside(drawn.points[0], wiring.view.device(sample, end.device))
       expect drawn.is_hidden or is_inside(drawn.points[0], wiring.view.place(sample, end))
@@ -20,7 +22,12 @@ test "each wire goes from port to port by its own channels and tray" (seed: u32,
 
     if wire.run.route.tray is some(kind) {
       tray = wiring.trays.get(kind) else panic("the tray isn't drawn")
-      expect is_inside(wire.trunk[1], tray) and is_inside(wire.trunk[2], tray)
+      for i, drawn in wire.leads {
+        // An outside cable goes on past the end of the tray, at the same height.
+        turn = wire.trunk[1 + i]
+        expect tray.top <= turn.y <= tray.bottom
+          and is_inside(turn, tray) == (drawn.end is :device(_))
+      }
     }
 
     // It's unbroken, and only turns at right angles.
