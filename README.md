@@ -141,6 +141,8 @@ Their racks are all full, and some have pins or no weight to spare. Each is trie
 | 2 or 3 racks and 12 to 30 devices, in groups whose cables can't go between racks | 0 of 1,000 |
 | The same, with 4 to 6 racks and 40 to 80 devices | 0 of 100 |
 | 2 or 3 racks and 12 to 30 devices, with cables that go between racks only from some slots, and a few that may have to | 23 of 300 |
+| As in the first row, with two to four outside cables that barely reach | 0 of 300 |
+| The same, with 4 to 6 racks and 40 to 80 devices | 0 of 100 |
 
 After a miss, it exits with 1 and says that it found no layout. Try another seed, or pin the devices
 on the short cables to a rack. Giving up can take ten times as long as finding a plan.

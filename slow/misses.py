@@ -1,7 +1,7 @@
 #!/usr/bin/env python3
 """Counts the plans that the built program, $PROGRAM, misses. README.md gives the results.
 
-Each site has full racks, and is made around a layout that works. This takes about five minutes.
+Each site has full racks, and is made around a layout that works. This takes about eight minutes.
 """
 import os
 import random
@@ -21,10 +21,11 @@ def run(text, seed):
     return result
 
 
-def make_site(rng, rack_counts, device_counts, has_crossings):
+def make_site(rng, rack_counts, device_counts, has_crossings, has_feeds=False):
     """Groups are chains or trees of `short` cables. The `long` ones go between any two devices.
 
-    With `has_crossings`, both kinds can go between racks, but only from some slots.
+    With `has_crossings`, both kinds can go between racks, but only from some slots. With
+    `has_feeds`, a few devices have an outside cable that reaches from only some of the racks.
     """
     rack_count, device_count = rng.randint(*rack_counts), rng.randint(*device_counts)
     has_spare_weight, has_pins, is_chain = (rng.random() < 0.5 for _ in range(3))
@@ -49,13 +50,19 @@ def make_site(rng, rack_counts, device_counts, has_crossings):
     long_count = rng.randint(1, 4) if has_crossings else rng.choice([0, device_count])
     cables += [(*rng.sample(range(device_count), 2), "long") for _ in range(long_count)]
     order = rng.sample(range(device_count), device_count)
+    fed = rng.sample(range(device_count), rng.randint(2, 4)) if has_feeds else []
+    sides = {i: rng.choice(["left", "right"]) for i in fed}
 
-    def text(short, long, is_fixed):
+    def text(short, long, is_fixed, feed=lambda i: 99_000):
         lines = racks + [f"stock short data {short}mm", f"stock long data {long}mm"]
+        for i in fed:
+            lines += [f"stock feed{i} power {feed(i)}mm", f"outside o{i} {sides[i]} 2m feed{i} 1"]
         for i in order:
             size, pin, fixed = devices[i]
             lines.append(f"device d{i} {size} {fixed if is_fixed else pin}")
             lines += [f"front {kind} p{n}" for n, (a, b, kind) in enumerate(cables) if i in (a, b)]
+            lines += [f"front feed{i} in"] if i in fed else []
+        lines += [f"connect o{i}:1 d{i}:in slack 0m" for i in fed]
         lines += [f"connect d{a}:p{n} d{b}:p{n} slack 0m" for n, (a, b, _) in enumerate(cables)]
         return "\n".join(lines)
 
@@ -68,8 +75,12 @@ def make_site(rng, rack_counts, device_counts, has_crossings):
 
     short = max(longest("short"), 4000 if has_crossings else rng.choice([1, 2000]))
     long = longest("long") if has_crossings else 99_000
-    assert run(text(short, long, True), 1).returncode == 0
-    return text(short, long, False)
+
+    def feed(i):
+        return longest(f"feed{i}")
+
+    assert run(text(short, long, True, feed), 1).returncode == 0
+    return text(short, long, False, feed)
 
 
 def count_misses(title, sites, *shape):
@@ -85,4 +96,6 @@ def count_misses(title, sites, *shape):
 small_misses = count_misses("2 or 3 racks, 12 to 30 devices", 1000, (2, 3), (12, 30), False)
 count_misses("4 to 6 racks, 40 to 80 devices", 100, (4, 6), (40, 80), False)
 count_misses("2 or 3 racks, with cables that barely cross", 300, (2, 3), (12, 30), True)
+count_misses("2 or 3 racks, with outside cables", 300, (2, 3), (12, 30), False, True)
+count_misses("4 to 6 racks, with outside cables", 100, (4, 6), (40, 80), False, True)
 assert small_misses == 0

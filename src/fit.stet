@@ -84,6 +84,7 @@ fn Packer.has_room(self, site: Site, room: Room, index: Size, bay: Size) -> Bool
   device.height <= @free_slots[bay]
     and device.weight <= @spare_weight[rack]
     and may_go_in(site, device, rack)
+    and not room.barred.has((index, rack))
 }
 
 // Tries every bay for every device, by backtracking.

@@ -13,7 +13,8 @@ import ./site { Connection, Device, Site, Spot }
 import ./units { Grams, Slots }
 
 // `merged` stands for all the members at once, so it may go in just the racks that they all can.
-pub data Group { members: List<Size>, merged: Device }
+// From the racks in `too_far`, some member's outside cable can't reach.
+pub data Group { members: List<Size>, merged: Device, too_far: List<Size> }
 
 // Where in their racks the ends of a cable are tried. One that can't go between racks from the top
 // never can. One that can't from the bottom may, but few devices can be high enough for that.
@@ -23,9 +24,14 @@ pub type Level = top | bottom
 // in any racks, or if no rack could hold some group.
 pub fn find(site: Site, level: Level) -> List<Group>? {
   row = Row(site)
-  var joined = graph.UnionFind.new()
+  var joined = graph.UnionFind.new(), too_far = site.devices.map(_ => List<Size>())
   for connection in site.connections {
-    (:device(start), :device(end)) = (connection.from, connection.to) else continue
+    ends = connection.device_ports()
+    [start, end] = ends else {
+      too_far[ends[0].device].append(try racks_too_far(site, row, connection, ends[0].device))
+      continue
+    }
+
     pairs = racks_in_reach(site, row, connection, (start.device, end.device), level)
     if pairs.is_empty() { return none }
     if pairs.all(((from, to)) => from == to) { _ = joined.union(start.device, end.device) }
@@ -34,7 +40,11 @@ pub fn find(site: Site, level: Level) -> List<Group>? {
   devices = List.filled_by(site.devices.size, i => Size(i))
   var groups = List<Group>()
   for _, members in devices.group_by(device => joined.find(device)) {
-    groups.push(Group { members, merged: try merge(members.map(i => site.devices[i])) })
+    groups.push(Group {
+      members,
+      merged: try merge(members.map(i => site.devices[i])),
+      too_far: members.flat_map(i => too_far[i]),
+    })
   }
 
   groups
@@ -64,6 +74,17 @@ fn racks_in_reach(
   }
 
   pairs
+}
+
+// The racks that a device's outside cable can't reach from, even at the top. Returns none if that's
+// all that it may go in.
+fn racks_too_far(site: Site, row: Row, connection: Connection, device: Size) -> List<Size>? {
+  tops = spots_at(site, site.devices[device], :top)
+  short = tops.filter(top => {
+    score.of_connection(site, row, List.filled(site.devices.size, top), connection).shortfall > 0
+  })
+
+  if short.size == tops.size { none } else { short.map(top => top.rack) }
 }
 
 // A spot in each rack that the device may go in.
@@ -107,6 +128,7 @@ fn merge(members: [Device]) -> Device? {
 pub fn pin_to_racks(site: Site, groups: [Group], edit rng: random.Rng) -> Site {
   merged = Site { racks: site.racks, devices: groups.map(group => group.merged) }
   var room = Room(merged), pinned = copy site
+  for index, group in groups { room.barred.extend(group.too_far.map(rack => (index, rack))) }
   rng.shuffle(edit room.loose)
   for bay, share in fit.share_out_in_order(merged, room, room.loose) {
     for member in share.flat_map(group => groups[group].members) {

@@ -51,3 +51,32 @@ test "each group is pinned to one rack, in a way that varies, and fixed devices 
 
   expect ways == Set.of(["00011", "00101", "11001"])
 }
+
+// From the top of the nearer rack, the outside cable needs about 2.4m to the left, or 1.8m to the
+// right. From the other rack it needs 0.6m more.
+fn fed_site(side: Str, slack: Str) -> Site {
+  site_file.read("""
+    rack A 20U 99kg
+    rack B 20U 99kg
+    stock dac data 6m
+    device d0 1U 1kg
+      front dac a
+    device d1 1U 1kg
+      front dac a b
+    outside telco {side} 0.5m dac 1
+    connect d0:a d1:a slack 4m
+    connect telco:1 d1:b slack {slack}
+    """)
+}
+
+test "a group is only pinned to a rack that its outside cable can reach from" {
+  (side, slack, rack) = each(("left", "3.5m", 0), ("right", "4m", 1))
+  site = fed_site(side, slack)
+  found = find(site, each(Level.all)) else panic("the cable reaches from the top of one rack")
+  var rng = random.new(1)
+  for _ in 0..10 {
+    expect pin_to_racks(site, found, edit rng).devices.all(device => device.pin == :in_rack(rack))
+  }
+
+  expect find(fed_site(side, "5m"), :top) is none
+}
