@@ -36,8 +36,11 @@ pub fn list(cable_types: [CableType], runs: [Run]) -> List<Line> {
     }
   }
 
-  // A line's spares are its type's share of its runs, rounded up.
+  // A line's spares are its type's share of its runs, rounded up, and come on top of them.
   claim every line in result { has_right_spares(line, cable_types) }
+  claim every line in result {
+    line.quantity() == runs.count(run => is_for(line, run)) + line.spares
+  }
 
   // So a cable has a spare of its own length just if its type has spares.
   claim every run in runs {

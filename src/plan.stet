@@ -5,7 +5,7 @@ import ./layout
 import ./room { Room }
 import ./route_rules
 import ./search
-import ./site { DevicePort, End, Rack, Site, Spot }
+import ./site { DevicePort, End, OutsidePort, Rack, Site, Spot }
 import ./stacking { Stacking }
 
 pub type Plan {
@@ -73,6 +73,34 @@ pub proof fn cable_goes_over_the_racks(
   prove start.height <= top_slot(plan, left) * 44_450
   prove end.height <= top_slot(plan, right) * 44_450
   prove run.route.length >= 2 * tray - start.height - end.height + end.along - start.along
+}
+
+// An outside cable climbs from its device to its tray, clear of any rack in the row. It still has
+// enough left to cross every rack and gap on its way out, and then go all the way to the place.
+pub proof fn cable_reaches_the_place(
+  plan: Plan,
+  run: Run,
+  near: DevicePort,
+  far: OutsidePort,
+  rack: Rack,
+) {
+  require plan.runs.has(run), joins(run, :device(near), :outside(far)), plan.site.racks.has(rack)
+
+  spec site = plan.site
+  spec place = site.outside_places[far.place]
+  spec is_power = site.cable_types[run.connection.cable_type].kind == :power
+  spec tray = rack.slots * 44_450 + if is_power { site.power_tray } else { site.data_tray }
+  spec climb = tray - top_slot(plan, near) * 44_450
+  spec own = plan.spots[near.device].rack
+  spec crossing = if place.side == :left {
+    site.racks[..own].sum(passed => passed.gap + passed.width)
+      + site.racks[own].gap
+      - site.racks[0].gap
+  } else {
+    site.racks[own + 1..].sum(passed => passed.gap + passed.width)
+  }
+
+  claim usable_length(plan, run) >= climb + crossing + place.distance
 }
 
 // No cable is measured from a depth that wasn't given.
