@@ -15,13 +15,23 @@ stock cat6 data  0.5m 1m 1.5m 2m 3m 5m 7m 10m
 stock om4  data  1m 2m 3m 5m 10m
 stock dac  data  1m 2m 3m
 
+# Each length of each type gets at least one spare.
+spare iec  10%
+spare dc48 10%
+spare cat6 20%
+spare om4  50%
+spare dac  10%
+
+# The wall sockets, measured from the left end of the tray.
+outside mains left 2m iec 1..2
+
 device ups-1 3U 52kg depth 700mm
   rear dc48 battery
-  rear iec out1..4
+  rear iec in out1..4
 device battery-1 3U 68kg depth 700mm
   rear dc48 out
 device ups-2 2U 31kg depth 650mm
-  rear iec out1..4
+  rear iec in out1..4
 device pdu-1 1U 3kg depth full
   rear iec in 1..8
 device pdu-2 1U 3kg depth full
@@ -71,6 +81,8 @@ device pdu-3 1U 3kg depth full in C
   rear iec in 1..4
 
 slack 200mm
+connect mains:1 ups-1:in
+connect mains:2 ups-2:in
 connect battery-1:out ups-1:battery
 connect ups-1:out1 pdu-1:in
 connect ups-2:out1 pdu-2:in

@@ -40,3 +40,17 @@ END
 
 "$PROGRAM" extreme.rack --favor weight --out extreme > out
 grep -q 'PACKING LIST: 10,000 cables' out
+
+cat > outside.rack <<'END'
+rack A 100U 100000kg width 1000m depth 1000m gap 10000m
+rack B 100U 100000kg gap 1000m
+stock cat6 data 10000m
+spare cat6 100%
+device a 1U 0kg depth full
+rear cat6 0..9999
+outside town left 5000m cat6 0..9999
+connect town:0..9999 a:0..9999 slack 1000m
+END
+
+"$PROGRAM" outside.rack --out outside > out
+grep -qF 'PACKING LIST: 20,000 cables (10,000 spare)' out

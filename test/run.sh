@@ -22,10 +22,10 @@ expect_text() {
 }
 
 expect_exit 0 "$PROGRAM" "$example" --out first
-expect_text out 'PACKING LIST: 46 cables'
+expect_text out 'PACKING LIST: 64 cables (16 spare)'
 diff out first/plan.txt
 
-# Both drawings are well-formed, and between them they label all 92 ends.
+# Both drawings are well-formed, and between them they label all 96 ends.
 python3 - <<'END'
 import re
 from xml.etree import ElementTree
@@ -36,8 +36,13 @@ labels = [
     for text in ElementTree.parse(f"first/{view}.svg").iter("{http://www.w3.org/2000/svg}text")
     if re.fullmatch(r"[PD]\d+", text.text)
 ]
-assert len(labels) == 92 and all(labels.count(label) == 2 for label in labels), labels
+assert len(labels) == 96 and all(labels.count(label) == 2 for label in labels), labels
 END
+
+# The servers' names are too long for the labels on the PDUs, which still tell their ports apart.
+for end in dispat…:psu1 dispat…:psu2 histo…:psu1 histo…:psu2; do
+  expect_text first/rear.svg ">$end<"
+done
 
 # A second run makes the same plan.
 expect_exit 0 "$PROGRAM" "$example" --out second
