@@ -125,7 +125,8 @@ type Problem {
 fn Problem.new(site: Site, room: Room, favor: Favor) -> Problem {
   var connections_of = site.devices.map(_ => List<Size>())
   for index, connection in site.connections {
-    for end in connection.device_ports() { connections_of[end.device].push_unique(index) }
+    devices = Set.of(connection.device_ports().map(end => end.device))
+    for device in devices { connections_of[device].push(index) }
   }
 
   Problem { site, room, row: Row(site), favor, connections_of }
