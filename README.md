@@ -3,7 +3,7 @@
 Plans a row of equipment racks for a site where a forgotten cable means waiting for the next flight.
 From a list of racks, devices and connections, it finds a stacking order that keeps heavy equipment
 low and cables short. It then routes each cable, draws the front and rear with every end labeled,
-and makes a packing list of stock lengths.
+and makes a packing list of stock lengths, with mains feeds, outside lines and spares.
 
     stet build
     tmp/main examples/mine.rack --out tmp/mine
@@ -55,8 +55,9 @@ The plan for that ends with:
 | `spare TYPE 10%` | Adds that share to each of the type's lines on the packing list, rounded up for each line. So 10 cables get one spare, and 11 get two. It's a whole number from 1 to 100, given once for a type. |
 | `device NAME 2U 20kg [depth LENGTH\|full] [in RACK [at SLOT]]` | A device, which may be pinned to a rack, or to a slot for its bottom edge. Slot 1 is the lowest. It needs a `depth` if it has a cable on its rear. With `depth full`, it fits any rack, and its rear ports are at the back of that rack. |
 | `front TYPE PORT...`, `rear TYPE PORT...` | Ports of the device above, from left to right as you face them. `_` leaves an empty place. Each type of cable needs a line of its own. |
+| `outside NAME left\|right LENGTH TYPE PORT...` | A place beyond the racks, such as a wall socket, as in `outside mains left 2m iec 1..2`. The side is its end of the row, as seen from the front, and the length, which may be `0m`, is from that end of the tray to the place. Its ports are written as on a `front` line. |
 | `slack LENGTH` | The slack for the connections below it. There has to be a `connect` line below it, before the next `slack` line or the end of the file. |
-| `connect DEVICE:PORT DEVICE:PORT [slack LENGTH]` | A cable between two ports of the same type. Two ranges are connected in pairs. |
+| `connect DEVICE:PORT DEVICE:PORT [slack LENGTH]` | A cable between two ports of the same type. Two ranges are connected in pairs. Either end, but not both, may be on an outside place, as in `connect mains:1 ups:in`. |
 
 Options go in the order shown, and a name has to be declared above its first use. Lengths are in
 `mm`, `cm`, `m` or `ft`. `eth1..4` is a range of ports. Except in a title, `#` starts a comment,
@@ -66,11 +67,16 @@ and is refused in the middle of a word.
 reads as a port. `front cat6 1..4 om44 sfp` makes two more cat6 ports, named `om44` and `sfp`, so a
 fiber link there would be packed as copper.
 
+**Give `spare` a line of its own.** Ports may be named `spare`, so `front cat6 1..4 spare cat6 10%`
+makes three more ports, and no spares.
+
 ## How a route is measured
 
 A cable goes sideways from its port to the channel for its kind, and along that to its other end,
 crossing the rack's depth if the ends are on opposite faces. Between racks, it climbs the channel to
-the tray for its kind, and comes down the other rack's channel. Every turn is a right angle. The
+the tray for its kind, and comes down the other rack's channel. To an outside place, it climbs to
+that tray too, follows it to the outer side of the rack at the place's end of the row, and then goes
+the place's length more. The first rack's `gap` doesn't count. Every turn is a right angle. The
 slack has to cover bends, plugs and any error in these assumptions:
 
 - Ports are halfway up their device, and spread evenly across 440 mm. Use `_` to put one where it
@@ -83,8 +89,8 @@ slack has to cover bends, plugs and any error in these assumptions:
 - The two trays may be at one height, hanging side by side. Both are still measured over that same
   middle, so the slack has to cover the offset.
 
-Only the connections in the file are packed, so add mains feeds, outside lines and spares yourself.
-The plan's LEFT UNPLUGGED section lists ports that you may have forgotten to connect.
+Only the connections and spares in the file are packed. The plan's LEFT UNPLUGGED section lists
+ports that you may have forgotten to connect, including every free port of an outside place.
 
 ## What's proved, and what's tested
 
@@ -93,17 +99,21 @@ The plan's LEFT UNPLUGGED section lists ports that you may have forgotten to con
   type that both ports take.
 - No cable is measured from a device's depth that the file didn't give: each device with a cable on
   its rear has a length or `full`. A rack with no `depth` still has the default.
-- Each run uses the channels of the racks that its two devices are in, and the tray of its kind just
-  when those racks differ. No side channel has both power and data in it.
+- Each run uses the channels of the racks that its devices are in, and the tray of its kind just
+  when those racks differ or one end is outside. No side channel has both power and data in it.
 - Each route is exactly as long as "How a route is measured" says, in whole micrometers.
   src/route_rules.stet states that rule, with none of the router's code.
 - Each run's cable is the shortest stock length that covers its route plus its slack. A layout is
   refused for reach just when some connection has no such length.
 - With its slack left over, a cable can pass every slot between its devices. Between racks, it can
   climb from both devices to its tray, above the tallest rack, and cross every rack and gap between.
+- With its slack left over, an outside cable can climb from its device to its tray, cross every other
+  rack and gap on the way to its end of the row, and go the place's whole length beyond that.
 - No two runs have the same label.
-- The packing list has each run's stock cable on one line, in the quantity that the runs need. A
-  line has the labels of its own runs and no others, and no line is empty.
+- The packing list has each run's stock cable on one line, in the quantity that the runs need, plus
+  spares. A line has the labels of its own runs and no others, and no line is empty.
+- A line's spares are its type's share of its runs, rounded up. So every cable of a type with spares
+  has a spare of its own length, and no other cable has one.
 
 It's also proved that nothing on the disk changes until the file has been read and has a plan, and
 that a lock is taken before any file is removed or saved.
@@ -117,14 +127,16 @@ of its own inside a rack that's deep enough, pins are kept to, and no rack is ov
 
 **Only tested:**
 - Reading the file, and refusing its mistakes. Random sites are written out as files, and each has
-  to read back the same. They have ranges, empty places, pins, slack on single connections, and
-  racks with no slot or weight to spare. Other random files check that each `slack` line needs a
-  connection below it, and that a title is read whole and can't hide a connection.
+  to read back the same. They have ranges, empty places, pins, slack on single connections, outside
+  places, spares, and racks with no slot or weight to spare. Other random files check that each
+  `slack` line needs a connection below it, and that a title is read whole and can't hide a
+  connection. Ports named `outside` or `spare` are tried in a few fixed cases.
+- That spares change neither the drawings nor anything that's printed above the packing list.
 - The printed text, against an independent model that starts from those sites as they were written.
 - The drawings, by reading the SVG back: each device is in its slots, each label sits on its own
-  port, and each cable keeps to channels and trays of its kind. The sizes of text are estimated,
-  and no test renders a drawing. Each cable has the color that the key gives its type, and those
-  colors differ for up to six types of power and six of data.
+  port, and each cable keeps to channels and trays of its kind until it leaves by its place's end of
+  the row. The sizes of text are estimated, and no test renders a drawing. Each cable has the color
+  that the key gives its type, and those colors differ for up to six types of power and six of data.
 - What's saved, even by two runs at once, the options and the exit codes.
 - The search, which matches trying every layout on sites of four devices. On larger ones it may miss
   the best layout, or even every layout that works, as the next section says.
