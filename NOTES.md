@@ -1,9 +1,9 @@
 # Notes
 
 ## Open questions about the spec
-- **Should `spare cat6 10%` at the end of a line of cat6 ports be refused?** It may be two lines
-  that were joined by mistake, and then no spares are packed. But it has always read as three more
-  ports, named `spare`, `cat6` and `10%`, so by rule 13 it still does.
+- **Should `spare cat6 10%` at the end of a device's line of cat6 ports be refused?** It may be two
+  lines that were joined by mistake, and then no spares are packed. But it has always read as three
+  more ports, named `spare`, `cat6` and `10%`, so by rule 13 it still does.
 
 ## Rules that must always hold
 1. Every device gets whole slots inside one rack, and no two devices share a slot.
@@ -38,7 +38,8 @@
 - A port takes one cable. Names are case-sensitive, and have no spaces, colons or `#`.
 - On a line of ports, two words that read as an option, a statement or another cable type's ports,
   such as `depth 300mm`, `in A` or `om4 sfp`, are a mistake. Ports may still have those names, if
-  they're on separate lines. `outside` and `spare` don't count as statements here.
+  they're on separate lines. `outside` and `spare` don't count as statements here, but a whole
+  `spare` line among an outside place's ports is a mistake.
 - Cables are labeled P1, P2… for power and D1, D2… for data, in the order of the file, so a new
   layout doesn't change them.
 - The search may leave empty slots between devices, if that shortens cables.

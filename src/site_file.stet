@@ -245,6 +245,10 @@ fn Reader.read_outside(edit self, edit words: Words) {
   side = words.value("left or right", Side.from_name)
   distance = words.length()
   (cable_type, names) = @read_port_names(edit words)
+  if has_spare_line(names, @site.cable_types[cable_type].name) {
+    fail words.mistake("'spare' needs a line of its own, and doesn't belong among the ports")
+  }
+
   ports = names.filter(port => port != "_")
   for i, port in ports {
     end = End.outside(OutsidePort { place: @site.outside_places.size, port: i })
@@ -253,6 +257,14 @@ fn Reader.read_outside(edit self, edit words: Words) {
 
   @site.outside_places.push(OutsidePlace { name, side, distance, cable_type, ports })
   @open_device = none
+}
+
+// A device's ports may read like this, for the sake of older files, but those have no outside
+// lines.
+fn has_spare_line(names: [Text], type_name: Str) -> Bool {
+  any i in 2..names.size {
+    names[i - 2] == "spare" and names[i - 1] == type_name and names[i].ends_with("%")
+  }
 }
 
 // Reads CABLE_TYPE PORT... to the end of the line, and spells out the ranges.

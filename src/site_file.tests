@@ -379,6 +379,14 @@ test "a mistake in an outside place names its line" {
   expect complaint("{mains} left 2m iec 1 cat6 wan").starts_with("8: 'cat6 wan' doesn't belong")
 }
 
+test "a spare line isn't taken for an outside place's ports, though one may be named spare" {
+  mains = "{ports}outside mains left 2m iec"
+  expect complaint("{mains} 1..2 spare iec 10%")
+    == "8: 'spare' needs a line of its own, and doesn't belong among the ports"
+  expect read("{start}{mains} spare outside iec").outside_places[0].ports
+    == ["spare", "outside", "iec"]
+}
+
 test "a place can't share a name with a device or another place" {
   mains = "{ports}outside mains left 2m iec 1\n"
   expect complaint("{mains}outside ups left 2m iec 1") == "9: there's already a device named 'ups'"
