@@ -1,9 +1,9 @@
 # Notes
 
 ## Open questions about the spec
-- **Should `spare cat6 10%` at the end of a device's line of cat6 ports be refused?** It may be two
-  lines that were joined by mistake, and then no spares are packed. But it has always read as three
-  more ports, named `spare`, `cat6` and `10%`, so by rule 13 it still does.
+- **What should happen when two cables would have the same label?** The ticket doesn't say. By rule
+  14 it's a mistake, whether the label is given twice, or is one such as `P2` that another cable gets
+  by its number. Skipping that number instead would renumber cables that are already tagged.
 
 ## Rules that must always hold
 1. Every device gets whole slots inside one rack, and no two devices share a slot.
@@ -21,8 +21,12 @@
 11. An outside cable covers its whole way to the place, plus my slack.
 12. Every cable of a type with spares has a spare of its own length, and spares never change the
     layout or any run.
-13. A file that worked before there were outside places and spares prints the same plan, even with
-    ports named `outside` or `spare`.
+13. A file that worked before there were outside places, spares and labels prints the same plan, even
+    with ports named `outside`, `spare` or `label`. The one exception is a `spare` line that's joined
+    to a line of ports.
+14. No two cables have the same label.
+15. A label that I give appears exactly as I wrote it, in the runs, the packing list and the drawings.
+16. Labels never change the layout, a route or a length.
 
 ## Other rules
 - Raising 2 kg by a meter counts the same as a meter more of cable. `--favor weight` makes that
@@ -38,10 +42,13 @@
 - A port takes one cable. Names are case-sensitive, and have no spaces, colons or `#`.
 - On a line of ports, two words that read as an option, a statement or another cable type's ports,
   such as `depth 300mm`, `in A` or `om4 sfp`, are a mistake. Ports may still have those names, if
-  they're on separate lines. `outside` and `spare` don't count as statements here, but a whole
-  `spare` line among an outside place's ports is a mistake.
-- Cables are labeled P1, P2… for power and D1, D2… for data, in the order of the file, so a new
-  layout doesn't change them.
+  they're on separate lines. `outside` and `spare` don't count as statements here. But `spare`,
+  the line's own type and a word that ends in `%`, in a row, are a mistake on any line of ports.
+- Cables with no label of their own are P1, P2… for power and D1, D2… for data, in the order of the
+  file, so a new layout doesn't change them. A cable with its own label isn't counted.
+- Labels are case-sensitive, and power and data share one set of them. If two clash, the line that
+  gives the label is blamed, or the later one if both do.
+- A range of labels may go past 9999, so long as each label has at most 8 characters.
 - The search may leave empty slots between devices, if that shortens cables.
 - A run lists each device by its lowest slot.
 - Routes are measured in whole micrometers, and stock is chosen by that length. Printed routes and
@@ -59,6 +66,8 @@
   the leads from the ports to the channel merge into a bundle.
 - An outside cable is drawn in the view of its device's port. Its place is beyond its end of the
   row, mirrored in the rear, and shows just the ports whose cables are in that view.
+- Each end's label is drawn in the view of its port's face. One that I give is always at full size.
+  If it's too wide for its port it stands upright, and that device's ports are drawn taller to hold it.
 - If a label has no room for its far end, the device's name is shortened first. A port's name that
   still doesn't fit loses its start.
 - Each cable type in use has its own color, the same in both views. After six types of power, or six
