@@ -67,8 +67,8 @@ and is refused in the middle of a word.
 reads as a port. `front cat6 1..4 om44 sfp` makes two more cat6 ports, named `om44` and `sfp`, so a
 fiber link there would be packed as copper.
 
-**Give `spare` a line of its own.** Ports may be named `spare`, so `front cat6 1..4 spare cat6 10%`
-makes three more ports, and no spares.
+**Give `spare` a line of its own.** A port may be named `spare`, but
+`front cat6 1..4 spare cat6 10%` is refused, as two lines that were joined.
 
 ## How a route is measured
 

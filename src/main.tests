@@ -674,3 +674,19 @@ test "a mistake in an outside place or a spare exits with 2, and gives its line"
       == refusal(2, "site:9: there's already a spare line for iec")
   })
 }
+
+test "a spare line that's joined to a device's ports exits with 2" with scenarios {
+  with_tool(() => {
+    site = """
+      rack A 12U 150kg
+      stock iec power 1m 2m 3m 5m
+      stock cat6 data 0.5m 1m 2m 3m
+      device panel 1U 1kg
+        front cat6 1..4 spare cat6 10%
+      slack 200mm
+      connect panel:1 panel:2
+      """
+    expect run_on(site)
+      == refusal(2, "site:5: 'spare' needs a line of its own, and doesn't belong among the ports")
+  })
+}

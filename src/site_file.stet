@@ -245,10 +245,6 @@ fn Reader.read_outside(edit self, edit words: Words) {
   side = words.value("left or right", Side.from_name)
   distance = words.length()
   (cable_type, names) = @read_port_names(edit words)
-  if has_spare_line(names, @site.cable_types[cable_type].name) {
-    fail words.mistake("'spare' needs a line of its own, and doesn't belong among the ports")
-  }
-
   ports = names.filter(port => port != "_")
   for i, port in ports {
     end = End.outside(OutsidePort { place: @site.outside_places.size, port: i })
@@ -259,8 +255,7 @@ fn Reader.read_outside(edit self, edit words: Words) {
   @open_device = none
 }
 
-// A device's ports may read like this, for the sake of older files, but those have no outside
-// lines.
+// A port may be named spare, so it takes the whole statement to tell that two lines were joined.
 fn has_spare_line(names: [Text], type_name: Str) -> Bool {
   any i in 2..names.size {
     names[i - 2] == "spare" and names[i - 1] == type_name and names[i].ends_with("%")
@@ -280,8 +275,14 @@ fn Reader.read_port_names(self, edit words: Words) -> (Size, List<Text>) {
     }
 
     names.append(words.expand(word))
-    if words.is_done() { return (cable_type, names) }
+    if words.is_done() { break }
   }
+
+  if has_spare_line(names, type_name) {
+    fail words.mistake("'spare' needs a line of its own, and doesn't belong among the ports")
+  }
+
+  (cable_type, names)
 }
 
 fn declare_port(words: Words, edit ports: Map<(Text, Text), End>, owner: Str, name: Str, end: End) {

@@ -64,10 +64,6 @@ test "two statements on one line are refused" (seed: u32, pick: u16) {
     return
   }
 
-  // This one reads as three more ports, as it did before there were spares.
-  first = lines[index].words().list()
-  if first[0] is "front" | "rear" and next.starts_with("spare {first[1]} ") { return }
-
   lines[index].add(" {next}")
   expect read(lines.join("\n")) fails Mistake { line, .. } and line == index + 1
 }
@@ -342,10 +338,23 @@ test "any other share is refused" {
 }
 
 test "ports that are named like the newer statements are still ports" {
-  names = each("spare a", "a spare b", "spare cat6 10%", "outside inside", "outside spare left")
+  names = each(
+    "spare a",
+    "a spare b",
+    "spare cat6 a",
+    "spare 10%",
+    "outside inside",
+    "outside spare left",
+  )
   found = read("{start}{ports}rear cat6 {names}")
   expect found.devices[1].ports[5..].map(port => port.name).join(" ") == names
   expect found.cable_types.all(cable_type => cable_type.spare_share == 0)
+}
+
+test "a spare line isn't taken for a device's ports" {
+  line = "{each("front", "rear")} cat6 {each("", "5..8")} spare cat6 10% {each("", "9")}"
+  expect complaint("{ports}{line}")
+    == "8: 'spare' needs a line of its own, and doesn't belong among the ports"
 }
 
 test "an outside place has a side, a distance, and ports as on a front line" {
