@@ -81,7 +81,7 @@ pub fn lay(site: Site, spots: [Spot]) -> List<Run> {
   claim fails == any connection in site.connections { is_out_of_reach(site, spots, connection) }
 
   row = Row(site)
-  labels = labeling.assign(site.connections.map(connection => site.kind(connection)))
+  labels = labeling.assign(site)
   var runs = List<Run>(), shortfalls = List<Shortfall>()
   for i, connection in site.connections {
     invariant runs.size + shortfalls.size == i

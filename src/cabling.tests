@@ -33,6 +33,11 @@ test "power and data are numbered apart" {
   expect runs.map(run => run.label) == ["D1", "P1", "D2"]
 }
 
+test "a cable with its own label isn't counted" {
+  runs = lay_with("2m", "slack 0m\nconnect a:1 a:2 label P2\nconnect a:in a:out\nconnect a:3 a:4")
+  expect runs.map(run => run.label) == ["P2", "P1", "D1"]
+}
+
 test "the stock may be in any order" (lengths: List<Length>, needed: Length) {
   stock = lengths.map(length => Stock { length, label: "" })
   expect shortest_cover(stock, needed).map(i => lengths[i])

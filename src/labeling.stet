@@ -1,42 +1,71 @@
 // The label that's written on both ends of each cable.
-import ./site { Kind }
+import ./site { Connection, Kind, Site }
 
-// Power cables are labeled P1, P2 and so on, and data cables D1, D2, in the order of the site file.
-pub fn assign(kinds: [Kind]) -> List<Text> {
-  claim result.size == kinds.size
-  claim every i in 0..kinds.size { result[i].bytes == spelling(kinds[i], number(kinds, i)) }
-  claim every i in 0..kinds.size {
-    every j in 0..i { result[i] != result[j] }
-  } by {
-    spellings_differ(kinds, i, j)
-  }
+// A cable with no label of its own is numbered in the order of the site file: P1, P2 and so on for
+// power, and D1, D2 for data.
+pub fn assign(site: Site) -> List<Text> {
+  claim result.size == site.connections.size
+  claim every i in 0..result.size { result[i].bytes == label_of(site, i) }
 
-  var labels = List<Text>(), power_count = 0
-  for i, kind in kinds {
-    invariant power_count == kinds[..i].count_of(:power)
-    invariant i - power_count == kinds[..i].count_of(:data)
+  var labels = List<Text>(), power_count = 0, data_count = 0
+  for i, connection in site.connections {
+    invariant power_count == numbered(site, site.connections[..i], :power)
+    invariant data_count == numbered(site, site.connections[..i], :data)
 
-    if kind == :power { power_count += 1 }
-    labels.push(if kind == :power { "P{power_count}" } else { "D{i + 1 - power_count}" })
+    if connection.label is some(own) {
+      labels.push(own)
+    } else if site.kind(connection) == :power {
+      power_count += 1
+      labels.push("P{power_count}")
+    } else {
+      data_count += 1
+      labels.push("D{data_count}")
+    }
   }
 
   labels
 }
 
-// A cable's number among those of its kind, from 1.
-spec fn number(kinds: [Kind], index: Int) -> Int {
-  require 0 <= index < kinds.size
+// Two connections that would have the same label, by their positions.
+pub data Clash { label: Text, earlier: Size, later: Size }
 
-  kinds[..index].count_of(kinds[index]) + 1
+pub fn first_clash(site: Site) -> Clash? {
+  claim (result is none) == has_no_clash(site)
+
+  var seen = Map<Text, Size>()
+  for later, label in assign(site) {
+    if seen.get(label) is some(earlier) { return Clash { label, earlier, later } }
+    seen[label] = later
+  }
+
+  none
+}
+
+pub spec fn has_no_clash(site: Site) -> Bool {
+  every i in 0..site.connections.size {
+    every j in 0..i { label_of(site, i) != label_of(site, j) }
+  }
+}
+
+pub spec fn label_of(site: Site, index: Int) -> [u8] {
+  require 0 <= index < site.connections.size
+
+  connection = site.connections[index]
+  if connection.label is some(own) { return own.bytes }
+  kind = if is_of_kind(site, connection, :power) { Kind.power } else { :data }
+  spelling(kind, numbered(site, site.connections[..index], kind) + 1)
+}
+
+// How many of these cables take a number of this kind.
+spec fn numbered(site: Site, connections: [Connection], kind: Kind) -> Int {
+  connections.count(connection => connection.label is none and is_of_kind(site, connection, kind))
+}
+
+spec fn is_of_kind(site: Site, connection: Connection, kind: Kind) -> Bool {
+  connection.cable_type < site.cable_types.size
+    and site.cable_types[connection.cable_type].kind == kind
 }
 
 spec fn spelling(kind: Kind, count: Int) -> [u8] {
   [if kind == :power { 'P' } else { 'D' }] + signed_decimal(count)
-}
-
-proof fn spellings_differ(kinds: [Kind], i: Int, j: Int) {
-  require 0 <= j < i < kinds.size
-  claim spelling(kinds[i], number(kinds, i)) != spelling(kinds[j], number(kinds, j))
-
-  prove kinds[i] != kinds[j] or number(kinds, j) < number(kinds, i)
 }

@@ -690,3 +690,94 @@ test "a spare line that's joined to a device's ports exits with 2" with scenario
       == refusal(2, "site:5: 'spare' needs a line of its own, and doesn't belong among the ports")
   })
 }
+
+test "a cable with its own label keeps its place in the file's order" with scenarios {
+  with_tool(() => {
+    site = """
+      rack A 12U 150kg
+      stock iec power 1m 2m 3m 5m
+      stock cat6 data 0.5m 1m 2m 3m
+      outside mains left 1m iec 1
+      device ups 2U 30kg depth full in A at 1
+        rear iec in out1..2
+      device server 2U 20kg depth full in A at 3
+        rear iec psu1..2
+      slack 200mm
+      connect ups:out1 server:psu1
+      connect mains:1 ups:in label MAINS-A
+      connect ups:out2 server:psu2
+      """
+    stdout = """
+      RACK A: 4 of 12U, 50 kg of 150 kg
+        U3-4  server  20 kg
+        U1-2  ups     30 kg
+
+      POWER RUNS (left and right are as seen from the front)
+        Label    From                    To                      Via                 Route    Slack    Cable
+        P1       ups:out1  A U1 rear     server:psu1  A U3 rear  A left              0.741 m  0.200 m  iec 1m
+        MAINS-A  mains:1   outside left  ups:in       A U1 rear  power tray, A left  2.736 m  0.200 m  iec 3m
+        P2       ups:out2  A U1 rear     server:psu2  A U3 rear  A left              0.374 m  0.200 m  iec 1m
+
+      PACKING LIST: 3 cables
+        [ ]  2 x  iec  1m  P1 P2
+        [ ]  1 x  iec  3m  MAINS-A
+
+      """
+    expect run_on(site) == CommandResult { stdout }
+  })
+}
+
+test "a device or a port may be named label, and a label may be a number" with scenarios {
+  with_tool(() => {
+    site = """
+      rack A 12U 150kg
+      stock iec power 1m 2m 3m 5m
+      stock cat6 data 0.5m 1m 2m 3m
+      device label 1U 1kg in A at 2
+        front cat6 label spare 1
+      device switch 1U 4kg in A at 1
+        front cat6 1..2 label
+      slack 100mm
+      connect label:label switch:label
+      connect label:spare switch:1 label 7
+      connect label:1 switch:2
+      """
+    stdout = """
+      RACK A: 2 of 12U, 5 kg of 150 kg
+        U2  label   1 kg
+        U1  switch  4 kg
+
+      DATA RUNS (left and right are as seen from the front)
+        Label  From                     To                        Via      Route    Slack    Cable
+        D1     label:label  A U2 front  switch:label  A U1 front  A right  0.586 m  0.100 m  cat6 1m
+        7      label:spare  A U2 front  switch:1      A U1 front  A right  0.733 m  0.100 m  cat6 1m
+        D2     label:1      A U2 front  switch:2      A U1 front  A right  0.440 m  0.100 m  cat6 1m
+
+      PACKING LIST: 3 cables
+        [ ]  3 x  cat6  1m  D1 7 D2
+
+      """
+    expect run_on(site) == CommandResult { stdout }
+  })
+}
+
+test "a mistake in a label exits with 2, and gives its line" with scenarios {
+  with_tool(() => {
+    site = """
+      rack A 12U 150kg
+      stock iec power 1m 2m 3m 5m
+      stock cat6 data 0.5m 1m 2m 3m
+      device panel 1U 1kg in A at 12
+        front cat6 1..6
+      device switch 1U 4kg in A at 11
+        front cat6 1..6
+      slack 200mm
+      connect
+      """
+    expected = "a label of 1 to 8 characters, from A to Z, a to z, 0 to 9 and the hyphen"
+    expect run_on("{site} panel:1 switch:1 label A/1")
+      == refusal(2, "site:9: expected {expected}, but found 'A/1'")
+    expect run_on("{site} panel:1 switch:1 label D1\nconnect panel:2 switch:2")
+      == refusal(2, "site:9: 'D1' is the number of the cable from panel:2, on line 10")
+  })
+}

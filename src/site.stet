@@ -79,8 +79,13 @@ pub data CableType { name: Text, kind: Kind, stock: List<Stock>, spare_share: Pe
 // A length that can be bought. Its label is as the technician wrote it, such as 7ft.
 pub data Stock { length: Length, label: Text }
 
+// What the technician wants written on a cable, in place of a number.
+pub type Label = Text where 1 <= it.size <= 8 and it.bytes.all(is_label_char)
+
+fn is_label_char(c: u8) -> Bool { c is 'A'..='Z' | 'a'..='z' | '0'..='9' | '-' }
+
 // At least one of its ends is on a device.
-pub data Connection { from: End, to: End, cable_type: Size, slack: Length }
+pub data Connection { from: End, to: End, cable_type: Size, slack: Length, label: Label? = none }
 
 pub type End = device(DevicePort) | outside(OutsidePort)
 

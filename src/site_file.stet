@@ -1,7 +1,8 @@
 // Reads a site file, which README.md describes. A name has to be declared above its first use.
+import ./labeling
 import ./site {
-  CableType, Connection, Depth, Device, DevicePort, End, Face, Kind, OutsidePlace, OutsidePort,
-  Percent, Pin, Port, Rack, Side, Site, Spot, Stock,
+  CableType, Connection, Depth, Device, DevicePort, End, Face, Kind, Label, OutsidePlace,
+  OutsidePort, Percent, Pin, Port, Rack, Side, Site, Spot, Stock,
 }
 import ./units { Length }
 import ./words { Mistake, Words }
@@ -92,6 +93,7 @@ pub fn read(text: Str) -> Site {
   }
 
   reader.check_slack_is_used("the end of the file")
+  reader.check_labels_differ()
   if reader.site.racks.is_empty() { fail Omission { message: "there are no racks" } }
   if reader.site.devices.is_empty() { fail Omission { message: "there are no devices" } }
   take reader.site
@@ -319,7 +321,8 @@ fn Reader.check_slack_is_used(self, limit: Str) {
   fail Mistake { line, message }
 }
 
-// connect DEVICE:PORT DEVICE:PORT [slack LENGTH], where one device may be an outside place
+// connect DEVICE:PORT DEVICE:PORT [slack LENGTH] [label NAME], where one device may be an outside
+// place
 fn Reader.read_connections(edit self, edit words: Words) {
   starts = @read_ends(edit words)
   ends = @read_ends(edit words)
@@ -330,8 +333,36 @@ fn Reader.read_connections(edit self, edit words: Words) {
   requested: Length? = if words.accept("slack") { words.length() } else { @slack }
   slack =
     requested else fail words.mistake("say how much slack to leave first, as in 'slack 300mm'")
-  for i, from in starts { @connect(words, from, ends[i], slack) }
+  labels = read_labels(edit words, starts.size)
+  for i, from in starts { @connect(words, from, ends[i], slack, labels[i]) }
   @unused_slack_line = none
+}
+
+// Returns the label of each cable on a connect line, if it gives any.
+fn read_labels(edit words: Words, cables: Size) -> List<Label?> {
+  if not words.accept("label") { return List.filled(cables, none) }
+  name = words.word("a label")
+  if cables != 1 {
+    fail words.mistake("can't give 1 label to {cables.with_noun("cable", "cables")}")
+  }
+
+  expected = "a label of 1 to 8 characters, from A to Z, a to z, 0 to 9 and the hyphen"
+  [Label.of(name) else fail words.mistake("expected {expected}, but found '{name}'")]
+}
+
+// A label may clash with the number of a cable further down, so this waits for the whole file. The
+// line that gives the label is blamed, since that's the one to change.
+fn Reader.check_labels_differ(self) {
+  clash = labeling.first_clash(@site) else return
+  (earlier, later) = (@site.connections[clash.earlier], @site.connections[clash.later])
+  (blamed, other) = if later.label is none { (earlier, later) } else { (later, earlier) }
+  how = if other.label is none { "the number of" } else { "already the label of" }
+  message = "'{clash.label}' is {how} the cable from {@site.end_name(other.from)}"
+  fail Mistake { line: @line_of(blamed), message: "{message}, on line {@line_of(other)}" }
+}
+
+fn Reader.line_of(self, connection: Connection) -> Int {
+  @taken_on_line.get(connection.from) else panic("a connection's ports are taken")
 }
 
 fn Reader.read_ends(self, edit words: Words) -> List<End> {
@@ -344,7 +375,7 @@ fn Reader.read_ends(self, edit words: Words) -> List<End> {
   })
 }
 
-fn Reader.connect(edit self, words: Words, from: End, to: End, slack: Length) {
+fn Reader.connect(edit self, words: Words, from: End, to: End, slack: Length, label: Label?) {
   if from is :outside(_) and to is :outside(_) {
     both = "{@site.end_name(from)} and {@site.end_name(to)}"
     fail words.mistake("{both} are both outside, and a cable needs a device at one end")
@@ -365,7 +396,7 @@ fn Reader.connect(edit self, words: Words, from: End, to: End, slack: Length) {
 
   if from is :device(end) { @check_depth(end) }
   if to is :device(end) { @check_depth(end) }
-  @site.connections.push(Connection { from, to, cable_type, slack })
+  @site.connections.push(Connection { from, to, cable_type, slack, label })
 }
 
 // The device's line is blamed, since that's the one to change.

@@ -425,3 +425,58 @@ test "an outside port is connected like any other, but only to a device" {
   expect complaint("{connect} mains:1 {other}")
     == "11: mains:1 and {other} are both outside, and a cable needs a device at one end"
 }
+
+// With `start`, this fills lines 1 to 11.
+const panels = """
+  stock cat6 data 1m
+  stock iec power 1m
+  device a 1U 1kg
+  front cat6 1..12
+  front iec in
+  device b 1U 1kg
+  front cat6 1..12
+  front iec out
+  slack 0m
+
+  """
+
+fn labels_in(lines: Str) -> List<Text> { labeling.assign(read("{start}{panels}{lines}")) }
+
+test "a label is read as it was written, after any slack" {
+  label = each("MAINS-A", "x", "-", "007", "azAZ09-8", "label", "slack", "D2")
+  expect labels_in("connect a:1 b:1 {each("", "slack 1m")} label {label} # note") == [label]
+}
+
+test "any other label is refused" {
+  expected = "a label of 1 to 8 characters, from A to Z, a to z, 0 to 9 and the hyphen"
+  label = each("NINE-LONG", "A/1", "A_1", "A.1", "a:1", "é", "٣", "@", "[", "`", "\{")
+  expect complaint("{panels}connect a:1 b:1 label {label}")
+    == "12: expected {expected}, but found '{label}'"
+}
+
+test "a label is one word, at the end of its line" {
+  connect = "{panels}connect a:1 b:1 label"
+  expect complaint("{connect} {each("", "#1")}") == "12: expected a label, but the line ends"
+  expect complaint("{connect} A B") == "12: didn't expect 'B' here"
+  expect complaint("{connect} A slack 1m") == "12: didn't expect 'slack' here"
+  expect complaint("{connect} A label B") == "12: didn't expect 'label' here"
+}
+
+test "a label can't be given twice, even to power and to data" {
+  first = "connect a:1 b:1 label X\n"
+  expect complaint("{panels}{first}connect {each("a:2 b:2", "a:in b:out")} label X")
+    == "13: 'X' is already the label of the cable from a:1, on line 12"
+  expect labels_in("{first}connect a:2 b:2 label x") == ["X", "x"]
+}
+
+test "a label can't be another cable's number, above or below it" {
+  numbered = "connect a:1..2 b:1..2"
+  own = "connect {each("a:3 b:3", "a:in b:out")} label"
+  expect complaint("{panels}{numbered}\n{own} D2")
+    == "13: 'D2' is the number of the cable from a:2, on line 12"
+  expect complaint("{panels}{own} D2\n{numbered}")
+    == "12: 'D2' is the number of the cable from a:2, on line 13"
+
+  free = each("D3", "D02", "d2", "P1")
+  expect labels_in("{own} {free}\n{numbered}") == [free, "D1", "D2"]
+}
