@@ -761,6 +761,45 @@ test "a device or a port may be named label, and a label may be a number" with s
   })
 }
 
+test "a range of ports takes a range of labels, paired in order" with scenarios {
+  with_tool(() => {
+    site = """
+      rack A 12U 150kg
+      stock iec power 1m 2m 3m 5m
+      stock cat6 data 0.5m 1m 2m 3m
+      spare cat6 25%
+      device panel 1U 1kg in A at 12
+        front cat6 1..6
+      device switch 1U 4kg in A at 11
+        front cat6 1..6
+      slack 200mm
+      connect panel:6 switch:6 slack 600mm label uplink-1
+      connect panel:1..3 switch:1..3 label OF08..10
+      connect panel:4..5 switch:4..5
+      """
+    stdout = """
+      RACK A: 2 of 12U, 5 kg of 150 kg
+        U12  panel   1 kg
+        U11  switch  4 kg
+
+      DATA RUNS (left and right are as seen from the front)
+        Label     From                  To                     Via      Route    Slack    Cable
+        uplink-1  panel:6  A U12 front  switch:6  A U11 front  A right  0.220 m  0.600 m  cat6 1m
+        OF08      panel:1  A U12 front  switch:1  A U11 front  A right  0.953 m  0.200 m  cat6 2m
+        OF09      panel:2  A U12 front  switch:2  A U11 front  A right  0.806 m  0.200 m  cat6 2m
+        OF10      panel:3  A U12 front  switch:3  A U11 front  A right  0.660 m  0.200 m  cat6 1m
+        D1        panel:4  A U12 front  switch:4  A U11 front  A right  0.513 m  0.200 m  cat6 1m
+        D2        panel:5  A U12 front  switch:5  A U11 front  A right  0.366 m  0.200 m  cat6 1m
+
+      PACKING LIST: 8 cables (2 spare)
+        [ ]  5 x  cat6  1m  1 spare  uplink-1 OF10 D1 D2
+        [ ]  3 x  cat6  2m  1 spare  OF08 OF09
+
+      """
+    expect run_on(site) == CommandResult { stdout }
+  })
+}
+
 test "a mistake in a label exits with 2, and gives its line" with scenarios {
   with_tool(() => {
     site = """
@@ -777,6 +816,10 @@ test "a mistake in a label exits with 2, and gives its line" with scenarios {
     expected = "a label of 1 to 8 characters, from A to Z, a to z, 0 to 9 and the hyphen"
     expect run_on("{site} panel:1 switch:1 label A/1")
       == refusal(2, "site:9: expected {expected}, but found 'A/1'")
+    expect run_on("{site} panel:1..2 switch:1..2 label OFFICE-9..10")
+      == refusal(2, "site:9: expected {expected}, but found 'OFFICE-10'")
+    expect run_on("{site} panel:1..3 switch:1..3 label OF1..2")
+      == refusal(2, "site:9: can't give 2 labels to 3 cables")
     expect run_on("{site} panel:1 switch:1 label D1\nconnect panel:2 switch:2")
       == refusal(2, "site:9: 'D1' is the number of the cable from panel:2, on line 10")
   })

@@ -7,6 +7,9 @@ import ./site {
 import ./units { Length }
 import ./words { Mistake, Words }
 
+// The highest number that fits in a label.
+const max_label_number = 99_999_999
+
 type Statement =
   | title
   | rack
@@ -341,13 +344,21 @@ fn Reader.read_connections(edit self, edit words: Words) {
 // Returns the label of each cable on a connect line, if it gives any.
 fn read_labels(edit words: Words, cables: Size) -> List<Label?> {
   if not words.accept("label") { return List.filled(cables, none) }
-  name = words.word("a label")
-  if cables != 1 {
-    fail words.mistake("can't give 1 label to {cables.with_noun("cable", "cables")}")
+  word = words.word("a label")
+
+  // A range is counted before it's spelled out, since it could have millions of names.
+  range = words.range(word, max_label_number)
+  count = range?.count else 1
+  if count != cables {
+    given = count.with_noun("label", "labels")
+    fail words.mistake("can't give {given} to {cables.with_noun("cable", "cables")}")
   }
 
+  names: List<Text> = range?.names() else [word]
   expected = "a label of 1 to 8 characters, from A to Z, a to z, 0 to 9 and the hyphen"
-  [Label.of(name) else fail words.mistake("expected {expected}, but found '{name}'")]
+  names.map(name => {
+    Label.of(name) else fail words.mistake("expected {expected}, but found '{name}'")
+  })
 }
 
 // A label may clash with the number of a cable further down, so this waits for the whole file. The

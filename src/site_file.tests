@@ -480,3 +480,32 @@ test "a label can't be another cable's number, above or below it" {
   free = each("D3", "D02", "d2", "P1")
   expect labels_in("{own} {free}\n{numbered}") == [free, "D1", "D2"]
 }
+
+test "a range of labels is written like a range of ports" {
+  (range, labels) = each(
+    ("OF08..10", "OF08 OF09 OF10"),
+    ("9..11", "9 10 11"),
+    ("A-1-0..2", "A-1-0 A-1-1 A-1-2"),
+    ("99999997..99999999", "99999997 99999998 99999999"),
+  )
+
+  expect labels_in("connect a:1..3 b:4..6 label {range}").join(" ") == labels
+  expect labels_in("connect a:1 b:1 label A7..7") == ["A7"]
+}
+
+test "a line has to give as many labels as it has cables" {
+  connect = "{panels}connect a:1..2 b:1..2 label"
+  expect complaint("{connect} A") == "12: can't give 1 label to 2 cables"
+  expect complaint("{connect} A1..3") == "12: can't give 3 labels to 2 cables"
+  expect complaint("{connect} 0..99999999") == "12: can't give 100,000,000 labels to 2 cables"
+  expect complaint("{panels}connect a:1 b:1 label A1..2") == "12: can't give 2 labels to 1 cable"
+}
+
+test "a range of labels has to rise, and each of its labels is checked" {
+  connect = "{panels}connect a:1..2 b:1..2 label"
+  range = each("A2..1", "A..B", "A1..", "..2", "A1..A2", "99999999..100000000", "1..2..3")
+  expect complaint("{connect} {range}").starts_with("12: expected a rising range")
+  expect complaint("{connect} A_1..2").ends_with("but found 'A_1'")
+  expect complaint("{connect} A1..2\nconnect a:3..4 b:3..4 label A2..3")
+    == "13: 'A2' is already the label of the cable from a:2, on line 12"
+}

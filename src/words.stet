@@ -100,20 +100,29 @@ pub fn Words.name(edit self) -> Text {
   @value("a name with no colon", word => if word.has(':') { none } else { copy word })
 }
 
-// Spells out a range of ports, such as eth1..4 or 01..24. Any other name stands for itself.
-pub fn Words.expand(self, name: Str) -> List<Text> {
-  (start, some(end)) = name.cut_text("..") else return [name]
+// Names that count up, such as eth1..4 or 01..24. Their numbers have at least `digits` digits.
+pub data Range { prefix: Text, digits: Size, first: Int, count: Int }
+
+pub fn Range.names(self) -> List<Text> {
+  List.filled_by(@count, i => "{@prefix}{(@first + i).zero_pad(@digits)}")
+}
+
+// Returns none for a name that isn't written as a range.
+pub fn Words.range(self, name: Str, max_number: u32) -> Range? {
+  (start, some(end)) = name.cut_text("..") else return none
   (prefix, digits) = unicode.split_suffix_where(start, c => c is '0'..='9')
   if digits.parse_digits(10) is some(first)
       and end.parse_digits(10) is some(last)
-      and first <= last <= max_port_number {
-    low = Int(first)
-    return List.filled_by(Int(last) - low + 1, i => "{prefix}{(low + i).zero_pad(digits.size)}")
+      and first <= last <= max_number {
+    return Range { prefix, digits: digits.size, first: Int(first), count: Int(last - first) + 1 }
   }
 
-  fail @mistake(
-    "expected a rising range such as eth1..4, up to {max_port_number}, but found '{name}'"
-  )
+  fail @mistake("expected a rising range such as eth1..4, up to {max_number}, but found '{name}'")
+}
+
+// Spells out a range of ports. Any other name stands for itself.
+pub fn Words.expand(self, name: Str) -> List<Text> {
+  if @range(name, max_port_number) is some(range) { range.names() } else { [name] }
 }
 
 // Takes all the words that are left, as one text.
