@@ -3,7 +3,7 @@ import markup
 import unicode
 import ./plan { Plan }
 import ./report
-import ./sheet
+import ./sheet { label_size, tag_length }
 import ./site { Site }
 import ./svg { Point, Rect }
 import ./wiring { Wire, Wiring }
@@ -11,7 +11,6 @@ import ./wiring { Wire, Wiring }
 // style.html has this many warm colors for power, and as many cool ones for data.
 const colors_per_kind = 6
 
-const label_size = 11
 const small_size = 9
 
 // With less room than this, a label doesn't say where its cable goes.
@@ -62,14 +61,15 @@ fn tag(place: Rect, label: Str, far_end: Str) -> List<Html> {
     ]
   }
 
-  if place.width() >= label_width + 6 {
+  if place.width() >= tag_length(label) {
     return [
-      svg.rect("tag", sheet.socket(place, max(label_width + 6, 26))),
+      svg.rect("tag", sheet.socket(place, max(tag_length(label), 26))),
       svg.text("pale bold middle", Point { x, y: y + 4 }, label_size, label),
     ]
   }
 
-  // The label is white, so any part that's off its tag can't be read.
+  // The label is white, so any part that's off its tag can't be read. Only a long number has to
+  // shrink, since the place is tall enough for a label that was given.
   size = [label_size, small_size, 7].first_where(
     size => svg.text_width(label, size) <= place.height()
   ) else 6

@@ -279,6 +279,69 @@ test "a label of any length fits on its port, however crowded that is" {
   expect_label(view, sockets[count - 1], "D{count}", "panel:b{count - 1}")
 }
 
+// The label is on this many ends, and as large as one that has plenty of room.
+fn expect_full_size(source: Str, label: Str, ends: Int) {
+  expect source.count(">{label}</text>") == ends
+  expect source.count("font-size='11'>{label}</text>") == ends
+}
+
+test "a given label is whole and at full size at each end, however crowded its port is" {
+  set_time_limit(120s)
+  count = each(1, 9, 10, 11, 12, 16, 24, 48, 96)
+  prefix = each("", "OF", "Wgjpq-")
+  face = each(Face.all)
+  written = site_file.read("""
+    rack A 3U 9kg
+    stock cat6 data 9m
+    device panel 1U 1kg depth full
+      {face} cat6 p1..{count}
+    device switch 2U 1kg depth full
+      {face} cat6 p1..{count}
+    connect panel:p1..{count} switch:p1..{count} slack 0m label {prefix}01..{count}
+    """)
+  finished = plan.for_layout(written, [Spot { rack: 0, slot: 3 }, Spot { rack: 0, slot: 1 }])
+  source = draw(finished, face)
+  view = picture.read(source)
+  for (near, far) in [("panel", "switch"), ("switch", "panel")] {
+    body = view.device(near)
+    sockets = view.areas("port").filter(socket => body.holds(socket))
+    expect sockets.size == count
+    for i, socket in sockets.sorted_by(socket => socket.left) {
+      label = "{prefix}{(i + 1).zero_pad(2)}"
+      expect_label(view, socket, label, "{far}:p{i + 1}")
+      expect_full_size(source, label, 2)
+    }
+
+    // The leads pass below the tags, and stay on their own device.
+    for stroke in view.strokes {
+      [(x, y), (_, below), _] = stroke.points else continue
+      if body.has(x, y) { expect sockets[0].bottom < below < body.bottom }
+    }
+  }
+}
+
+test "only a device whose labels stand upright gets taller ports, and only in that view" {
+  written = site_file.read("""
+    rack A 2U 9kg
+    stock cat6 data 9m
+    device panel 1U 1kg
+      front cat6 p1..48
+      rear cat6 trunk
+    device router 1U 1kg
+      front cat6 lan
+    connect panel:p1 router:lan slack 0m label UPLINK-1
+    """)
+  finished = plan.for_layout(written, [Spot { rack: 0, slot: 2 }, Spot { rack: 0, slot: 1 }])
+  (front, rear) = (picture.read(draw(finished, :front)), picture.read(draw(finished, :rear)))
+  sockets = [
+    front.port(front.device("panel"), "p1"),
+    front.port(front.device("router"), "lan"),
+    rear.port(rear.device("panel"), "trunk"),
+  ]
+
+  expect sockets.map(socket => socket.bottom - socket.top) == [60, 28, 28]
+}
+
 // Each group is a cable or an entry in the key. Returns the color of the one whose tip starts so.
 fn color_of(source: Str, tip: Str) -> Text {
   (before, some(_)) = source.cut_text("'><title>{tip}") else panic("there's no such group")

@@ -1,32 +1,74 @@
 // Where the racks, slots and ports go in the drawing of one face, in pixels.
 //
-// The drawing isn't to scale. Slots that are empty in every rack are squeezed, and channels are as
-// wide as their cables need. The top of the highest slot is at y = 0.
+// The drawing isn't to scale. Slots that are empty in every rack are squeezed, ports are as tall as
+// their labels need, and channels are as wide as their cables need. The top of the highest slot is
+// at y = 0.
 import ./plan { Plan }
 import ./route { Channel }
-import ./site { DevicePort, Face, Side }
+import ./site { DevicePort, Face, Side, Site }
 import ./svg { Rect }
 
 const used_slot_height = 84
 const empty_slot_height = 16
 const min_panel_width = 640
 const min_place_width = 16
+const min_port_height = 28
 const panel_margin = 8
 const rack_spacing = 28
 
+// How far below the top of a device its row of ports begins.
+const ports_top = 30
+
 pub const rail_width = 20
+pub const label_size = 11
+
+// How long a tag has to be, to hold a label at full size.
+pub fn tag_length(label: Str) -> Int { svg.text_width(label, label_size) + 6 }
+
+fn panel_width(site: Site, face: Face) -> Int {
+  busiest = site.devices.max_by(device => device.places(face)) else panic("a site has a device")
+  max(min_panel_width, busiest.places(face) * min_place_width + 2 * panel_margin)
+}
+
+// A label that's too wide for its port stands upright. So each device's row of ports is tall enough
+// for the longest of those that the technician gave.
+fn port_heights(site: Site, face: Face) -> List<Int> {
+  span = panel_width(site, face) - 2 * panel_margin
+  var heights = List.filled(site.devices.size, min_port_height)
+  for connection in site.connections {
+    length = tag_length(connection.label else continue)
+    for end in connection.device_ports() {
+      if site.port(end).face == face and length > span / site.devices[end.device].places(face) {
+        heights[end.device] = max(heights[end.device], length)
+      }
+    }
+  }
+
+  heights
+}
 
 // The height of each slot, which is the same all along the row.
-pub type Levels { edges: List<Int> }  // edges[n] is the top of slot n, and edges[0] is the floor.
+pub type Levels {
+  edges: List<Int>,         // edges[n] is the top of slot n, and edges[0] is the floor.
+  port_heights: List<Int>,  // For each device.
+}
 
-pub fn Levels.new(plan: Plan) -> Levels {
+pub fn Levels.new(plan: Plan, face: Face) -> Levels {
   tallest = plan.site.racks.max_by(rack => rack.slots) else panic("a site has a rack")
   var heights = List.filled(tallest.slots, empty_slot_height)
   for i, spot in plan.spots {
     heights[spot.slot - 1..spot.slot - 1 + plan.site.devices[i].height].fill(used_slot_height)
   }
 
-  Levels { edges: List.filled_by(heights.size + 1, slot => heights[slot..].sum()) }
+  // A device's ports are in its top slot, which grows with them.
+  ports = port_heights(plan.site, face)
+  for i, spot in plan.spots {
+    edit height = heights[spot.slot + plan.site.devices[i].height - 2]
+    height = max(height, used_slot_height + ports[i] - min_port_height)
+  }
+
+  edges = List.filled_by(heights.size + 1, slot => heights[slot..].sum())
+  Levels { edges, port_heights: ports }
 }
 
 pub fn Levels.top_of(self, slot: Size) -> Int { @edges[slot] }
@@ -37,6 +79,9 @@ pub fn Levels.of_device(self, plan: Plan, device: Size) -> (Int, Int) {
   below = plan.spots[device].slot - 1
   (@edges[below + plan.site.devices[device].height], @edges[below])
 }
+
+// How far below the top of a device its row of ports ends.
+pub fn Levels.ports_bottom(self, device: Size) -> Int { ports_top + @port_heights[device] }
 
 // Sides are named from the front, so they're swapped in the drawing of the rear.
 pub fn is_drawn_left(side: Side, face: Face) -> Bool { (side == :left) == (face == :front) }
@@ -52,10 +97,8 @@ pub type Sheet {
 }
 
 pub fn Sheet.new(plan: Plan, face: Face, channel_width: fn(Channel) -> Int) -> Sheet {
-  levels = Levels(plan)
-  busiest =
-    plan.site.devices.max_by(device => device.places(face)) else panic("a site has a device")
-  panel_width = max(min_panel_width, busiest.places(face) * min_place_width + 2 * panel_margin)
+  levels = Levels(plan, face)
+  width = panel_width(plan.site, face)
   (left, right) = if face == :front { (Side.left, Side.right) } else { (Side.right, Side.left) }
   count = plan.site.racks.size
   var columns = List<Column>(), x = 0
@@ -69,7 +112,7 @@ pub fn Sheet.new(plan: Plan, face: Face, channel_width: fn(Channel) -> Int) -> S
     }
 
     left_channel = beside(upright, 0, channel_width(Channel { rack, side: left }))
-    panel = beside(left_channel, rail_width, panel_width)
+    panel = beside(left_channel, rail_width, width)
     right_channel = beside(panel, rail_width, channel_width(Channel { rack, side: right }))
     columns.push(Column { left_channel, panel, right_channel })
     x = right_channel.right + rack_spacing
@@ -93,10 +136,6 @@ pub fn Sheet.device(self, plan: Plan, device: Size) -> Rect {
   Rect { ..@columns[plan.spots[device].rack].panel, top, bottom }
 }
 
-// How far below the top of a device its row of ports begins and ends.
-pub const ports_top = 30
-pub const ports_bottom = 58
-
 // The space that a port on this face has to itself.
 pub fn Sheet.place(self, plan: Plan, end: DevicePort) -> Rect {
   body = @device(plan, end.device)
@@ -107,7 +146,7 @@ pub fn Sheet.place(self, plan: Plan, end: DevicePort) -> Rect {
     left: body.left + panel_margin + span * place / places,
     top: body.top + ports_top,
     right: body.left + panel_margin + span * (place + 1) / places,
-    bottom: body.top + ports_bottom,
+    bottom: body.top + @levels.ports_bottom(end.device),
   }
 }
 

@@ -4,7 +4,7 @@ import ./lanes { Stretch }
 import ./outskirts { Outskirts }
 import ./plan { Plan }
 import ./route { Channel }
-import ./sheet { Levels, Sheet, is_drawn_left, ports_bottom }
+import ./sheet { Levels, Sheet, is_drawn_left }
 import ./site { DevicePort, End, Face, Kind }
 import ./svg { Point, Rect }
 
@@ -102,10 +102,11 @@ fn lead_heights(plan: Plan, face: Face, runs: [Run]) -> Map<DevicePort, Int> {
     }
   }
 
-  levels = Levels(plan)
+  levels = Levels(plan, face)
   var heights = Map<DevicePort, Int>()
   for (device, port_face), ends in groups {
     (top, bottom) = levels.of_device(plan, device)
+    ports_bottom = levels.ports_bottom(device)
     (first, last) = if port_face == face {
       (top + ports_bottom + 5, bottom - 3)
     } else {
