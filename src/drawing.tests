@@ -123,14 +123,6 @@ test "each device is drawn in its rack and slots, with its ports in their places
   }
 }
 
-fn labels_of(written: Site) -> List<Text> {
-  kinds = written.connections.map(cable => written.cable_types[cable.cable_type].kind)
-  List.filled_by(kinds.size, i => {
-    letter = if kinds[i] == :power { "P" } else { "D" }
-    "{letter}{kinds[..i + 1].count(kind => kind == kinds[i])}"
-  })
-}
-
 // The names of the device or place, and of the port.
 fn names_of(written: Site, end: End) -> (Text, Text) {
   match end {
@@ -166,9 +158,10 @@ fn expect_label(view: Picture, socket: Area, label: Str, far_end: Str) {
 
 test "each label sits on its own port, and no other port has one" (seed: u32, face: Face) {
   written = samples.generate(seed).site
-  view = picture.read(draw(samples.planned(seed), face))
+  source = draw(samples.planned(seed), face)
+  view = picture.read(source)
   var labeled = 0
-  for i, label in labels_of(written) {
+  for i, label in samples.labels_of(written) {
     cable = written.connections[i]
     ends = [cable.from, cable.to]
     for j, end in ends {
@@ -177,6 +170,9 @@ test "each label sits on its own port, and no other port has one" (seed: u32, fa
       expect_label(view, socket, label, "{owner}:{port}")
       labeled += 1
     }
+
+    shown = ends.count(end => face_of(written, cable, end) == face)
+    if cable.label is some(own) { expect_full_size(source, own, shown) }
   }
 
   expect view.areas("tag").size == labeled
@@ -188,7 +184,7 @@ test "each cable is drawn from its port to its other end, by channels of its kin
 ) {
   written = samples.generate(seed).site
   view = picture.read(draw(samples.planned(seed), face))
-  for i, label in labels_of(written) {
+  for i, label in samples.labels_of(written) {
     cable = written.connections[i]
     kind = written.cable_types[cable.cable_type].kind
     ends = [cable.from, cable.to]

@@ -132,6 +132,16 @@ test "spares change nothing but the packing list" (seed: u32, face: site.Face) {
   expect drawing.draw(plans[0], face) == drawing.draw(plans[1], face)
 }
 
+test "labels change no layout, route or length" (seed: u32) {
+  lines = samples.generate(seed).text.lines().map(line => copy line.cut_text(" label ").0)
+  unlabeled = plan.make(site_file.read(lines.join("\n")), search.Options { moves_per_device: 20 })
+  labeled = samples.planned(seed)
+  expect unlabeled.site.connections.all(cable => cable.label is none)
+  expect labeled.spots == unlabeled.spots
+  expect labeled.runs.map(run => (run.route, run.stock))
+    == unlabeled.runs.map(run => (run.route, run.stock))
+}
+
 test "ports that may have been forgotten are pointed out" with scenarios {
   with_tool(() => {
     expect not run_on(two_racks).stdout.contains("UNPLUGGED")
@@ -443,6 +453,9 @@ const odd_words: [Str] = [
   "o0:p0",
   "spare",
   "100%",
+  "label",
+  "P1",
+  "0..99999999",
   "é\u{fffe}<",
 ]
 

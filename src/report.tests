@@ -165,13 +165,16 @@ test "the printed plan keeps every rule" (seed: u32) {
 
   // Each connection has one row, in the order of the file, and there are no others.
   var needed = List<Text>()
-  for (kind, heading, letter) in [(Kind.power, "POWER RUNS", "P"), (Kind.data, "DATA RUNS", "D")] {
-    wanted = site.connections.filter(cable => site.cable_types[cable.cable_type].kind == kind)
+  in_order = samples.labels_of(site)
+  for (kind, heading) in [(Kind.power, "POWER RUNS"), (Kind.data, "DATA RUNS")] {
+    wanted = List
+      .filled_by(in_order.size, i => i)
+      .filter(i => site.cable_types[site.connections[i].cable_type].kind == kind)
     rows = rows_under(printed, heading).filter(row => row[0] != "Label")
     expect rows.size == wanted.size
     for i, row in rows {
-      expect row[0] == "{letter}{i + 1}"
-      needed.push("{row[0]} {check_run(site, places, wanted[i], row)}")
+      expect row[0] == in_order[wanted[i]]
+      needed.push("{row[0]} {check_run(site, places, site.connections[wanted[i]], row)}")
     }
   }
 
@@ -181,6 +184,7 @@ test "the printed plan keeps every rule" (seed: u32) {
   for entry in words.split_where(word => word == "[") {
     if entry.is_empty() { continue }
     labels = entry[if entry.has("spare") { 7 } else { 5 }..]
+    expect labels == in_order.filter(label => labels.has(label))
     share = site.cable_types.first_where(cable_type => cable_type.name == entry[3])?.spare_share
       else panic("there's no such type")
     var spares = 0

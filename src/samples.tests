@@ -301,18 +301,46 @@ fn Writer.connect(edit self, from: Ends, to: Ends, cable_type: Size) {
   if @site.connections.is_empty() or @rng.chance(0.1) { @change_slack() }
   var line = "connect {from.word} {to.word}"
   slack = @option(edit line, "slack", 0, 1500) else @slack
+  labels = @labels(edit line, from.ends.size)
   @write(line)
   for i, start in from.ends {
-    @site.connections.push(Connection { from: start, to: to.ends[i], cable_type, slack })
+    label = labels[i]
+    @site.connections.push(Connection { from: start, to: to.ends[i], cable_type, slack, label })
   }
 }
 
-test "the samples have ranges, empty places, pins, their own slack and limits that matter" {
+// Sometimes gives a line's cables their own labels. Their positions in the file keep those apart.
+fn Writer.labels(edit self, edit line: Text, count: Int) -> List<site.Label?> {
+  if @rng.chance(0.6) { return List.filled(count, none) }
+  prefix = @one_of(["X", "of-", "Wgjp-"])
+  digits = @rng.between(1, 3)
+  first = @site.connections.size
+  line.add(" label {prefix}{first.zero_pad(digits)}")
+  if count > 1 { line.add("..{first + count - 1}") }
+  List.filled_by(count, i => site.Label.of("{prefix}{(first + i).zero_pad(digits)}"))
+}
+
+// What each cable should be labeled, by README.md.
+pub fn labels_of(written: Site) -> List<Text> {
+  var counts = Map<Kind, Int>(), labels = List<Text>()
+  for cable in written.connections {
+    kind = written.cable_types[cable.cable_type].kind
+    if cable.label is none { counts.increment(kind) }
+    labels.push(
+      cable.label else "{if kind == :power { "P" } else { "D" }}{counts.get(kind) else 0}"
+    )
+  }
+
+  labels
+}
+
+test "the samples have ranges, empty places, pins, labels, their own slack and limits that matter" {
   some_samples = List.filled_by(40, seed => generate(u32(seed)))
   lines = some_samples.flat_map(sample => sample.text.lines().map(line => copy line.trim()))
   for (start, part) in [
     ("connect", ".."),
     ("connect", " slack "),
+    ("connect", " label "),
     ("front", " _"),
     ("rear", ".."),
     ("device", " at "),

@@ -60,6 +60,7 @@ test "two statements on one line are refused" (seed: u32, pick: u16) {
   // These two make one valid statement, a connection with its own slack.
   if lines[index].starts_with("connect")
       and not lines[index].contains("slack")
+      and not lines[index].contains("label")
       and next.starts_with("slack") {
     return
   }
@@ -78,6 +79,7 @@ test "an option is refused on any line but its own" (seed: u32, pick: u16) {
     ("in R0", "device"),
     ("at 2", "device"),
     ("slack 2m", "connect"),
+    ("label A", "connect front rear outside"),  // On a line of ports, it's two more of them.
   )
 
   var lines = statements(seed)
@@ -344,6 +346,7 @@ test "ports that are named like the newer statements are still ports" {
     "spare cat6 a",
     "spare 10%",
     "outside inside",
+    "label A",
     "outside spare left",
   )
   found = read("{start}{ports}rear cat6 {names}")
