@@ -81,8 +81,8 @@ device pdu-3 1U 3kg depth full in C
   rear iec in 1..4
 
 slack 200mm
-connect mains:1 ups-1:in
-connect mains:2 ups-2:in
+connect mains:1 ups-1:in label MAINS-A
+connect mains:2 ups-2:in label MAINS-B
 connect battery-1:out ups-1:battery
 connect ups-1:out1 pdu-1:in
 connect ups-2:out1 pdu-2:in

@@ -54,3 +54,8 @@ END
 
 "$PROGRAM" outside.rack --out outside > out
 grep -qF 'PACKING LIST: 20,000 cables (10,000 spare)' out
+
+sed '$s/$/ label TOWN0000..9999/' outside.rack > labeled.rack
+"$PROGRAM" labeled.rack --out labeled > out
+[ "$(grep -o 'TOWN[0-9]\{4\}' out | wc -l)" -eq 20000 ]
+[ "$(grep -c "font-size='11'>TOWN[0-9]\{4\}<" labeled/rear.svg)" -eq 20000 ]

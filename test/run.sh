@@ -25,6 +25,12 @@ expect_exit 0 "$PROGRAM" "$example" --out first
 expect_text out 'PACKING LIST: 64 cables (16 spare)'
 diff out first/plan.txt
 
+# The mains feeds have their own labels, so the other power cables are P1 to P17.
+expect_text out 'MAINS-A  mains:1 '
+expect_text out 'MAINS-B  mains:2 '
+expect_text out 'P1       battery-1:out '
+expect_text out 'P17      pdu-2:6 '
+
 # Both drawings are well-formed, and between them they label all 96 ends.
 python3 - <<'END'
 import re
@@ -34,7 +40,7 @@ labels = [
     text.text
     for view in ("front", "rear")
     for text in ElementTree.parse(f"first/{view}.svg").iter("{http://www.w3.org/2000/svg}text")
-    if re.fullmatch(r"[PD]\d+", text.text)
+    if re.fullmatch(r"[PD]\d+|MAINS-[AB]", text.text)
 ]
 assert len(labels) == 96 and all(labels.count(label) == 2 for label in labels), labels
 END
