@@ -52,6 +52,11 @@ pub spec fn has_distinct_labels(runs: [Run]) -> Bool {
   }
 }
 
+pub spec fn has_right_labels(site: Site, runs: [Run]) -> Bool {
+  runs.size == site.connections.size
+    and every i in 0..runs.size { runs[i].label.bytes == labeling.label_of(site, i) }
+}
+
 pub spec fn is_out_of_reach(site: Site, spots: [Spot], connection: Connection) -> Bool {
   route_rules.is_placed(site, spots, connection)
     and every item in site.cable_types[connection.cable_type].stock {
@@ -74,9 +79,12 @@ pub fn shortest_cover(stock: [Stock], needed: Int) -> Size? {
 }
 
 pub fn lay(site: Site, spots: [Spot]) -> List<Run> {
+  proved require labeling.has_no_clash(site)
   claim if succeeds {
     is_well_cabled(site, spots, result) and has_distinct_labels(result)
   }
+
+  claim if succeeds { has_right_labels(site, result) }
 
   claim fails == any connection in site.connections { is_out_of_reach(site, spots, connection) }
 

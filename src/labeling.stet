@@ -32,13 +32,61 @@ pub data Clash { label: Text, earlier: Size, later: Size }
 pub fn first_clash(site: Site) -> Clash? {
   claim (result is none) == has_no_clash(site)
 
+  labels = assign(site)
   var seen = Map<Text, Size>()
-  for later, label in assign(site) {
-    if seen.get(label) is some(earlier) { return Clash { label, earlier, later } }
+  for later, label in labels {
+    invariant every known, at in seen { at < later and labels[at] == known }
+
+    if seen.get(label) is some(earlier) {
+      prove label_of(site, later) == label_of(site, earlier)
+      return Clash { label, earlier, later }
+    }
+
     seen[label] = later
   }
 
   none
+}
+
+// Numbers never clash with each other, so a file that gives no labels is never refused for one.
+pub proof fn numbers_differ(site: Site, i: Int, j: Int) {
+  require 0 <= j < i < site.connections.size
+  require site.connections[i].label is none, site.connections[j].label is none
+  require every connection in site.connections { connection.cable_type < site.cable_types.size }
+  claim label_of(site, i) != label_of(site, j)
+
+  spec kind = site.cable_types[site.connections[j].cable_type].kind
+  prove numbered(site, site.connections[..j], kind) < numbered(site, site.connections[..i], kind)
+}
+
+// The harm that must never happen is a tag that no longer matches. Wherever a cable with its own
+// label is added, every other cable keeps the label that it had.
+pub proof fn adding_renumbers_nothing(
+  before: Site,
+  after: Site,
+  at: Int,
+  added: Connection,
+  i: Int,
+) {
+  require 0 <= at <= before.connections.size, 0 <= i < before.connections.size
+  require added.label is not none, after.cable_types == before.cable_types
+  require after.connections == before.connections[..at] + [added] + before.connections[at..]
+  claim label_of(after, if i < at { i } else { i + 1 }) == label_of(before, i)
+
+  spec moved = if i < at { i } else { i + 1 }
+  prove after.connections[moved] == before.connections[i]
+  if i < at {
+    prove after.connections[..moved] == before.connections[..i]
+  } else {
+    prove after.connections[..moved]
+      == before.connections[..at] + [added] + before.connections[at..i]
+    prove before.connections[..i] == before.connections[..at] + before.connections[at..i]
+  }
+
+  prove numbered(after, after.connections[..moved], :power)
+    == numbered(before, before.connections[..i], :power)
+  prove numbered(after, after.connections[..moved], :data)
+    == numbered(before, before.connections[..i], :data)
 }
 
 pub spec fn has_no_clash(site: Site) -> Bool {

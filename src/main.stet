@@ -3,6 +3,7 @@ import cli
 import io
 import ./cabling
 import ./drawing
+import ./labeling
 import ./plan { Plan }
 import ./report
 import ./room
@@ -43,6 +44,8 @@ fn read_site(file: cli.File) -> Site {
 }
 
 fn make_plan(site: Site, options: Options) -> Plan {
+  proved require labeling.has_no_clash(site)
+
   plan.make(site, search.Options { favor: options.favor, seed: options.seed }) catch e {
     message = match e {
       room.NoFit(no_fit) => no_fit.reason

@@ -1,6 +1,7 @@
 // Makes a whole plan for a site. Everything that's printed or drawn comes from a Plan.
 import ./cabling { Run }
 import ./fit
+import ./labeling
 import ./layout
 import ./room { Room }
 import ./route_rules
@@ -16,8 +17,10 @@ pub type Plan {
   claim layout.is_safe(@site, @spots)
   claim cabling.is_well_cabled(@site, @spots, @runs)
   claim cabling.has_distinct_labels(@runs)
+  claim cabling.has_right_labels(@site, @runs)
 
 pub fn make(site: Site, options: search.Options) -> Plan {
+  proved require labeling.has_no_clash(site)
   claim if succeeds { result.site == site }
 
   room = Room(site)
@@ -26,6 +29,7 @@ pub fn make(site: Site, options: search.Options) -> Plan {
 }
 
 pub fn for_layout(site: Site, take spots: List<Spot>) -> Plan {
+  proved require labeling.has_no_clash(site)
   claim if succeeds { result.site == site and result.spots == old spots }
 
   if not layout.obeys_rules(site, spots) { panic("the search only proposes safe layouts") }
@@ -109,6 +113,14 @@ pub proof fn rear_cable_has_a_depth(plan: Plan, run: Run, end: DevicePort, other
 
   spec device = plan.site.devices[end.device]
   claim if device.ports[end.port].face == :rear { device.depth != :unstated }
+}
+
+// A label that was given is on its own cable's run as it was written, and on no other run.
+pub proof fn given_label_finds_its_cable(plan: Plan, cable: Size, run: Size) {
+  require cable < plan.site.connections.size, run < plan.runs.size
+  claim if plan.site.connections[cable].label is some(own) {
+    (plan.runs[run].label == own) == (run == cable)
+  }
 }
 
 spec fn joins(run: Run, a: End, b: End) -> Bool {

@@ -86,6 +86,7 @@ pub fn read(text: Str) -> Site {
   }
 
   claim if succeeds { has_depths(result.devices, result.connections) }
+  claim if succeeds { labeling.has_no_clash(result) }
 
   var reader = Reader {}
   for index, line in text.trim_prefix("\u{feff}").lines() {
@@ -364,6 +365,8 @@ fn read_labels(edit words: Words, cables: Size) -> List<Label?> {
 // A label may clash with the number of a cable further down, so this waits for the whole file. The
 // line that gives the label is blamed, since that's the one to change.
 fn Reader.check_labels_differ(self) {
+  claim succeeds == labeling.has_no_clash(@site)
+
   clash = labeling.first_clash(@site) else return
   (earlier, later) = (@site.connections[clash.earlier], @site.connections[clash.later])
   (blamed, other) = if later.label is none { (earlier, later) } else { (later, earlier) }
