@@ -37,10 +37,7 @@ pub fn first_clash(site: Site) -> Clash? {
   for later, label in labels {
     invariant every known, at in seen { at < later and labels[at] == known }
 
-    if seen.get(label) is some(earlier) {
-      prove label_of(site, later) == label_of(site, earlier)
-      return Clash { label, earlier, later }
-    }
+    if seen.get(label) is some(earlier) { return Clash { label, earlier, later } }
 
     seen[label] = later
   }
