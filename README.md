@@ -57,7 +57,7 @@ The plan for that ends with:
 | `front TYPE PORT...`, `rear TYPE PORT...` | Ports of the device above, from left to right as you face them. `_` leaves an empty place. Each type of cable needs a line of its own. |
 | `outside NAME left\|right LENGTH TYPE PORT...` | A place beyond the racks, such as a wall socket, as in `outside mains left 2m iec 1..2`. The side is its end of the row, as seen from the front, and the length, which may be `0m`, is from that end of the tray to the place. Its ports are written as on a `front` line. |
 | `slack LENGTH` | The slack for the connections below it. There has to be a `connect` line below it, before the next `slack` line or the end of the file. |
-| `connect DEVICE:PORT DEVICE:PORT [slack LENGTH]` | A cable between two ports of the same type. Two ranges are connected in pairs. Either end, but not both, may be on an outside place, as in `connect mains:1 ups:in`. |
+| `connect DEVICE:PORT DEVICE:PORT [slack LENGTH] [label NAME]` | A cable between two ports of the same type. Two ranges are connected in pairs. Either end, but not both, may be on an outside place, as in `connect mains:1 ups:in`. |
 
 Options go in the order shown, and a name has to be declared above its first use. Lengths are in
 `mm`, `cm`, `m` or `ft`. `eth1..4` is a range of ports. Except in a title, `#` starts a comment,
@@ -69,6 +69,21 @@ fiber link there would be packed as copper.
 
 **Give `spare` a line of its own.** A port may be named `spare`, but
 `front cat6 1..4 spare cat6 10%` is refused, as two lines that were joined.
+
+## Labels
+
+Power cables are labeled P1, P2… and data cables D1, D2…, in the order of the file. To give a cable
+its own label, end its line with one. A range of ports takes a range of as many labels.
+
+    connect mains:1 ups:in label MAINS-A
+    connect panel:1..12 switch:1..12 slack 500mm label OF01..12
+
+A label has 1 to 8 characters, from A to Z, a to z, 0 to 9 and the hyphen. A cable with its own label
+isn't counted, so you can add it anywhere without renumbering the others. Giving a label to a cable
+that had a number does renumber those below it.
+
+No two cables may have the same label. So it's a mistake to give one twice, or to give one such as
+`P2` when another cable has that number.
 
 ## How a route is measured
 
@@ -109,7 +124,10 @@ ports that you may have forgotten to connect, including every free port of an ou
   climb from both devices to its tray, above the tallest rack, and cross every rack and gap between.
 - With its slack left over, an outside cable can climb from its device to its tray, cross every other
   rack and gap on the way to its end of the row, and go the place's whole length beyond that.
-- No two runs have the same label.
+- No two runs have the same label. The check for that refuses a site just when two labels would be
+  the same, and two numbered cables never clash.
+- A cable with its own label has exactly that on its run. The others are numbered in the order of the
+  file, so adding a cable with its own label changes no other cable's.
 - The packing list has each run's stock cable on one line, in the quantity that the runs need, plus
   spares. A line has the labels of its own runs and no others, and no line is empty.
 - A line's spares are its type's share of its runs, rounded up. So every cable of a type with spares
@@ -128,15 +146,18 @@ of its own inside a rack that's deep enough, pins are kept to, and no rack is ov
 **Only tested:**
 - Reading the file, and refusing its mistakes. Random sites are written out as files, and each has
   to read back the same. They have ranges, empty places, pins, slack on single connections, outside
-  places, spares, and racks with no slot or weight to spare. Other random files check that each
-  `slack` line needs a connection below it, and that a title is read whole and can't hide a
-  connection. Ports named `outside` or `spare` are tried in a few fixed cases.
+  places, spares, labels, and racks with no slot or weight to spare. Other random files check that
+  each `slack` line needs a connection below it, and that a title is read whole and can't hide a
+  connection. Ports named `outside`, `spare` or `label` are tried in a few fixed cases, and so are
+  mistakes in labels.
+- That labels change no layout, route or length.
 - That spares change neither the drawings nor anything that's printed above the packing list.
 - The printed text, against an independent model that starts from those sites as they were written.
 - The drawings, by reading the SVG back: each device is in its slots, each label sits on its own
   port, and each cable keeps to channels and trays of its kind until it leaves by its place's end of
-  the row. The sizes of text are estimated, and no test renders a drawing. Each cable has the color
-  that the key gives its type, and those colors differ for up to six types of power and six of data.
+  the row. A label that you give is whole and at full size, however crowded its port is. The sizes of
+  text are estimated, and no test renders a drawing. Each cable has the color that the key gives its
+  type, and those colors differ for up to six types of power and six of data.
 - What's saved, even by two runs at once, the options and the exit codes.
 - The search, which matches trying every layout on sites of four devices. On larger ones it may miss
   the best layout, or even every layout that works, as the next section says.
