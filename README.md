@@ -109,48 +109,44 @@ ports that you may have forgotten to connect, including every free port of an ou
 
 ## What's proved, and what's tested
 
-**Proved,** for the plan that the text and the drawings are made from:
-- It's a plan of the site that was read. Every connection has exactly one run, whose cable is of the
-  type that both ports take.
-- No cable is measured from a device's depth that the file didn't give: each device with a cable on
-  its rear has a length or `full`. A rack with no `depth` still has the default.
-- Each run uses the channels of the racks that its devices are in, and the tray of its kind just
-  when those racks differ or one end is outside. No side channel has both power and data in it.
-- Each route is exactly as long as "How a route is measured" says, in whole micrometers.
-  src/route_rules.stet states that rule, with none of the router's code.
-- Each run's cable is the shortest stock length that covers its route plus its slack. A layout is
-  refused for reach just when some connection has no such length.
-- With its slack left over, a cable can pass every slot between its devices. Between racks, it can
-  climb from both devices to its tray, above the tallest rack, and cross every rack and gap between.
-- With its slack left over, an outside cable can climb from its device to its tray, cross every other
-  rack and gap on the way to its end of the row, and go the place's whole length beyond that.
-- No two runs have the same label. The check for that refuses a site just when two labels would be
-  the same, and two numbered cables never clash.
-- A cable with its own label has exactly that on its run. The others are numbered in the order of the
-  file, so adding a cable with its own label changes no other cable's.
-- The packing list has each run's stock cable on one line, in the quantity that the runs need, plus
-  spares. A line has the labels of its own runs and no others, and no line is empty.
-- A line's spares are its type's share of its runs, rounded up. So every cable of a type with spares
-  has a spare of its own length, and no other cable has one.
+The proofs start after your file has been read, and end before the plan is printed or drawn. They
+don't show that a plan is found whenever there is one, that its layout is the best, or that the
+program never crashes. They assume that your racks match "How a route is measured".
 
-It's also proved that nothing on the disk changes until the file has been read and has a plan, and
-that a lock is taken before any file is removed or saved.
-
-**Where the proofs stop.** They start from the site as it was read, and end at the plan and the
-packing list, before those become text or SVG. They don't show that a plan is found whenever there
-is one, that the program never crashes, or that your racks match the assumptions above.
+**Proved:**
+- Every connection has exactly one run, with a cable of the type that both ports take.
+- A device with a cable on its rear has a depth that you gave. A rack's may be the default.
+- A cable uses the channels of its devices' racks, and the tray for its kind whenever it leaves
+  a rack. Power and data never share a side channel.
+- Each route is exactly as long as "How a route is measured" says.
+- Each cable is the shortest stock length that covers its route plus its slack. The layout that the
+  search chose is refused for reach only if some cable has no such length.
+- Without using its slack, a cable can pass every slot between its devices. If it leaves a rack, it
+  can climb to its tray, cross every rack and gap on its way, and come down to its other device or go
+  the whole length to its outside place.
+- No two cables have the same label. Numbered cables never clash with each other.
+- A label that you give is on its own cable, exactly as given. The other cables are numbered in the
+  order of the file, so adding a labeled cable renumbers none. **It may still change the layout, and
+  so the lengths of cables that you've already tagged.** To prevent that, pin every device's slot.
+- The packing list has one line for each type and length that's needed. A line has the labels of just
+  its own cables, and its quantity is their number plus its spares.
+- A line's spares are its type's share of its cables, rounded up. So a type with a `spare` line has
+  at least one spare of each length that's used, and other types have none.
+- Nothing on the disk changes until there's a plan, and a lock is taken before any file is removed
+  or saved.
 
 **Checked on every run,** by a check that's proved to match the rule: each device has whole slots
-of its own inside a rack that's deep enough, pins are kept to, and no rack is over its weight limit.
+of its own inside a rack, pins are kept to, and no rack is over its weight limit. No device is deeper
+than its rack, if you gave its depth.
 
 **Only tested:**
 - Reading the file, and refusing its mistakes. Random sites are written out as files, and each has
   to read back the same. They have ranges, empty places, pins, slack on single connections, outside
   places, spares, labels, and racks with no slot or weight to spare. Other random files check that
   each `slack` line needs a connection below it, and that a title is read whole and can't hide a
-  connection. Ports named `outside`, `spare` or `label` are tried in a few fixed cases, and so are
-  mistakes in labels.
-- That labels change no layout, route or length.
+  connection on the next line. One on the title's own line is just part of the title. Ports named
+  `outside`, `spare` or `label` are tried in a few fixed cases, and so are mistakes in labels.
+- That giving a cable a label changes no layout, route or length.
 - That spares change neither the drawings nor anything that's printed above the packing list.
 - The printed text, against an independent model that starts from those sites as they were written.
 - The drawings, by reading the SVG back: each device is in its slots, each label sits on its own
