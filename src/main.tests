@@ -837,3 +837,33 @@ test "a mistake in a label exits with 2, and gives its line" with scenarios {
       == refusal(2, "site:9: 'D1' is the number of the cable from panel:2, on line 10")
   })
 }
+
+test "a range that's written with a hyphen exits with 2, and doesn't pack one cable"
+    with scenarios {
+  with_tool(() => {
+    start = "rack A 12U 150kg\nstock iec power 1m 2m 3m 5m\nstock cat6 data 0.5m 1m 2m 3m"
+    problem = "looks like a range. Write one with two dots, as in 1..24 or eth1..4"
+    panel = """
+      {start}
+      device panel 1U 1kg in A at 12
+        front cat6 1-24
+      device switch 1U 4kg in A at 11
+        front cat6 1-24
+      slack 200mm
+      connect panel:1-24 switch:1-24
+      """
+    expect run_on(panel)
+      == refusal(2, "site:5: '1-24' {problem}. If it's one port's name, write '1-24..24'")
+
+    office = """
+      {start}
+      device switch 1U 4kg in A at 11
+        front cat6 1..4
+      outside office right 1m cat6 eth1-eth4
+      slack 200mm
+      connect switch:1 office:eth1-eth4
+      """
+    expect run_on(office)
+      == refusal(2, "site:6: 'eth1-eth4' {problem}. If it's one port's name, write 'eth1-eth4..4'")
+  })
+}
