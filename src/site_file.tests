@@ -100,6 +100,27 @@ test "a # in the middle of any word but a title's is refused" (seed: u32, pick: 
     and line == text[..at].count("\n") + 1
 }
 
+test "any range of ports that's written with a dash is refused, by its line" (
+  seed: u32,
+  pick: u16,
+) {
+  var lines = statements(seed)
+  with_ranges = List.filled_by(lines.size, i => i).filter(i => {
+    lines[i].cut(' ').0 is "front" | "rear" | "outside" and lines[i].contains("..")
+  })
+
+  if with_ranges.is_empty() { return }
+  index = with_ranges[pick % with_ranges.size]
+
+  // The samples' ports all start with p, which may be repeated after the dash, or left off both
+  // ends.
+  (before, some(after)) = lines[index].cut_text("..") else panic("the line has a range")
+  (first, prefix) = each((before, ""), (before, "p"), (before.replace(" p", " "), ""))
+  miswritten = "{first}{each("-", "–")}{prefix}{after}"
+  lines[index] = miswritten
+  expect read(lines.join("\n")) fails Mistake { line, .. } and line == index + 1
+}
+
 test "a depth can be left out just when its device has no cable on its rear" (seed: u32) {
   site = samples.generate(seed).site
   ends = site.connections.flat_map(cable => cable.device_ports())
