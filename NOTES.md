@@ -22,8 +22,9 @@
 12. Every cable of a type with spares has a spare of its own length, and spares never change the
     layout or any run.
 13. A file that worked before there were outside places, spares and labels prints the same plan, even
-    with ports named `outside`, `spare` or `label`. The one exception is a `spare` line that's joined
-    to a line of ports.
+    with ports named `outside`, `spare` or `label`. The exceptions are:
+    - A `spare` line that's joined to a line of ports is a mistake.
+    - A port that looks like a range with a dash, such as `1-24`, is a mistake.
 14. No two cables have the same label.
 15. A label that I give appears exactly as I wrote it, in the runs, the packing list and the drawings.
 16. Labels never change the layout, a route or a length.

@@ -67,6 +67,13 @@ and is refused in the middle of a word.
 reads as a port. `front cat6 1..4 om44 sfp` makes two more cat6 ports, named `om44` and `sfp`, so a
 fiber link there would be packed as copper.
 
+**Write a range with two dots.** On a `front`, `rear` or `outside` line, a port is refused if it has
+no `..`, has a digit right before a hyphen or an en dash, and ends in a digit. So `1-24`, `eth1-4`
+and `eth1-eth4` are refused, and `psu-1` isn't. Declare real names of that shape as a range, such as
+`1-1..3`, or `1-24..24` for one port, and connect them by their names. A range only goes up to 9999,
+so no port can be named `1-10000`. The rule catches nothing else: `a-d` and `1a-4a` are each one
+port, and `1 - 24` is three.
+
 **Give `spare` a line of its own.** A port may be named `spare`, but
 `front cat6 1..4 spare cat6 10%` is refused, as two lines that were joined.
 

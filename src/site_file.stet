@@ -280,6 +280,7 @@ fn Reader.read_port_names(self, edit words: Words) -> (Size, List<Text>) {
       fail words.mistake("'{word} {next}' doesn't belong among the ports. {advice}")
     }
 
+    words.check_not_dashed_range(word)
     names.append(words.expand(word))
     if words.is_done() { break }
   }

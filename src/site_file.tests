@@ -335,6 +335,43 @@ test "a port can still be named like an option or a cable type" {
     == ["in", "power", "data", "iec", "depth", "1m", "front"]
 }
 
+test "a port is refused just if it has a digit before a dash, and ends in a digit" {
+  line = each("front cat6", "rear cat6", "outside office left 1m cat6")
+  for name in ["1-24", "1–24", "eth1-4", "eth1-eth4", "24-1", "1--2", "é1-é2", "a-1-b-007"] {
+    problem = complaint("{ports}{line} a {name} b")
+    expect problem.starts_with("8: '{name}' looks like a range")
+
+    // The advice declares one port of that name.
+    (_, some(advised)) = problem.trim_suffix("'").cut_last('\'') else panic("there's no advice")
+    found = read("{start}{ports}{line} {advised}")
+    declared = found.devices[1].ports[5..].map(port => port.name)
+    expect declared + found.outside_places.flat_map(place => place.ports) == [name]
+  }
+
+  for name in ["psu-1", "psu–1", "-1", "1-", "1-a", "1-2a", "xe-0/0/1", "1_24", "1—24", "1-1..3"] {
+    expect complaint("{ports}{line} a {name} b") == "none"
+  }
+}
+
+test "a dashed name whose number is too high for a range has to be changed" {
+  expect complaint("{ports}front cat6 1-9999").ends_with("write '1-9999..9999'")
+  expect complaint("{ports}front cat6 1-{each("10000", "99999999999999999999")}")
+    .ends_with("rename the port, since a range only goes up to 9999")
+}
+
+test "any other name may look like a dashed range" {
+  found = read("""
+    rack 1-2 1U 9kg
+    stock 5-15 power 1m
+    device 3-4 1U 1kg in 1-2
+      front 5-15 1-24..24
+    outside 6-7 left 0m 5-15 1-1..3
+    connect 3-4:1-24 6-7:1-2 slack 0m label 8-9
+    """)
+  expect found.connections.map(c => (found.end_name(c.from), found.end_name(c.to), c.label))
+    == [("3-4:1-24", "6-7:1-2", "8-9")]
+}
+
 test "a # in a port's name doesn't drop the rest of the line" {
   advice = "has a # in it. A name can't have one, and a comment needs a space before it"
   expect complaint("{ports}rear iec in#1 in#2") == "8: 'in#1' {advice}"
