@@ -867,3 +867,53 @@ test "a range that's written with a hyphen exits with 2, and doesn't pack one ca
       == refusal(2, "site:6: 'eth1-eth4' {problem}. If it's one port's name, write 'eth1-eth4..4'")
   })
 }
+
+test "forgotten fibers are pointed out, though their device has copper" with scenarios {
+  with_tool(() => {
+    site = """
+      rack A 12U 150kg
+      stock iec power 1m 2m 3m 5m
+      stock cat6 data 0.5m 1m 2m 3m
+      stock om4 data 1m 2m 3m
+      stock dac data 1m 2m
+      device switch 1U 4kg in A at 7
+        front cat6 1..8
+        front om4 sfp1..2
+      device server 2U 20kg depth full in A at 5
+        rear iec psu
+        rear om4 fc1
+        rear cat6 eth1..2
+        front dac link
+        front om4 fc2
+        front cat6 console
+      device storage 4U 40kg depth full in A at 1
+        rear om4 fc1..2
+        rear cat6 mgmt
+      slack 200mm
+      connect server:eth1 switch:1
+      connect storage:fc1 switch:sfp1
+      """
+    stdout = """
+      RACK A: 7 of 12U, 64 kg of 150 kg
+        U7    switch    4 kg
+        U5-6  server   20 kg
+        U1-4  storage  40 kg
+
+      DATA RUNS (left and right are as seen from the front)
+        Label  From                    To                       Via      Route    Slack    Cable
+        D1     server:eth1  A U5 rear  switch:1     A U7 front  A right  1.861 m  0.200 m  cat6 3m
+        D2     storage:fc1  A U1 rear  switch:sfp1  A U7 front  A right  1.441 m  0.200 m  om4 2m
+
+      LEFT UNPLUGGED
+        server   power  psu
+        server   data   fc1 link fc2
+        storage  data   mgmt
+
+      PACKING LIST: 2 cables
+        [ ]  1 x  cat6  3m  D1
+        [ ]  1 x  om4   2m  D2
+
+      """
+    expect run_on(site) == CommandResult { stdout }
+  })
+}

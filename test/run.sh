@@ -54,6 +54,14 @@ done
 expect_exit 0 "$PROGRAM" "$example" --out second
 for file in plan.txt front.svg rear.svg; do cmp "first/$file" "second/$file"; done
 
+# Without its last two lines, the example has no fibers to storage, and the plan says so.
+sed '$d' "$example" | sed '$d' > short.rack
+expect_exit 0 "$PROGRAM" short.rack
+tr -s ' ' < out > squeezed
+for entry in 'dispatch data fc' 'historian data fc' 'storage data fc1 fc2'; do
+  expect_text squeezed "$entry"
+done
+
 # Equal devices have many equally good layouts, and the seed decides among them.
 {
   printf 'rack %s 8U 99kg\n' A B
