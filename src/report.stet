@@ -108,12 +108,10 @@ fn unplugged_rows(site: Site) -> List<List<Text>> {
   plugged = Set.of(site.connections.flat_map(connection => [connection.from, connection.to]))
   var rows = List<List<Text>>()
   for index, device in site.devices {
-    ends = List.filled_by(device.ports.size, port => DevicePort { device: index, port })
     for kind in Kind.all {
-      ports = ends.filter(end => site.cable_types[site.port(end).cable_type].kind == kind)
-      free = ports.filter(end => not plugged.has(:device(end)))
-      if free.is_empty() or (kind == :data and free.size < ports.size) { continue }
-      add_wrapped(edit rows, [device.name, kind.name], free.map(end => site.port(end).name))
+      listed = unplugged_ports(site, plugged, index, kind)
+      if listed.is_empty() { continue }
+      add_wrapped(edit rows, [device.name, kind.name], listed.map(port => device.ports[port].name))
     }
   }
 
@@ -126,6 +124,39 @@ fn unplugged_rows(site: Site) -> List<List<Text>> {
   }
 
   rows
+}
+
+// The positions of a device's ports of one kind that may have been forgotten.
+fn unplugged_ports(site: Site, plugged: Set<End>, device: Size, kind: Kind) -> List<Size> {
+  proved require every end: End { plugged.has(end) == is_connected(site, end) }
+
+  // If none of a device's ports of some type is connected, they're all listed.
+  claim every i, port in site.devices[device].ports {
+    if site.cable_types[port.cable_type].kind == kind
+        and not has_connected(site, device, port.cable_type) {
+      result.has(i)
+    }
+  }
+
+  claim every port in result { not is_connected(site, :device(DevicePort { device, port })) }
+
+  ports = site.devices[device].ports
+  of_kind = List
+    .filled_by(ports.size, i => Size(i))
+    .filter(i => site.cable_types[ports[i].cable_type].kind == kind)
+  free = of_kind.filter(port => not plugged.has(:device(DevicePort { device, port })))
+  if kind == :data and free.size < of_kind.size { [] } else { free }
+}
+
+spec fn is_connected(site: Site, end: End) -> Bool {
+  any connection in site.connections { connection.from == end or connection.to == end }
+}
+
+// Whether any of a device's ports of this type is connected.
+spec fn has_connected(site: Site, device: Size, cable_type: Size) -> Bool {
+  device < site.devices.size and any i, port in site.devices[device].ports {
+    port.cable_type == cable_type and is_connected(site, :device(DevicePort { device, port: i }))
+  }
 }
 
 // Adds a row whose last cell is a list of words, which goes on in further rows if it's long.

@@ -203,24 +203,26 @@ test "the printed plan keeps every rule" (seed: u32) {
   expect Set.of(packed.map(cable => cable.cut(' ').0)).size == packed.size
 }
 
-test "every free power port is pointed out, and the data ports of a device with none connected" (
+test "every free power port is pointed out, and a device's data ports of each unused type" (
   seed: u32,
 ) {
   site = samples.generate(seed).site
   var expected = List<Text>()
   for index, device in site.devices {
     for kind in Kind.all {
-      var free = List<Text>(), has_cable = false
+      var free = List<Text>()
       for position, port in device.ports {
         if site.cable_types[port.cable_type].kind != kind { continue }
         end = End.device(DevicePort { device: index, port: position })
         is_plugged = site.connections.any(cable => cable.from == end or cable.to == end)
-        if is_plugged { has_cable = true } else { free.push(port.name) }
+        is_type_used = site.connections.any(cable => {
+          cable.cable_type == port.cable_type and cable.device_ports().any(at => at.device == index)
+        })
+
+        if not (if kind == :power { is_plugged } else { is_type_used }) { free.push(port.name) }
       }
 
-      if free.size > 0 and (kind == :power or not has_cable) {
-        expected.push("{device.name} {kind} {free.join(" ")}")
-      }
+      if free.size > 0 { expected.push("{device.name} {kind} {free.join(" ")}") }
     }
   }
 
