@@ -25,9 +25,11 @@
     with ports named `outside`, `spare` or `label`. The exceptions are:
     - A `spare` line that's joined to a line of ports is a mistake.
     - A port that looks like a range with a dash, such as `1-24`, is a mistake.
+    - LEFT UNPLUGGED goes by each type of cable, as rule 17 says.
 14. No two cables have the same label.
 15. A label that I give appears exactly as I wrote it, in the runs, the packing list and the drawings.
 16. Labels never change the layout, a route or a length.
+17. If a device has ports of some type and none of them is connected, they're all under LEFT UNPLUGGED.
 
 ## Other rules
 - Raising 2 kg by a meter counts the same as a meter more of cable. `--favor weight` makes that
@@ -54,8 +56,9 @@
 - A run lists each device by its lowest slot.
 - Routes are measured in whole micrometers, and stock is chosen by that length. Printed routes and
   slack are rounded up to the millimeter.
-- LEFT UNPLUGGED has every free power port, and the data ports of a device that has none connected.
-  After the devices, it has every free port of each outside place, in the order of the file. It
+- LEFT UNPLUGGED has every free power port, and a device's data ports of each type that it has no
+  connection of, on either face. A device has one `power` entry and one `data` entry at most. After
+  the devices, it has every free port of each outside place. All are in the order of the file. It
   doesn't change the exit code.
 - Devices and outside places share one set of names. A connection can't have both ends outside. A
   `front` or `rear` line can't follow an `outside` line without a `device` line between them.

@@ -112,7 +112,9 @@ slack has to cover bends, plugs and any error in these assumptions:
   middle, so the slack has to cover the offset.
 
 Only the connections and spares in the file are packed. The plan's LEFT UNPLUGGED section lists
-ports that you may have forgotten to connect, including every free port of an outside place.
+ports that you may have forgotten to connect: every free power port, every free port of an outside
+place, and a device's data ports of each type that it has no connection of. So a server's `om4` ports
+are listed even if it has copper, but not once one of them is connected.
 
 ## What's proved, and what's tested
 
@@ -139,6 +141,8 @@ program never crashes. They assume that your racks match "How a route is measure
   its own cables, and its quantity is their number plus its spares.
 - A line's spares are its type's share of its cables, rounded up. So a type with a `spare` line has
   at least one spare of each length that's used, and other types have none.
+- If none of a device's ports of some type is connected, they're all picked for LEFT UNPLUGGED, and
+  no connected port of a device is. Which other ports are listed, and printing them, is only tested.
 - Nothing on the disk changes until there's a plan, and a lock is taken before any file is removed
   or saved.
 

@@ -103,7 +103,8 @@ fn channel_name(site: Site, channel: Channel) -> Text {
 }
 
 // A connection that's missing from the site file is a forgotten cable too. So this lists every free
-// power port, the data ports of any device that has none connected, and every free outside port.
+// power port, a device's data ports of each type that it has no cable of, and every free outside
+// port.
 fn unplugged_rows(site: Site) -> List<List<Text>> {
   plugged = Set.of(site.connections.flat_map(connection => [connection.from, connection.to]))
   var rows = List<List<Text>>()
@@ -141,11 +142,15 @@ fn unplugged_ports(site: Site, plugged: Set<End>, device: Size, kind: Kind) -> L
   claim every port in result { not is_connected(site, :device(DevicePort { device, port })) }
 
   ports = site.devices[device].ports
-  of_kind = List
-    .filled_by(ports.size, i => Size(i))
-    .filter(i => site.cable_types[ports[i].cable_type].kind == kind)
-  free = of_kind.filter(port => not plugged.has(:device(DevicePort { device, port })))
-  if kind == :data and free.size < of_kind.size { [] } else { free }
+  positions = List.filled_by(ports.size, i => Size(i))
+  taken = positions.filter(port => plugged.has(:device(DevicePort { device, port })))
+  types_in_use = Set.of(taken.map(port => ports[port].cable_type))
+  positions.filter(port => {
+    cable_type = ports[port].cable_type
+    site.cable_types[cable_type].kind == kind
+      and not plugged.has(:device(DevicePort { device, port }))
+      and (kind == :power or not types_in_use.has(cable_type))
+  })
 }
 
 spec fn is_connected(site: Site, end: End) -> Bool {
