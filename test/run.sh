@@ -70,6 +70,12 @@ done
 plans=$(for seed in 1 2 3 4; do "$PROGRAM" ties.rack --seed $seed | cksum; done | sort -u | wc -l)
 [ "$plans" -gt 1 ] || { echo "--seed changes nothing"; exit 1; }
 
+# A limit of 40 blocks on a file's size stands for a full disk. Each drawing is over 40 KB.
+expect_exit 3 sh -c 'ulimit -f 40 && exec "$@"' sh "$PROGRAM" short.rack --out second
+expect_text err "the plan wasn't saved"
+expect_text err 'too large'
+diff -r first second
+
 touch not-a-folder
 expect_exit 3 "$PROGRAM" "$example" --out not-a-folder
 expect_text err "the plan wasn't saved"
