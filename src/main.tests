@@ -1,4 +1,5 @@
 // These tests run the real main on a simulated machine.
+import system { FakeDisk }
 import server/scenarios { CommandResult, read_file, run_command, write_file }
 import ./packing
 import ./samples
@@ -393,6 +394,89 @@ test "a disk that fails partway never leaves files from two plans" with scenario
     expect new_count == 0 or new_count == files.size
     expect code == 3 or (code == 0 and new_count == 3)
   })
+}
+
+// These three files stand for a plan. With a three-letter word, each has 100 bytes.
+fn plan_files(word: Str) -> List<(Text, Text)> {
+  ["front.svg", "rear.svg", "plan.txt"].map(name => (copy name, "{word} {name}".pad_end(100)))
+}
+
+// Everything in the folder, hidden or not, by name.
+fn in_folder() -> List<(Text, Text)> {
+  io.list_names("out").map(name => (copy name, io.read_text("out/{name}")))
+}
+
+fn in_view() -> List<(Text, Text)> { in_folder().filter(((name, _)) => not name.starts_with(".")) }
+
+// Fills the folder with a plan, a part of one or nothing, and returns what's there.
+fn start_with_old_plan() -> List<(Text, Text)> {
+  io.make_folders("out")
+  for (name, contents) in plan_files("old")[each(0, 2, 3)..] { io.save("out/{name}", contents) }
+  in_folder()
+}
+
+test "however little room there is, a save replaces the whole plan or changes nothing"
+    with Fs, Disk, FileInfo, FileControl = FakeDisk.new() {
+  before = start_with_old_plan()
+  room = each(0, 1, 99, 100, 150, 200, 299, 300)
+  Fs.free_bytes = room
+  if room < 300 {
+    expect save("out", plan_files("new"), "site") fails io.Error { reason: :full, .. }
+    expect in_folder() == before
+  } else {
+    save("out", plan_files("new"), "site")
+    expect in_folder() == plan_files("new").sorted()
+  }
+}
+
+// A save makes fewer changes to the disk than this.
+const max_changes = 50
+
+test "wherever the disk fails, a plan that isn't saved leaves the folder as it was"
+    with Fs, Disk, FileInfo, FileControl = FakeDisk.new() {
+  before = start_with_old_plan()
+  step = each(0..=max_changes)
+  if each(true, false) { Fs.failing_changes = [step] } else { Fs.syncs_before_failure = step }
+  save("out", plan_files("new"), "site") catch e {
+    expect step < max_changes
+    match e {
+      io.Error(_) => expect in_folder() == before
+      Failure(failure) => {
+        expect failure.message.starts_with("the plan was saved, but")
+        expect in_view() == plan_files("new").sorted()
+      }
+    }
+
+    return
+  }
+
+  expect in_folder() == plan_files("new").sorted()
+}
+
+test "power cuts never mix two plans, and the last whole one is kept through a full disk" (
+  cuts: [(u8, u8); 2],
+) with Fs, Disk, FileInfo, FileControl = FakeDisk.new() {
+  var allowed: List<List<(Text, Text)>> = [start_with_old_plan()]
+  for i, (step, losses) in cuts {
+    files = plan_files("no{i}")
+    allowed.push(files.sorted())
+    Disk.power_loss_after = step % max_changes
+    is_saved = {
+      save("out", files, "site")
+      true
+    } catch _ {
+      false
+    }
+
+    if is_saved { allowed = [files.sorted()] }
+    Disk.restart(losses)
+    shown = in_view()
+    expect allowed.any(whole => shown.all(file => whole.has(file)))
+  }
+
+  Fs.fullness = :full
+  expect save("out", plan_files("end"), "site") fails io.Error { reason: :full, .. }
+  expect allowed.has(in_folder())
 }
 
 test "two runs that save to one folder at once leave one whole plan" with scenarios {
