@@ -30,6 +30,8 @@
 15. A label that I give appears exactly as I wrote it, in the runs, the packing list and the drawings.
 16. Labels never change the layout, a route or a length.
 17. If a device has ports of some type and none of them is connected, they're all under LEFT UNPLUGGED.
+18. A full disk never costs me my last plan, and a folder never holds parts of two plans. The hidden
+    files of a save that's under way, or was cut short, don't count.
 
 ## Other rules
 - Raising 2 kg by a meter counts the same as a meter more of cable. `--favor weight` makes that
@@ -76,7 +78,9 @@
   still doesn't fit loses its start.
 - Each cable type in use has its own color, the same in both views. After six types of power, or six
   of data, the colors repeat.
-- Saving removes the three old files first, and runs that save to one folder take turns, so a folder
-  never holds parts of two plans. A run that finds no plan leaves the folder alone.
+- Runs that save to one folder take turns. A run that finds no plan leaves the folder alone. A save
+  that fails doesn't print the plan, and leaves the folder empty if it had to make it.
+- If the disk fails once all three new files are in place, they stay. It exits with 3, and says that
+  the plan was saved.
 - Numbers have at most three decimals, and go up to 100U, 100000kg, 10000m, and 9999 in a range of
   ports. A rack is at least 482.6mm wide.

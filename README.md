@@ -20,6 +20,11 @@ pointing at a cable highlights it and names its ends.
 It exits with 1 if it finds no plan, 2 for a mistake in the file or the options, and 3 if it can't
 save. The example takes under a second, and six racks with 250 devices take about half a minute.
 
+A save writes the new files under hidden names, such as `.plan.txt.rackplan-new`, so it needs room for
+both plans. If they can't all be written in full, the old three stay exactly as they were, and
+nothing else is left. A kill or a power cut in the middle of a save may leave some files hidden, but
+those that show are all from one plan. The next save first puts that right, even on a full disk.
+
 ## The site file
 
     rack A 12U 150kg
@@ -143,8 +148,8 @@ program never crashes. They assume that your racks match "How a route is measure
   at least one spare of each length that's used, and other types have none.
 - If none of a device's ports of some type is connected, they're all picked for LEFT UNPLUGGED, and
   no connected port of a device is. Which other ports are listed, and printing them, is only tested.
-- Nothing on the disk changes until there's a plan, and a lock is taken before any file is removed
-  or saved.
+- Nothing on the disk changes until there's a plan, and a lock is taken before any file is made,
+  renamed or removed.
 
 **Checked on every run,** by a check that's proved to match the rule: each device has whole slots
 of its own inside a rack, pins are kept to, and no rack is over its weight limit. No device is deeper
@@ -165,7 +170,9 @@ than its rack, if you gave its depth.
   the row. A label that you give is whole and at full size, however crowded its port is. The sizes of
   text are estimated, and no test renders a drawing. Each cable has the color that the key gives its
   type, and those colors differ for up to six types of power and six of data.
-- What's saved, even by two runs at once, the options and the exit codes.
+- What's saved, even by two runs at once, the options and the exit codes. A save is tried on a
+  simulated disk that fills up, fails at each step or loses power, and on a real one with a limit on
+  the size of files.
 - The search, which matches trying every layout on sites of four devices. On larger ones it may miss
   the best layout, or even every layout that works, as the next section says.
 

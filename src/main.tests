@@ -380,12 +380,22 @@ test "the site file is never overwritten" with scenarios {
   })
 }
 
+test "nor is a site file that has one of a save's hidden names" with scenarios {
+  with_tool(() => {
+    name = ".plan.txt.rackplan-{each("new", "old")}"
+    write_file(name, two_racks)
+    expect run_command("{name} --out .")
+      == refusal(2, "saving plan.txt would overwrite the site file")
+    expect read_file(name) == two_racks
+  })
+}
+
 test "a disk that fails partway never leaves files from two plans" with scenarios {
   with_tool(() => {
     write_file("old", "title Old\n{two_racks}")
     write_file("new", "title New\n{two_racks}")
     expect run_command("old --out out").exit_code == 0
-    scenarios.set_disk_fault(:error_after(each(0..12)), optional: true, checks_next_run: false)
+    scenarios.set_disk_fault(:error_after(each(0..30)), optional: true, checks_next_run: false)
     code = run_command("new --out out").exit_code
     scenarios.set_disk_fault(:ok)
 
@@ -450,6 +460,20 @@ test "wherever the disk fails, a plan that isn't saved leaves the folder as it w
     return
   }
 
+  expect in_folder() == plan_files("new").sorted()
+}
+
+test "a folder in the place of a file is kept, with the old files, unless it's empty"
+    with Fs, Disk, FileInfo, FileControl = FakeDisk.new() {
+  io.make_folders("out/plan.txt")
+  io.save("out/plan.txt/notes", "mine")
+  io.save("out/front.svg", "old")
+  expect save("out", plan_files("new"), "site") fails io.Error { reason: :not_empty, .. }
+  expect io.list_names("out") == ["front.svg", "plan.txt"]
+  expect io.read_text("out/front.svg") == "old" and io.read_text("out/plan.txt/notes") == "mine"
+
+  io.remove("out/plan.txt/notes")
+  save("out", plan_files("new"), "site")
   expect in_folder() == plan_files("new").sorted()
 }
 
