@@ -1025,3 +1025,29 @@ test "forgotten fibers are pointed out, though their device has copper" with sce
     expect run_on(site) == CommandResult { stdout }
   })
 }
+
+// This fills lines 1 to 8.
+const two_panels = """
+  rack A 12U 150kg
+  stock iec power 1m 2m 3m 5m
+  stock cat6 data 0.5m 1m 2m 3m
+  device a 1U 1kg in A at 2
+    front cat6 1..4
+  device b 1U 4kg in A at 1
+    front cat6 1..4
+  slack 200mm
+
+  """
+
+test "a connection that's joined to the title exits with 2" with scenarios {
+  with_tool(() => {
+    (title, joined) = each(
+      ("Pit connect a:2 b:2", "connect a:2 b:2"),
+      ("Pitconnect a:2..3 b:2..3 slack 1m", "connect a:2..3 b:2..3"),
+    )
+
+    advice = "Give it a line of its own, or else reword the title"
+    expect run_on("{two_panels}connect a:1 b:1\ntitle {title}\n")
+      == refusal(2, "site:10: '{joined}' in the title looks like a connection. {advice}")
+  })
+}
