@@ -301,6 +301,22 @@ test "a title can't hide what an editor shows as the next line" (before: Picks, 
   expect read("{start}{ports}title {title_from(before)}{hidden}") fails Mistake { line: 8, .. }
 }
 
+test "no connection is lost by joining it to the line above, even a title" (
+  seed: u32,
+  picks: Picks,
+  pick: u16,
+) {
+  var lines = statements(seed)
+  connects = List.filled_by(lines.size, i => i).filter(i => lines[i].starts_with("connect"))
+  if connects.is_empty() { return }
+  index = connects[pick % connects.size]
+  if each(true, false) { lines.insert(index, "title {title_from(picks)}") }
+  at = lines.find_where(line => line.starts_with("title")) else index - 1
+  joined = lines.remove(at + 1)
+  lines[at].add("{each("", " ", "\t")}{joined}")
+  expect read(lines.join("\n")) fails Mistake { line, .. } and line == at + 1
+}
+
 test "a row's measurements are read and checked" {
   found = read("{start}rack B 4U 9kg width 0.8m depth 1.2m gap 2m power right\ntray data 1m")
   expect found.racks[1] == Rack {
