@@ -26,6 +26,7 @@
     - A `spare` line that's joined to a line of ports is a mistake.
     - A port that looks like a range with a dash, such as `1-24`, is a mistake.
     - LEFT UNPLUGGED goes by each type of cable, as rule 17 says.
+    - A title that has a connection in it is a mistake.
 14. No two cables have the same label.
 15. A label that I give appears exactly as I wrote it, in the runs, the packing list and the drawings.
 16. Labels never change the layout, a route or a length.

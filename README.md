@@ -79,6 +79,11 @@ and `eth1-eth4` are refused, and `psu-1` isn't. Declare real names of that shape
 so no port can be named `1-10000`. The rule catches nothing else: `a-d` and `1a-4a` are each one
 port, and `1 - 24` is three.
 
+**Give the title a line of its own.** A title is refused if it has a word that ends in `connect`, and
+the next two words each have a colon, as in `title Pit connect a:2 b:2` or `title Pitconnect a:2 b:2`.
+Any other statement on a title's line is still part of the title, so `title Pit spare cat6 10%` packs
+no spares.
+
 **Give `spare` a line of its own.** A port may be named `spare`, but
 `front cat6 1..4 spare cat6 10%` is refused, as two lines that were joined.
 
@@ -160,8 +165,9 @@ than its rack, if you gave its depth.
   to read back the same. They have ranges, empty places, pins, slack on single connections, outside
   places, spares, labels, and racks with no slot or weight to spare. Other random files check that
   each `slack` line needs a connection below it, and that a title is read whole and can't hide a
-  connection on the next line. One on the title's own line is just part of the title. Ports named
-  `outside`, `spare` or `label` are tried in a few fixed cases, and so are mistakes in labels.
+  connection on its own line or the next. Ranges of ports are rewritten with dashes, and have to be
+  refused. Ports named `outside`, `spare` or `label` are tried in a few fixed cases, and so are
+  mistakes in labels.
 - That giving a cable a label changes no layout, route or length.
 - That spares change neither the drawings nor anything that's printed above the packing list.
 - The printed text, against an independent model that starts from those sites as they were written.

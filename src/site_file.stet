@@ -112,10 +112,7 @@ fn split_line(number: Int, line: Str) -> Words {
 fn Reader.read_statement(edit self, edit words: Words) {
   keywords = Statement.all.map(statement => statement.name).join(", ")
   match words.value("one of {keywords}", Statement.from_name) {
-    :title => {
-      if not @site.title.is_empty() { fail words.mistake("there's already a title") }
-      @site.title = words.rest()
-    }
+    :title => @read_title(edit words)
     :rack => @read_rack(edit words)
     :tray => @read_tray(edit words)
     :stock => @read_stock(edit words)
@@ -143,6 +140,30 @@ fn declare(edit words: Words, edit names: Map<Text, Size>, what: Str) -> Text {
 
 fn look_up(words: Words, names: Map<Text, Size>, what: Str, name: Str) -> Size {
   names.get(name) else fail words.mistake("no {what} named '{name}' is listed above")
+}
+
+// title TEXT
+fn Reader.read_title(edit self, edit words: Words) {
+  if not @site.title.is_empty() { fail words.mistake("there's already a title") }
+  title = words.rest()
+  if joined_connection(title) is some(joined) {
+    advice = "Give it a line of its own, or else reword the title"
+    fail words.mistake("'{joined}' in the title looks like a connection. {advice}")
+  }
+
+  @site.title = title
+}
+
+// Finds the start of a connect line that was joined to a title, with or without a space.
+fn joined_connection(title: Str) -> Text? {
+  parts = title.words().list()
+  for i in 2..parts.size {
+    if parts[i - 2].ends_with("connect") and parts[i - 1].has(':') and parts[i].has(':') {
+      return "connect {parts[i - 1]} {parts[i]}"
+    }
+  }
+
+  none
 }
 
 // rack NAME HEIGHT WEIGHT [width LENGTH] [depth LENGTH] [gap LENGTH] [power left|right]

@@ -290,10 +290,32 @@ fn title_from(picks: Picks) -> Text {
   picks.map(pick => title_pieces[pick % title_pieces.size]).join("")
 }
 
-test "a title is all the words on its line, and no more" (picks: Picks) {
+test "a title is all the words on its line and no more, unless it has a connection" (picks: Picks) {
   title = title_from(picks)
-  found = read("{start}{ports}\ttitle {title}\nconnect switch:1 switch:2 slack 0m # uplink")
+  text = "{start}{ports}\ttitle {title}\nconnect switch:1 switch:2 slack 0m # uplink"
+  if title.contains("connect a:1 b:1") {
+    expect read(text) fails Mistake { line: 8, .. }
+    return
+  }
+
+  found = read(text)
   expect found.title == title.words().list().join(" ") and found.connections.size == 1
+}
+
+test "a title may be nearly a connection, or have any other statement in it" {
+  title = each(
+    "How we connect pit: east and west",
+    "Pit connect a:1",
+    "connect a b:1",
+    "connect to a:1 b:1",
+    "a:1 b:1 connect",
+    "Connect a:1 b:1",
+    "connected a:1 b:1",
+    "Pit spare cat6 10%",
+  )
+
+  expect read("{start}title {title}").title == title
+  expect complaint("title {title} reconnect 9:00 :").starts_with("3: 'connect 9:00 :' in the title")
 }
 
 test "a title can't hide what an editor shows as the next line" (before: Picks, after: Picks) {
