@@ -1051,3 +1051,58 @@ test "a connection that's joined to the title exits with 2" with scenarios {
       == refusal(2, "site:10: '{joined}' in the title looks like a connection. {advice}")
   })
 }
+
+test "labels that differ only in case exit with 2" with scenarios {
+  with_tool(() => {
+    advice = "Choose another label"
+    numbered = "'d1' is the same in capitals as 'D1', the number of the cable from a:1, on line 10"
+    expect run_on("{two_panels}connect a:2 b:2 label d1\nconnect a:1 b:1\n")
+      == refusal(2, "site:9: {numbered}. {advice}")
+
+    lines = "connect a:1..2 b:1..2 label Of1..2\nconnect a:3 b:3\nconnect a:4 b:4 label oF2\n"
+    given = "'oF2' is the same in capitals as 'Of2', the label of the cable from a:2, on line 9"
+    expect run_on("{two_panels}{lines}") == refusal(2, "site:11: {given}. {advice}")
+  })
+}
+
+test "names, titles and labels that come close to a mistake are printed as written" with scenarios {
+  with_tool(() => {
+    site = """
+      title How we connect pit: east and west
+      rack A 12U 150kg
+      stock iec power 1m 2m 3m 5m
+      stock cat6 data 0.5m 1m 2m 3m
+      device panel1-2 1U 1kg in A at 12
+        front cat6 1-1..3 1-24..24
+      device switch 1U 4kg depth 300mm in A at 11
+        front cat6 xe-0/0/1 1..3
+        rear iec psu-1
+      slack 200mm
+      connect panel1-2:1-24 switch:xe-0/0/1 label A1-24
+      connect panel1-2:1-1 switch:1
+      connect panel1-2:1-2 switch:2 label d2
+      """
+    stdout = """
+      How we connect pit: east and west
+
+      RACK A: 2 of 12U, 5 kg of 150 kg
+        U12  panel1-2  1 kg
+        U11  switch    4 kg
+
+      DATA RUNS (left and right are as seen from the front)
+        Label  From                        To                            Via      Route    Slack    Cable
+        A1-24  panel1-2:1-24  A U12 front  switch:xe-0/0/1  A U11 front  A right  0.586 m  0.200 m  cat6 1m
+        D1     panel1-2:1-1   A U12 front  switch:1         A U11 front  A right  0.806 m  0.200 m  cat6 2m
+        d2     panel1-2:1-2   A U12 front  switch:2         A U11 front  A right  0.586 m  0.200 m  cat6 1m
+
+      LEFT UNPLUGGED
+        switch  power  psu-1
+
+      PACKING LIST: 3 cables
+        [ ]  2 x  cat6  1m  A1-24 d2
+        [ ]  1 x  cat6  2m  D1
+
+      """
+    expect run_on(site) == CommandResult { stdout }
+  })
+}
