@@ -48,7 +48,9 @@ pub spec fn is_well_cabled(site: Site, spots: [Spot], runs: [Run]) -> Bool {
 
 pub spec fn has_distinct_labels(runs: [Run]) -> Bool {
   every i in 0..runs.size {
-    every j in 0..i { runs[i].label != runs[j].label }
+    every j in 0..i {
+      labeling.in_capitals(runs[i].label.bytes) != labeling.in_capitals(runs[j].label.bytes)
+    }
   }
 }
 

@@ -50,7 +50,7 @@ pub proof fn numbers_differ(site: Site, i: Int, j: Int) {
   require 0 <= j < i < site.connections.size
   require site.connections[i].label is none, site.connections[j].label is none
   require every connection in site.connections { connection.cable_type < site.cable_types.size }
-  claim label_of(site, i) != label_of(site, j)
+  claim in_capitals(label_of(site, i)) != in_capitals(label_of(site, j))
 
   spec kind = site.cable_types[site.connections[j].cable_type].kind
   prove numbered(site, site.connections[..j], kind) < numbered(site, site.connections[..i], kind)
@@ -88,9 +88,14 @@ pub proof fn adding_renumbers_nothing(
 
 pub spec fn has_no_clash(site: Site) -> Bool {
   every i in 0..site.connections.size {
-    every j in 0..i { label_of(site, i) != label_of(site, j) }
+    every j in 0..i {
+      in_capitals(label_of(site, i)) != in_capitals(label_of(site, j))
+    }
   }
 }
+
+// How a label is written on a tag.
+pub spec fn in_capitals(label: [u8]) -> [u8] { label.map(c => c.upper_ascii()) }
 
 pub spec fn label_of(site: Site, index: Int) -> [u8] {
   require 0 <= index < site.connections.size
