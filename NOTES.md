@@ -1,9 +1,7 @@
 # Notes
 
 ## Open questions about the spec
-- **What should happen when two cables would have the same label?** The ticket doesn't say. By rule
-  14 it's a mistake, whether the label is given twice, or is one such as `P2` that another cable gets
-  by its number. Skipping that number instead would renumber cables that are already tagged.
+None.
 
 ## Rules that must always hold
 1. Every device gets whole slots inside one rack, and no two devices share a slot.
@@ -27,7 +25,8 @@
     - A port that looks like a range with a dash, such as `1-24`, is a mistake.
     - LEFT UNPLUGGED goes by each type of cable, as rule 17 says.
     - A title that has a connection in it is a mistake.
-14. No two cables have the same label.
+    - Labels that differ only in case clash.
+14. No two cables have the same label, even when written in capitals.
 15. A label that I give appears exactly as I wrote it, in the runs, the packing list and the drawings.
 16. Labels never change the layout, a route or a length.
 17. If a device has ports of some type and none of them is connected, they're all under LEFT UNPLUGGED.
@@ -52,8 +51,9 @@
   the line's own type and a word that ends in `%`, in a row, are a mistake on any line of ports.
 - Cables with no label of their own are P1, P2… for power and D1, D2… for data, in the order of the
   file, so a new layout doesn't change them. A cable with its own label isn't counted.
-- Labels are case-sensitive, and power and data share one set of them. If two clash, the line that
-  gives the label is blamed, or the later one if both do.
+- Power and data share one set of labels. A clash is a mistake, since skipping a number would
+  renumber cables that are already tagged. The line that gives the label is blamed, or the later one
+  if both do.
 - A range of labels may go past 9999, so long as each label has at most 8 characters.
 - The search may leave empty slots between devices, if that shortens cables.
 - A run lists each device by its lowest slot.

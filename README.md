@@ -99,8 +99,9 @@ A label has 1 to 8 characters, from A to Z, a to z, 0 to 9 and the hyphen. A cab
 isn't counted, so you can add it anywhere without renumbering the others. Giving a label to a cable
 that had a number does renumber those below it.
 
-No two cables may have the same label. So it's a mistake to give one twice, or to give one such as
-`P2` when another cable has that number.
+No two cables may have the same label, even when it's written in capitals. So it's a mistake to give
+one twice, or to give one such as `P2` or `p2` when another cable has that number. A label is still
+printed as you wrote it.
 
 ## How a route is measured
 
@@ -143,7 +144,7 @@ program never crashes. They assume that your racks match "How a route is measure
 - Without using its slack, a cable can pass every slot between its devices. If it leaves a rack, it
   can climb to its tray, cross every rack and gap on its way, and come down to its other device or go
   the whole length to its outside place.
-- No two cables have the same label. Numbered cables never clash with each other.
+- No two cables have the same label, even in capitals. Numbered cables never clash with each other.
 - A label that you give is on its own cable, exactly as given. The other cables are numbered in the
   order of the file, so adding a labeled cable renumbers none. **It may still change the layout, and
   so the lengths of cables that you've already tagged.** To prevent that, pin every device's slot.

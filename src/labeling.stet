@@ -26,20 +26,21 @@ pub fn assign(site: Site) -> List<Text> {
   labels
 }
 
-// Two connections that would have the same label, by their positions.
-pub data Clash { label: Text, earlier: Size, later: Size }
+// Two connections whose labels would be the same in capitals, by their positions.
+pub data Clash { earlier: Size, later: Size }
 
 pub fn first_clash(site: Site) -> Clash? {
   claim (result is none) == has_no_clash(site)
 
   labels = assign(site)
-  var seen = Map<Text, Size>()
+  var seen = Map<List<u8>, Size>()
   for later, label in labels {
-    invariant every known, at in seen { at < later and labels[at] == known }
+    invariant every known, at in seen { at < later and in_capitals(labels[at].bytes) == known }
 
-    if seen.get(label) is some(earlier) { return Clash { label, earlier, later } }
+    tag = label.bytes.upper_ascii()
+    if seen.get(tag) is some(earlier) { return Clash { earlier, later } }
 
-    seen[label] = later
+    seen[tag] = later
   }
 
   none

@@ -390,11 +390,26 @@ fn Reader.check_labels_differ(self) {
   claim succeeds == labeling.has_no_clash(@site)
 
   clash = labeling.first_clash(@site) else return
-  (earlier, later) = (@site.connections[clash.earlier], @site.connections[clash.later])
-  (blamed, other) = if later.label is none { (earlier, later) } else { (later, earlier) }
-  how = if other.label is none { "the number of" } else { "already the label of" }
-  message = "'{clash.label}' is {how} the cable from {@site.end_name(other.from)}"
-  fail Mistake { line: @line_of(blamed), message: "{message}, on line {@line_of(other)}" }
+  (blamed, other) = if @site.connections[clash.later].label is none {
+    (clash.earlier, clash.later)
+  } else {
+    (clash.later, clash.earlier)
+  }
+
+  labels = labeling.assign(@site)
+  cable = @site.connections[other]
+  what = if cable.label is none { "number" } else { "label" }
+  whose = "the {what} of the cable from {@site.end_name(cable.from)}, on line {@line_of(cable)}"
+  problem: Text = if labels[blamed] != labels[other] {
+    "the same in capitals as '{labels[other]}', {whose}. Choose another label"
+  } else if cable.label is none {
+    whose
+  } else {
+    "already {whose}"
+  }
+
+  line = @line_of(@site.connections[blamed])
+  fail Mistake { line, message: "'{labels[blamed]}' is {problem}" }
 }
 
 fn Reader.line_of(self, connection: Connection) -> Int {

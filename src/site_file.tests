@@ -565,7 +565,9 @@ test "a label can't be given twice, even to power and to data" {
   first = "connect a:1 b:1 label X\n"
   expect complaint("{panels}{first}connect {each("a:2 b:2", "a:in b:out")} label X")
     == "13: 'X' is already the label of the cable from a:1, on line 12"
-  expect labels_in("{first}connect a:2 b:2 label x") == ["X", "x"]
+  expect complaint("{panels}{first}connect {each("a:2 b:2", "a:in b:out")} label x").starts_with(
+    "13: 'x' is the same in capitals as 'X', the label of the cable from a:1, on line 12"
+  )
 }
 
 test "a label can't be another cable's number, above or below it" {
@@ -576,7 +578,11 @@ test "a label can't be another cable's number, above or below it" {
   expect complaint("{panels}{own} D2\n{numbered}")
     == "12: 'D2' is the number of the cable from a:2, on line 13"
 
-  free = each("D3", "D02", "d2", "P1")
+  problem = "'d2' is the same in capitals as 'D2', the number of the cable from a:2"
+  expect complaint("{panels}{numbered}\n{own} d2").starts_with("13: {problem}, on line 12")
+  expect complaint("{panels}{own} d2\n{numbered}").starts_with("12: {problem}, on line 13")
+
+  free = each("D3", "D02", "d3", "P1")
   expect labels_in("{own} {free}\n{numbered}") == [free, "D1", "D2"]
 }
 
