@@ -1,7 +1,9 @@
 # Notes
 
 ## Open questions about the spec
-None.
+- **Do a save's hidden files count as parts of a second plan?** Rule 18 is read as being about
+  plan.txt and the two drawings. The new plan has to be written somewhere while the old one is kept,
+  so a kill or a power cut can leave hidden files beside them until the next save.
 
 ## Rules that must always hold
 1. Every device gets whole slots inside one rack, and no two devices share a slot.
@@ -30,8 +32,7 @@ None.
 15. A label that I give appears exactly as I wrote it, in the runs, the packing list and the drawings.
 16. Labels never change the layout, a route or a length.
 17. If a device has ports of some type and none of them is connected, they're all under LEFT UNPLUGGED.
-18. A full disk never costs me my last plan, and a folder never holds parts of two plans. The hidden
-    files of a save that's under way, or was cut short, don't count.
+18. A full disk never costs me my last plan, and a folder never holds parts of two plans.
 
 ## Other rules
 - Raising 2 kg by a meter counts the same as a meter more of cable. `--favor weight` makes that
