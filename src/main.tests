@@ -15,6 +15,42 @@ fn refusal(exit_code: Int, message: Str) -> CommandResult {
   CommandResult { exit_code, stderr: "rackplan: {message}\n" }
 }
 
+// This fills lines 1 to 3.
+const rack_and_stock = """
+  rack A 12U 150kg
+  stock iec power 1m 2m 3m 5m
+  stock cat6 data 0.5m 1m 2m 3m
+  """
+
+// This fills lines 1 to 8.
+const two_panels = """
+  {rack_and_stock}
+  device a 1U 1kg in A at 2
+    front cat6 1..4
+  device b 1U 4kg in A at 1
+    front cat6 1..4
+  slack 200mm
+
+  """
+
+// Every device is fixed, so the routes don't depend on the search.
+const two_racks = """
+  rack A 4U 50kg
+  rack B 4U 50kg
+  stock iec power 3ft 6ft
+  stock cat6 data 1m 3m 5m
+  device ups 2U 30kg depth full in A at 1
+    rear iec out
+  device switch 1U 4kg depth full in A at 3
+    front cat6 1
+    rear iec psu
+  device radio 1U 2kg in B at 4
+    front cat6 eth
+  slack 300mm
+  connect switch:1 radio:eth
+  connect ups:out switch:psu
+  """
+
 test "each rack is listed from the top down, with the heavy devices low" with scenarios {
   with_tool(() => {
     site = """
@@ -40,24 +76,6 @@ test "each rack is listed from the top down, with the heavy devices low" with sc
       """
   })
 }
-
-// Every device is fixed, so the routes don't depend on the search.
-const two_racks = """
-  rack A 4U 50kg
-  rack B 4U 50kg
-  stock iec power 3ft 6ft
-  stock cat6 data 1m 3m 5m
-  device ups 2U 30kg depth full in A at 1
-    rear iec out
-  device switch 1U 4kg depth full in A at 3
-    front cat6 1
-    rear iec psu
-  device radio 1U 2kg in B at 4
-    front cat6 eth
-  slack 300mm
-  connect switch:1 radio:eth
-  connect ups:out switch:psu
-  """
 
 test "each run is listed with its ends, its way and its cable" with scenarios {
   with_tool(() => {
@@ -799,9 +817,7 @@ test "a mistake in an outside place or a spare exits with 2, and gives its line"
 test "a spare line that's joined to a device's ports exits with 2" with scenarios {
   with_tool(() => {
     site = """
-      rack A 12U 150kg
-      stock iec power 1m 2m 3m 5m
-      stock cat6 data 0.5m 1m 2m 3m
+      {rack_and_stock}
       device panel 1U 1kg
         front cat6 1..4 spare cat6 10%
       slack 200mm
@@ -815,9 +831,7 @@ test "a spare line that's joined to a device's ports exits with 2" with scenario
 test "a cable with its own label keeps its place in the file's order" with scenarios {
   with_tool(() => {
     site = """
-      rack A 12U 150kg
-      stock iec power 1m 2m 3m 5m
-      stock cat6 data 0.5m 1m 2m 3m
+      {rack_and_stock}
       outside mains left 1m iec 1
       device ups 2U 30kg depth full in A at 1
         rear iec in out1..2
@@ -851,9 +865,7 @@ test "a cable with its own label keeps its place in the file's order" with scena
 test "a device or a port may be named label, and a label may be a number" with scenarios {
   with_tool(() => {
     site = """
-      rack A 12U 150kg
-      stock iec power 1m 2m 3m 5m
-      stock cat6 data 0.5m 1m 2m 3m
+      {rack_and_stock}
       device label 1U 1kg in A at 2
         front cat6 label spare 1
       device switch 1U 4kg in A at 1
@@ -885,9 +897,7 @@ test "a device or a port may be named label, and a label may be a number" with s
 test "a range of ports takes a range of labels, paired in order" with scenarios {
   with_tool(() => {
     site = """
-      rack A 12U 150kg
-      stock iec power 1m 2m 3m 5m
-      stock cat6 data 0.5m 1m 2m 3m
+      {rack_and_stock}
       spare cat6 25%
       device panel 1U 1kg in A at 12
         front cat6 1..6
@@ -924,9 +934,7 @@ test "a range of ports takes a range of labels, paired in order" with scenarios 
 test "a mistake in a label exits with 2, and gives its line" with scenarios {
   with_tool(() => {
     site = """
-      rack A 12U 150kg
-      stock iec power 1m 2m 3m 5m
-      stock cat6 data 0.5m 1m 2m 3m
+      {rack_and_stock}
       device panel 1U 1kg in A at 12
         front cat6 1..6
       device switch 1U 4kg in A at 11
@@ -949,10 +957,9 @@ test "a mistake in a label exits with 2, and gives its line" with scenarios {
 test "a range that's written with a hyphen exits with 2, and doesn't pack one cable"
     with scenarios {
   with_tool(() => {
-    start = "rack A 12U 150kg\nstock iec power 1m 2m 3m 5m\nstock cat6 data 0.5m 1m 2m 3m"
     problem = "looks like a range. Write one with two dots, as in 1..24 or eth1..4"
     panel = """
-      {start}
+      {rack_and_stock}
       device panel 1U 1kg in A at 12
         front cat6 1-24
       device switch 1U 4kg in A at 11
@@ -964,7 +971,7 @@ test "a range that's written with a hyphen exits with 2, and doesn't pack one ca
       == refusal(2, "site:5: '1-24' {problem}. If it's one port's name, write '1-24..24'")
 
     office = """
-      {start}
+      {rack_and_stock}
       device switch 1U 4kg in A at 11
         front cat6 1..4
       outside office right 1m cat6 eth1-eth4
@@ -979,9 +986,7 @@ test "a range that's written with a hyphen exits with 2, and doesn't pack one ca
 test "forgotten fibers are pointed out, though their device has copper" with scenarios {
   with_tool(() => {
     site = """
-      rack A 12U 150kg
-      stock iec power 1m 2m 3m 5m
-      stock cat6 data 0.5m 1m 2m 3m
+      {rack_and_stock}
       stock om4 data 1m 2m 3m
       stock dac data 1m 2m
       device switch 1U 4kg in A at 7
@@ -1026,19 +1031,6 @@ test "forgotten fibers are pointed out, though their device has copper" with sce
   })
 }
 
-// This fills lines 1 to 8.
-const two_panels = """
-  rack A 12U 150kg
-  stock iec power 1m 2m 3m 5m
-  stock cat6 data 0.5m 1m 2m 3m
-  device a 1U 1kg in A at 2
-    front cat6 1..4
-  device b 1U 4kg in A at 1
-    front cat6 1..4
-  slack 200mm
-
-  """
-
 test "a connection that's joined to the title exits with 2" with scenarios {
   with_tool(() => {
     (title, joined) = each(
@@ -1069,9 +1061,7 @@ test "names, titles and labels that come close to a mistake are printed as writt
   with_tool(() => {
     site = """
       title How we connect pit: east and west
-      rack A 12U 150kg
-      stock iec power 1m 2m 3m 5m
-      stock cat6 data 0.5m 1m 2m 3m
+      {rack_and_stock}
       device panel1-2 1U 1kg in A at 12
         front cat6 1-1..3 1-24..24
       device switch 1U 4kg depth 300mm in A at 11
