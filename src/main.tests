@@ -323,6 +323,30 @@ test "equipment that doesn't fit exits with 1" with scenarios {
   })
 }
 
+test "equipment that would overload a rack, however it's shared out, exits with 1" with scenarios {
+  with_tool(() => {
+    racks = "rack A 12U 50kg\nrack B 12U 50kg\n"
+    expect run_on("{racks}device a 2U 30kg\ndevice b 2U 30kg\ndevice c 2U 30kg\n")
+      == refusal(1, "every way to share out the devices leaves a rack short of slots or overloaded")
+  })
+}
+
+test "a port that's connected twice exits with 2, and gives both lines" with scenarios {
+  with_tool(() => {
+    expect run_on("{two_panels}connect a:1 b:1\nconnect a:2..3 b:2..3\nconnect a:4 b:3\n")
+      == refusal(2, "site:11: b:3 is already connected, on line 10")
+  })
+}
+
+test "a dashed range is reported before a spare line that's joined to its ports" with scenarios {
+  with_tool(() => {
+    more = "connect a:1 b:1\ndevice c 1U 1kg\n  front cat6 spare cat6 10% 1-24\n"
+    problem = "'1-24' looks like a range. Write one with two dots, as in 1..24 or eth1..4"
+    expect run_on("{two_panels}{more}")
+      == refusal(2, "site:11: {problem}. If it's one port's name, write '1-24..24'")
+  })
+}
+
 test "input that can't be used exits with 2" with scenarios {
   with_tool(() => {
     expect run_command("x") == refusal(2, `"x": no such file or folder`)
@@ -391,10 +415,11 @@ test "a title keeps its #, in the plan and in both views" with scenarios {
 
 test "the site file is never overwritten" with scenarios {
   with_tool(() => {
-    write_file("plan.txt", two_racks)
-    expect run_command("plan.txt --out .")
+    (path, folder) = each(("plan.txt", "."), ("trip/plan.txt", "trip"))
+    write_file(path, two_racks)
+    expect run_command("{path} --out {folder}")
       == refusal(2, "saving plan.txt would overwrite the site file")
-    expect read_file("plan.txt") == two_racks
+    expect read_file(path) == two_racks
   })
 }
 
@@ -405,6 +430,16 @@ test "nor is a site file that has one of a save's hidden names" with scenarios {
     expect run_command("{name} --out .")
       == refusal(2, "saving plan.txt would overwrite the site file")
     expect read_file(name) == two_racks
+  })
+}
+
+test "a file in the place of the folder is left alone, and exits with 3" with scenarios {
+  with_tool(() => {
+    write_file("site", "{two_panels}connect a:1 b:1\n")
+    write_file("taken", "a file\n")
+    expect run_command("site --out taken")
+      == refusal(3, `the plan wasn't saved: "taken": it isn't a folder`)
+    expect read_file("taken") == "a file\n"
   })
 }
 
@@ -481,6 +516,23 @@ test "wherever the disk fails, a plan that isn't saved leaves the folder as it w
   expect in_folder() == plan_files("new").sorted()
 }
 
+test "a disk that's too broken to put the old files back leaves that to the next save"
+    with Fs, Disk, FileInfo, FileControl = FakeDisk.new() {
+  for (name, contents) in plan_files("old") { Fs.files["out/{name}"] = copy contents.bytes }
+
+  // The disk stops working once the old drawings have been hidden.
+  Fs.failing_changes = [19] + List.filled(max_changes, 0)
+  expect save("out", plan_files("new"), "site") fails Failure { message, .. }
+    and message.starts_with("the plan wasn't saved: ")
+    and message.ends_with(". The next save puts back any old files that are hidden")
+  expect in_view() == plan_files("old")[2..]
+
+  Fs.failing_changes = []
+  Fs.fullness = :full
+  expect save("out", plan_files("new"), "site") fails io.Error { reason: :full, .. }
+  expect in_folder() == plan_files("old").sorted()
+}
+
 test "a folder in the place of a file is kept, with the old files, unless it's empty"
     with Fs, Disk, FileInfo, FileControl = FakeDisk.new() {
   io.make_folders("out/plan.txt")
@@ -546,6 +598,113 @@ test "--favor changes what the search gives up" with scenarios {
     expect run_command("site --seed 7").stdout.contains("U1   switch")
     expect run_command("site --favor cables").stdout.contains("U19  switch")
     expect run_command("site --favor both").exit_code == 2
+  })
+}
+
+const panel_and_server = """
+  rack A 20U 150kg
+  stock cat6 data 0.5m 1m 1.5m 2m
+  device panel 1U 1kg in A at 20
+    front cat6 1..2
+  device server 2U 18kg
+    front cat6 eth1..2
+  slack 100mm
+  connect panel:1..2 server:eth1..2
+  """
+
+test "favoring weight keeps a server low, on longer cables" with scenarios {
+  with_tool(() => {
+    stdout = """
+      RACK A: 3 of 20U, 19 kg of 150 kg
+        U20   panel    1 kg
+        U1-2  server  18 kg
+
+      DATA RUNS (left and right are as seen from the front)
+        Label  From                  To                       Via      Route    Slack    Cable
+        D1     panel:1  A U20 front  server:eth1  A U1 front  A right  1.584 m  0.100 m  cat6 2m
+        D2     panel:2  A U20 front  server:eth2  A U1 front  A right  1.144 m  0.100 m  cat6 1.5m
+
+      PACKING LIST: 2 cables
+        [ ]  1 x  cat6  1.5m  D2
+        [ ]  1 x  cat6    2m  D1
+
+      """
+    write_file("site", panel_and_server)
+    expect run_command("site --favor weight --seed 7") == CommandResult { stdout }
+  })
+}
+
+test "favoring cables lifts a server, and that's the plan that's saved" with scenarios {
+  with_tool(() => {
+    stdout = """
+      RACK A: 3 of 20U, 19 kg of 150 kg
+        U20     panel    1 kg
+        U18-19  server  18 kg
+
+      DATA RUNS (left and right are as seen from the front)
+        Label  From                  To                        Via      Route    Slack    Cable
+        D1     panel:1  A U20 front  server:eth1  A U18 front  A right  0.828 m  0.100 m  cat6 1m
+        D2     panel:2  A U20 front  server:eth2  A U18 front  A right  0.388 m  0.100 m  cat6 0.5m
+
+      PACKING LIST: 2 cables
+        [ ]  1 x  cat6  0.5m  D2
+        [ ]  1 x  cat6    1m  D1
+
+      """
+    write_file("site", panel_and_server)
+    expect run_command("site --favor cables --out trip/racks") == CommandResult { stdout }
+    expect read_file("trip/racks/plan.txt") == stdout
+    for view in ["front", "rear"] {
+      expect scenarios.holds(read_file("trip/racks/{view}.svg"), ">server<")
+    }
+  })
+}
+
+test "a file from Windows is planned, with lengths in feet and centimeters" with scenarios {
+  with_tool(() => {
+    site = """
+      rack A 4U 100kg depth 60cm
+      rack B 4U 100kg gap 1ft power right
+      stock iec power 3ft 6ft 10ft 15ft
+      stock cat6 data 7ft 10ft 14ft
+      device pdu 1U 3kg depth full in A at 1
+        rear iec _ _ out1..2
+      device switch 1U 4.5kg depth 30cm in A at 4
+        front cat6 _ p01..02
+        rear iec psu _ _ # on the left
+      device server 2U 22kg depth 75cm
+        rear iec _ psu
+        rear cat6 eth
+      slack 20cm
+      connect pdu:out1 switch:psu
+      connect pdu:out2 server:psu
+      connect server:eth switch:p02
+
+      """
+    stdout = """
+      RACK A: 2 of 4U, 7.5 kg of 100 kg
+        U4  switch  4.5 kg
+        U1  pdu       3 kg
+
+      RACK B: 2 of 4U, 22 kg of 100 kg
+        U1-2  server  22 kg
+
+      POWER RUNS (left and right are as seen from the front)
+        Label  From                 To                     Via                          Route    Slack    Cable
+        P1     pdu:out1  A U1 rear  switch:psu  A U4 rear  A left                       1.067 m  0.200 m  iec 6ft
+        P2     pdu:out2  A U1 rear  server:psu  B U1 rear  A left, power tray, B right  3.962 m  0.200 m  iec 15ft
+
+      DATA RUNS (left and right are as seen from the front)
+        Label  From                   To                      Via                         Route    Slack    Cable
+        D1     server:eth  B U1 rear  switch:p02  A U4 front  B left, data tray, A right  3.218 m  0.200 m  cat6 14ft
+
+      PACKING LIST: 3 cables
+        [ ]  1 x  iec    6ft  P1
+        [ ]  1 x  iec   15ft  P2
+        [ ]  1 x  cat6  14ft  D1
+
+      """
+    expect run_on("\u{feff}{site.replace("\n", "\r\n")}") == CommandResult { stdout }
   })
 }
 

@@ -397,6 +397,19 @@ test "a dashed name whose number is too high for a range has to be changed" {
     .ends_with("rename the port, since a range only goes up to 9999")
 }
 
+test "of several mistakes among the ports, the one furthest to the left is reported" {
+  (words, start_of_message) = each(
+    ("1-24 9..5", "'1-24' looks like a range"),
+    ("9..5 1-24", "expected a rising range"),
+    ("depth 3m 1-24", "'depth 3m' doesn't belong"),
+    ("1-24 a depth 3m", "'1-24' looks like a range"),
+    ("1-24 3m", "'1-24 3m' doesn't belong"),
+    ("a:b 1-24", "expected a name with no colon"),
+  )
+
+  expect complaint("{ports}rear cat6 {words}").starts_with("8: {start_of_message}")
+}
+
 test "any other name may look like a dashed range" {
   found = read("""
     rack 1-2 1U 9kg
