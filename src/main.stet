@@ -1,4 +1,4 @@
-// The command. Only this module touches files and streams.
+// The command: it reads the site file, makes a plan, has that saved and prints it.
 import cli
 import io
 import ./cabling
@@ -7,6 +7,7 @@ import ./labeling
 import ./plan { Plan }
 import ./report
 import ./room
+import ./saving
 import ./score { Favor }
 import ./search
 import ./site { Site }
@@ -56,120 +57,23 @@ fn make_plan(site: Site, options: Options) -> Plan {
   }
 }
 
-// A file of the plan, with the hidden names that its new and old versions have during a save.
-data Output { path: Path, draft: Path, backup: Path }
+fn save_plan(finished: Plan, text: Str, folder: cli.File, site: cli.File) {
+  files = [
+    saving.File { name: "front.svg", contents: drawing.draw(finished, :front) },
+    saving.File { name: "rear.svg", contents: drawing.draw(finished, :rear) },
+    saving.File { name: "plan.txt", contents: text },
+  ]
 
-fn Output.new(folder: Path, name: Str) -> Output {
-  Output {
-    path: "{folder}/{name}",
-    draft: "{folder}/.{name}.rackplan-new",
-    backup: "{folder}/.{name}.rackplan-old",
-  }
-}
-
-// The new files are all written before an old one is touched, so a full disk can't cost the last
-// plan. The lock keeps a second run from mixing its files in.
-fn save(folder: Path, files: [(Text, Text)], site: Path) {
-  io.make_folders(folder)
-  _lock = io.lock("{folder}/")
-  outputs = files.map(((name, _)) => Output(folder, name))
-  for i, output in outputs {
-    if [output.path, output.draft, output.backup].any(path => io.is_same_file(path, site)) {
-      message = "saving {files[i].0} would overwrite the site file"
-      fail Failure { trouble: :bad_input, message }
-    }
-  }
-
-  settle(folder, outputs)  // An earlier run may have been cut short.
-  {
-    for i, output in outputs { write_draft(folder, output, files[i].1) }
-    switch_to_drafts(outputs)
-  } catch e {
-    // A disk that can no longer sync may still be able to put the old files back.
-    settle(folder, outputs) catch _ {
-      settle(folder, outputs, durable: false) catch _ {
-        message =
-          "the plan wasn't saved: {e}. The next save puts back any old files that are hidden"
-        fail Failure { trouble: :lost_output, message }
-      }
-    }
-
-    fail e
-  }
-
-  settle(folder, outputs) catch e {
-    fail Failure {
-      trouble: :lost_output,
-      message: "the plan was saved, but the disk then failed: {e}",
-    }
-  }
-}
-
-// `io.save` would add a hidden file of its own, which `settle` wouldn't know to remove.
-fn write_draft(folder: Path, output: Output, contents: Str) {
-  draft = io.create_new(output.draft, replacing: none)
-  draft.add(contents)
-  draft.sync()
-  io.sync(folder)
-}
-
-// The old files all go before any new one comes. A run that's cut short may then leave some hidden,
-// but never one plan's drawings beside another's packing list.
-fn switch_to_drafts(outputs: [Output]) {
-  for output in outputs {
-    if io.stat(output.path)?.kind == :folder {
-      io.remove(output.path)  // This fails if there's anything in it.
-    } else if io.exists(output.path) {
-      io.rename(output.path, output.backup)
-    }
-  }
-
-  // The last move can't be undone, so it mustn't fail once it's made. `settle` syncs it.
-  for i, output in outputs {
-    io.rename(output.draft, output.path, durable: i < outputs.size - 1)
-  }
-}
-
-// Ends a save, wherever it has got to, with one whole plan and no hidden files. Drafts are made and
-// put in place in order, so while the last one is there, the new plan isn't whole and the old one
-// comes back. This can be cut short too, and run again.
-fn settle(folder: Path, outputs: [Output], durable: Bool = true) {
-  if durable { io.sync(folder) }
-  if io.exists(outputs[outputs.size - 1].draft) {
-    for output in outputs {
-      if io.exists(output.path) and not io.exists(output.draft) {
-        io.rename(output.path, output.draft, durable)
-      }
-    }
-
-    for output in outputs {
-      if io.exists(output.backup) { io.rename(output.backup, output.path, durable) }
-    }
-  }
-
-  // The last draft goes first, or the old files could be taken for new ones that were put in place.
-  for output in reverse outputs {
-    for path in [output.draft, output.backup] {
-      if io.exists(path) { io.remove(path, durable) }
-    }
+  saving.save(folder.path(), files, site.path()) catch problem {
+    trouble: Trouble = if problem is :overwrites_site(_) { :bad_input } else { :lost_output }
+    fail Failure { trouble, message: problem.message() }
   }
 }
 
 fn run(options: Options) {
   finished = make_plan(read_site(options.site), options)
   text = report.text(finished)
-  if options.out is some(folder) {
-    files: List<(Text, Text)> = [
-      ("front.svg", drawing.draw(finished, :front)),
-      ("rear.svg", drawing.draw(finished, :rear)),
-      ("plan.txt", text),
-    ]
-
-    save(folder.path(), files, options.site.path()) catch io.Error(e) {
-      fail Failure { trouble: :lost_output, message: "the plan wasn't saved: {e}" }
-    }
-  }
-
+  if options.out is some(folder) { save_plan(finished, text, folder, options.site) }
   io.with_stdout(print => print(text)) catch e {
     fail Failure { trouble: :lost_output, message: "the output is incomplete: {e}" }
   }
