@@ -1,11 +1,31 @@
 import ./samples
 
-const start = "rack A 12U 100kg\ndevice ups 2U 30kg\n"
+pub const start = "rack A 12U 100kg\ndevice ups 2U 30kg\n"
+
+// With `start`, this fills lines 1 to 7.
+pub const ports = """
+  stock cat6 data 1m
+  stock iec power 1m
+  device switch 1U 4kg
+  front cat6 1..4
+  rear iec psu
+
+  """
+
+// An editor may start a new line at any of these.
+pub const line_breaks: [Str] = ["\r", "\u{b}", "\u{c}", "\u{85}", "\u{2028}", "\u{2029}"]
 
 // Returns the complaint about some lines that follow a valid start.
-fn complaint(lines: Str) -> Text {
+pub fn complaint(lines: Str) -> Text {
   _ = read("{start}{lines}") catch Mistake(mistake) { return "{mistake.line}: {mistake.message}" }
   "none"
+}
+
+// A sample's statements, with no comments or empty lines. A title may have any words, so it's left
+// out.
+pub fn statements(seed: u32) -> List<Text> {
+  lines = samples.generate(seed).text.lines().map(line => copy line.cut('#').0.trim())
+  lines.filter(line => not line.is_empty() and not line.starts_with("title"))
 }
 
 test "racks and devices are read with their options" {
@@ -43,13 +63,6 @@ test "a stray word at the end of any statement is refused, by its line" (seed: u
   if lines[index].contains("title") { return }
   lines[index].add(" stray:word")
   expect read(lines.join("\n")) fails Mistake { line, .. } and line == index + 1
-}
-
-// A sample's statements, with no comments or empty lines. A title may have any words, so it's left
-// out.
-fn statements(seed: u32) -> List<Text> {
-  lines = samples.generate(seed).text.lines().map(line => copy line.cut('#').0.trim())
-  lines.filter(line => not line.is_empty() and not line.starts_with("title"))
 }
 
 test "two statements on one line are refused" (seed: u32, pick: u16) {
@@ -209,16 +222,6 @@ test "a site needs a rack and a device" {
   expect read("rack A 1U 1kg") fails Omission { message: "there are no devices" }
 }
 
-// With `start`, this fills lines 1 to 7.
-const ports = """
-  stock cat6 data 1m
-  stock iec power 1m
-  device switch 1U 4kg
-  front cat6 1..4
-  rear iec psu
-
-  """
-
 test "ports take their places in order, and a range connects them in pairs" {
   found = read("""
     rack A 4U 50kg
@@ -269,9 +272,6 @@ test "a connection that couldn't be made is refused" {
   expect complaint("{connect} switch:1 switch:2\nconnect switch:3 switch:2")
     == "10: switch:2 is already connected, on line 9"
 }
-
-// An editor may start a new line at any of these.
-const line_breaks: [Str] = ["\r", "\u{b}", "\u{c}", "\u{85}", "\u{2028}", "\u{2029}"]
 
 test "a comment can't hide what an editor shows as the next line" {
   line_break = each(line_breaks)
@@ -430,22 +430,6 @@ test "a # in a port's name doesn't drop the rest of the line" {
     == "9: 'switch:2#b' {advice}"
   commented = each("#a#b\nslack 0m", "slack 0m #a#b", "slack 0m# note on psu#1")
   expect complaint("{ports}{commented}\nconnect switch:1 switch:2") == "none"
-}
-
-test "a type's spares are a whole share, given once below its stock" {
-  share = each(1, 10, 100)
-  expect read("{start}{ports}spare iec {share}%").cable_types.map(found => found.spare_share)
-    == [0, share]
-  expect complaint("spare iec 10%\n{ports}") == "3: no cable type named 'iec' is listed above"
-  expect complaint("{ports}spare iec 10%\nspare cat6 10%\nspare iec {share}%")
-    == "10: there's already a spare line for iec"
-}
-
-test "any other share is refused" {
-  share =
-    each("0%", "101%", "10", "%", "-5%", "+5%", "2.5%", "10.0%", "10%%", "99999999999999999999%")
-  expect complaint("{ports}spare iec {share}")
-    == "8: expected a whole share from 1% to 100%, but found '{share}'"
 }
 
 test "ports that are named like the newer statements are still ports" {
