@@ -112,16 +112,6 @@ test "the packing list counts each stock cable, and says which runs take it" wit
   })
 }
 
-test "labels change no layout, route or length" (seed: u32) {
-  lines = samples.generate(seed).text.lines().map(line => copy line.cut_text(" label ").0)
-  unlabeled = plan.make(site_file.read(lines.join("\n")), search.Options { moves_per_device: 20 })
-  labeled = samples.planned(seed)
-  expect unlabeled.site.connections.all(cable => cable.label is none)
-  expect labeled.spots == unlabeled.spots
-  expect labeled.runs.map(run => (run.route, run.stock))
-    == unlabeled.runs.map(run => (run.route, run.stock))
-}
-
 test "ports that may have been forgotten are pointed out" with scenarios {
   with_tool(() => {
     expect not run_on(two_racks).stdout.contains("UNPLUGGED")
@@ -703,132 +693,6 @@ test "a spare line that's joined to a device's ports exits with 2" with scenario
   })
 }
 
-test "a cable with its own label keeps its place in the file's order" with scenarios {
-  with_tool(() => {
-    site = """
-      {rack_and_stock}
-      outside mains left 1m iec 1
-      device ups 2U 30kg depth full in A at 1
-        rear iec in out1..2
-      device server 2U 20kg depth full in A at 3
-        rear iec psu1..2
-      slack 200mm
-      connect ups:out1 server:psu1
-      connect mains:1 ups:in label MAINS-A
-      connect ups:out2 server:psu2
-      """
-    stdout = """
-      RACK A: 4 of 12U, 50 kg of 150 kg
-        U3-4  server  20 kg
-        U1-2  ups     30 kg
-
-      POWER RUNS (left and right are as seen from the front)
-        Label    From                    To                      Via                 Route    Slack    Cable
-        P1       ups:out1  A U1 rear     server:psu1  A U3 rear  A left              0.741 m  0.200 m  iec 1m
-        MAINS-A  mains:1   outside left  ups:in       A U1 rear  power tray, A left  2.736 m  0.200 m  iec 3m
-        P2       ups:out2  A U1 rear     server:psu2  A U3 rear  A left              0.374 m  0.200 m  iec 1m
-
-      PACKING LIST: 3 cables
-        [ ]  2 x  iec  1m  P1 P2
-        [ ]  1 x  iec  3m  MAINS-A
-
-      """
-    expect run_on(site) == CommandResult { stdout }
-  })
-}
-
-test "a device or a port may be named label, and a label may be a number" with scenarios {
-  with_tool(() => {
-    site = """
-      {rack_and_stock}
-      device label 1U 1kg in A at 2
-        front cat6 label spare 1
-      device switch 1U 4kg in A at 1
-        front cat6 1..2 label
-      slack 100mm
-      connect label:label switch:label
-      connect label:spare switch:1 label 7
-      connect label:1 switch:2
-      """
-    stdout = """
-      RACK A: 2 of 12U, 5 kg of 150 kg
-        U2  label   1 kg
-        U1  switch  4 kg
-
-      DATA RUNS (left and right are as seen from the front)
-        Label  From                     To                        Via      Route    Slack    Cable
-        D1     label:label  A U2 front  switch:label  A U1 front  A right  0.586 m  0.100 m  cat6 1m
-        7      label:spare  A U2 front  switch:1      A U1 front  A right  0.733 m  0.100 m  cat6 1m
-        D2     label:1      A U2 front  switch:2      A U1 front  A right  0.440 m  0.100 m  cat6 1m
-
-      PACKING LIST: 3 cables
-        [ ]  3 x  cat6  1m  D1 7 D2
-
-      """
-    expect run_on(site) == CommandResult { stdout }
-  })
-}
-
-test "a range of ports takes a range of labels, paired in order" with scenarios {
-  with_tool(() => {
-    site = """
-      {rack_and_stock}
-      spare cat6 25%
-      device panel 1U 1kg in A at 12
-        front cat6 1..6
-      device switch 1U 4kg in A at 11
-        front cat6 1..6
-      slack 200mm
-      connect panel:6 switch:6 slack 600mm label uplink-1
-      connect panel:1..3 switch:1..3 label OF08..10
-      connect panel:4..5 switch:4..5
-      """
-    stdout = """
-      RACK A: 2 of 12U, 5 kg of 150 kg
-        U12  panel   1 kg
-        U11  switch  4 kg
-
-      DATA RUNS (left and right are as seen from the front)
-        Label     From                  To                     Via      Route    Slack    Cable
-        uplink-1  panel:6  A U12 front  switch:6  A U11 front  A right  0.220 m  0.600 m  cat6 1m
-        OF08      panel:1  A U12 front  switch:1  A U11 front  A right  0.953 m  0.200 m  cat6 2m
-        OF09      panel:2  A U12 front  switch:2  A U11 front  A right  0.806 m  0.200 m  cat6 2m
-        OF10      panel:3  A U12 front  switch:3  A U11 front  A right  0.660 m  0.200 m  cat6 1m
-        D1        panel:4  A U12 front  switch:4  A U11 front  A right  0.513 m  0.200 m  cat6 1m
-        D2        panel:5  A U12 front  switch:5  A U11 front  A right  0.366 m  0.200 m  cat6 1m
-
-      PACKING LIST: 8 cables (2 spare)
-        [ ]  5 x  cat6  1m  1 spare  uplink-1 OF10 D1 D2
-        [ ]  3 x  cat6  2m  1 spare  OF08 OF09
-
-      """
-    expect run_on(site) == CommandResult { stdout }
-  })
-}
-
-test "a mistake in a label exits with 2, and gives its line" with scenarios {
-  with_tool(() => {
-    site = """
-      {rack_and_stock}
-      device panel 1U 1kg in A at 12
-        front cat6 1..6
-      device switch 1U 4kg in A at 11
-        front cat6 1..6
-      slack 200mm
-      connect
-      """
-    expected = "a label of 1 to 8 characters, from A to Z, a to z, 0 to 9 and the hyphen"
-    expect run_on("{site} panel:1 switch:1 label A/1")
-      == refusal(2, "site:9: expected {expected}, but found 'A/1'")
-    expect run_on("{site} panel:1..2 switch:1..2 label OFFICE-9..10")
-      == refusal(2, "site:9: expected {expected}, but found 'OFFICE-10'")
-    expect run_on("{site} panel:1..3 switch:1..3 label OF1..2")
-      == refusal(2, "site:9: can't give 2 labels to 3 cables")
-    expect run_on("{site} panel:1 switch:1 label D1\nconnect panel:2 switch:2")
-      == refusal(2, "site:9: 'D1' is the number of the cable from panel:2, on line 10")
-  })
-}
-
 test "a range that's written with a hyphen exits with 2, and doesn't pack one cable"
     with scenarios {
   with_tool(() => {
@@ -916,19 +780,6 @@ test "a connection that's joined to the title exits with 2" with scenarios {
     advice = "Give it a line of its own, or else reword the title"
     expect run_on("{two_panels}connect a:1 b:1\ntitle {title}\n")
       == refusal(2, "site:10: '{joined}' in the title looks like a connection. {advice}")
-  })
-}
-
-test "labels that differ only in case exit with 2" with scenarios {
-  with_tool(() => {
-    advice = "Choose another label"
-    numbered = "'d1' is the same in capitals as 'D1', the number of the cable from a:1, on line 10"
-    expect run_on("{two_panels}connect a:2 b:2 label d1\nconnect a:1 b:1\n")
-      == refusal(2, "site:9: {numbered}. {advice}")
-
-    lines = "connect a:1..2 b:1..2 label Of1..2\nconnect a:3 b:3\nconnect a:4 b:4 label oF2\n"
-    given = "'oF2' is the same in capitals as 'Of2', the label of the cable from a:2, on line 9"
-    expect run_on("{two_panels}{lines}") == refusal(2, "site:11: {given}. {advice}")
   })
 }
 

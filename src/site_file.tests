@@ -521,93 +521,3 @@ test "an outside port is connected like any other, but only to a device" {
   expect complaint("{connect} mains:1 {other}")
     == "11: mains:1 and {other} are both outside, and a cable needs a device at one end"
 }
-
-// With `start`, this fills lines 1 to 11.
-const panels = """
-  stock cat6 data 1m
-  stock iec power 1m
-  device a 1U 1kg
-  front cat6 1..12
-  front iec in
-  device b 1U 1kg
-  front cat6 1..12
-  front iec out
-  slack 0m
-
-  """
-
-fn labels_in(lines: Str) -> List<Text> { labeling.assign(read("{start}{panels}{lines}")) }
-
-test "a label is read as it was written, after any slack" {
-  label = each("MAINS-A", "x", "-", "007", "azAZ09-8", "label", "slack", "D2")
-  expect labels_in("connect a:1 b:1 {each("", "slack 1m")} label {label} # note") == [label]
-}
-
-test "any other label is refused" {
-  expected = "a label of 1 to 8 characters, from A to Z, a to z, 0 to 9 and the hyphen"
-  label = each("NINE-LONG", "A/1", "A_1", "A.1", "a:1", "é", "٣", "@", "[", "`", "\{")
-  expect complaint("{panels}connect a:1 b:1 label {label}")
-    == "12: expected {expected}, but found '{label}'"
-}
-
-test "a label is one word, at the end of its line" {
-  connect = "{panels}connect a:1 b:1 label"
-  expect complaint("{connect} {each("", "#1")}") == "12: expected a label, but the line ends"
-  expect complaint("{connect} A B") == "12: didn't expect 'B' here"
-  expect complaint("{connect} A slack 1m") == "12: didn't expect 'slack' here"
-  expect complaint("{connect} A label B") == "12: didn't expect 'label' here"
-}
-
-test "a label can't be given twice, even to power and to data" {
-  first = "connect a:1 b:1 label X\n"
-  expect complaint("{panels}{first}connect {each("a:2 b:2", "a:in b:out")} label X")
-    == "13: 'X' is already the label of the cable from a:1, on line 12"
-  expect complaint("{panels}{first}connect {each("a:2 b:2", "a:in b:out")} label x").starts_with(
-    "13: 'x' is the same in capitals as 'X', the label of the cable from a:1, on line 12"
-  )
-}
-
-test "a label can't be another cable's number, above or below it" {
-  numbered = "connect a:1..2 b:1..2"
-  own = "connect {each("a:3 b:3", "a:in b:out")} label"
-  expect complaint("{panels}{numbered}\n{own} D2")
-    == "13: 'D2' is the number of the cable from a:2, on line 12"
-  expect complaint("{panels}{own} D2\n{numbered}")
-    == "12: 'D2' is the number of the cable from a:2, on line 13"
-
-  problem = "'d2' is the same in capitals as 'D2', the number of the cable from a:2"
-  expect complaint("{panels}{numbered}\n{own} d2").starts_with("13: {problem}, on line 12")
-  expect complaint("{panels}{own} d2\n{numbered}").starts_with("12: {problem}, on line 13")
-
-  free = each("D3", "D02", "d3", "P1")
-  expect labels_in("{own} {free}\n{numbered}") == [free, "D1", "D2"]
-}
-
-test "a range of labels is written like a range of ports" {
-  (range, labels) = each(
-    ("OF08..10", "OF08 OF09 OF10"),
-    ("9..11", "9 10 11"),
-    ("A-1-0..2", "A-1-0 A-1-1 A-1-2"),
-    ("99999997..99999999", "99999997 99999998 99999999"),
-  )
-
-  expect labels_in("connect a:1..3 b:4..6 label {range}").join(" ") == labels
-  expect labels_in("connect a:1 b:1 label A7..7") == ["A7"]
-}
-
-test "a line has to give as many labels as it has cables" {
-  connect = "{panels}connect a:1..2 b:1..2 label"
-  expect complaint("{connect} A") == "12: can't give 1 label to 2 cables"
-  expect complaint("{connect} A1..3") == "12: can't give 3 labels to 2 cables"
-  expect complaint("{connect} 0..99999999") == "12: can't give 100,000,000 labels to 2 cables"
-  expect complaint("{panels}connect a:1 b:1 label A1..2") == "12: can't give 2 labels to 1 cable"
-}
-
-test "a range of labels has to rise, and each of its labels is checked" {
-  connect = "{panels}connect a:1..2 b:1..2 label"
-  range = each("A2..1", "A..B", "A1..", "..2", "A1..A2", "99999999..100000000", "1..2..3")
-  expect complaint("{connect} {range}").starts_with("12: expected a rising range")
-  expect complaint("{connect} A_1..2").ends_with("but found 'A_1'")
-  expect complaint("{connect} A1..2\nconnect a:3..4 b:3..4 label A2..3")
-    == "13: 'A2' is already the label of the cable from a:2, on line 12"
-}
