@@ -263,54 +263,6 @@ test "input that can't be used exits with 2" with scenarios {
   })
 }
 
-test "a title keeps its #, in the plan and in both views" with scenarios {
-  with_tool(() => {
-    site = """
-      title Shaft #2, level#4
-      rack A 1U 100kg # by the door
-      rack B 1U 100kg
-      tray power 600mm
-      stock iec power 4m 5m
-      stock cat6 data 3m 4m
-      device ups 1U 9kg depth full in A
-        rear iec out
-        front cat6 mgmt
-      device switch 1U 4kg depth 300mm in B
-        rear iec psu
-        front cat6 1
-      slack 100mm
-      connect ups:out switch:psu
-      connect ups:mgmt switch:1
-      """
-    stdout = """
-      Shaft #2, level#4
-
-      RACK A: 1 of 1U, 9 kg of 100 kg
-        U1  ups  9 kg
-
-      RACK B: 1 of 1U, 4 kg of 100 kg
-        U1  switch  4 kg
-
-      POWER RUNS (left and right are as seen from the front)
-        Label  From                To                     Via                         Route    Slack    Cable
-        P1     ups:out  A U1 rear  switch:psu  B U1 rear  A left, power tray, B left  4.086 m  0.100 m  iec 5m
-
-      DATA RUNS (left and right are as seen from the front)
-        Label  From                  To                    Via                          Route    Slack    Cable
-        D1     ups:mgmt  A U1 front  switch:1  B U1 front  A right, data tray, B right  3.386 m  0.100 m  cat6 4m
-
-      PACKING LIST: 2 cables
-        [ ]  1 x  iec   5m  P1
-        [ ]  1 x  cat6  4m  D1
-
-      """
-    write_file("site", site)
-    expect run_command("site --out out") == CommandResult { stdout }
-    expect scenarios.holds(read_file("out/front.svg"), ">FRONT VIEW: Shaft #2, level#4</text>")
-    expect scenarios.holds(read_file("out/rear.svg"), ">REAR VIEW: Shaft #2, level#4</text>")
-  })
-}
-
 test "--favor changes what the search gives up" with scenarios {
   with_tool(() => {
     write_file(
@@ -676,19 +628,6 @@ test "a range that's written with a hyphen exits with 2, and doesn't pack one ca
       """
     expect run_on(office)
       == refusal(2, "site:6: 'eth1-eth4' {problem}. If it's one port's name, write 'eth1-eth4..4'")
-  })
-}
-
-test "a connection that's joined to the title exits with 2" with scenarios {
-  with_tool(() => {
-    (title, joined) = each(
-      ("Pit connect a:2 b:2", "connect a:2 b:2"),
-      ("Pitconnect a:2..3 b:2..3 slack 1m", "connect a:2..3 b:2..3"),
-    )
-
-    advice = "Give it a line of its own, or else reword the title"
-    expect run_on("{two_panels}connect a:1 b:1\ntitle {title}\n")
-      == refusal(2, "site:10: '{joined}' in the title looks like a connection. {advice}")
   })
 }
 

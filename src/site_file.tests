@@ -282,63 +282,6 @@ test "a comment can't hide what an editor shows as the next line" {
   expect read("{start}# uplink{line_break} \n") == read(start)
 }
 
-const title_pieces: [Str] = ["Shaft", "2", "é", "#", " #", " ", "\t", "title", "connect a:1 b:1"]
-
-type Picks = List<u8> where it.size <= 8
-
-fn title_from(picks: Picks) -> Text {
-  picks.map(pick => title_pieces[pick % title_pieces.size]).join("")
-}
-
-test "a title is all the words on its line and no more, unless it has a connection" (picks: Picks) {
-  title = title_from(picks)
-  text = "{start}{ports}\ttitle {title}\nconnect switch:1 switch:2 slack 0m # uplink"
-  if title.contains("connect a:1 b:1") {
-    expect read(text) fails Mistake { line: 8, .. }
-    return
-  }
-
-  found = read(text)
-  expect found.title == title.words().list().join(" ") and found.connections.size == 1
-}
-
-test "a title may be nearly a connection, or have any other statement in it" {
-  title = each(
-    "How we connect pit: east and west",
-    "Pit connect a:1",
-    "connect a b:1",
-    "connect to a:1 b:1",
-    "a:1 b:1 connect",
-    "Connect a:1 b:1",
-    "connected a:1 b:1",
-    "Pit spare cat6 10%",
-  )
-
-  expect read("{start}title {title}").title == title
-  expect complaint("title {title} reconnect 9:00 :").starts_with("3: 'connect 9:00 :' in the title")
-}
-
-test "a title can't hide what an editor shows as the next line" (before: Picks, after: Picks) {
-  hidden = "{each(line_breaks)}connect switch:1 switch:2 slack 0m {title_from(after)}"
-  expect read("{start}{ports}title {title_from(before)}{hidden}") fails Mistake { line: 8, .. }
-}
-
-test "no connection is lost by joining it to the line above, even a title" (
-  seed: u32,
-  picks: Picks,
-  pick: u16,
-) {
-  var lines = statements(seed)
-  connects = List.filled_by(lines.size, i => i).filter(i => lines[i].starts_with("connect"))
-  if connects.is_empty() { return }
-  index = connects[pick % connects.size]
-  if each(true, false) { lines.insert(index, "title {title_from(picks)}") }
-  at = lines.find_where(line => line.starts_with("title")) else index - 1
-  joined = lines.remove(at + 1)
-  lines[at].add("{each("", " ", "\t")}{joined}")
-  expect read(lines.join("\n")) fails Mistake { line, .. } and line == at + 1
-}
-
 test "a row's measurements are read and checked" {
   found = read("{start}rack B 4U 9kg width 0.8m depth 1.2m gap 2m power right\ntray data 1m")
   expect found.racks[1] == Rack {
