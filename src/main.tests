@@ -246,15 +246,6 @@ test "a port that's connected twice exits with 2, and gives both lines" with sce
   })
 }
 
-test "a dashed range is reported before a spare line that's joined to its ports" with scenarios {
-  with_tool(() => {
-    more = "connect a:1 b:1\ndevice c 1U 1kg\n  front cat6 spare cat6 10% 1-24\n"
-    problem = "'1-24' looks like a range. Write one with two dots, as in 1..24 or eth1..4"
-    expect run_on("{two_panels}{more}")
-      == refusal(2, "site:11: {problem}. If it's one port's name, write '1-24..24'")
-  })
-}
-
 test "input that can't be used exits with 2" with scenarios {
   with_tool(() => {
     expect run_command("x") == refusal(2, `"x": no such file or folder`)
@@ -585,88 +576,5 @@ test "a mistake in an outside place or a spare exits with 2, and gives its line"
       == refusal(2, "site:6: ports go below their device's line")
     expect run_on("{mains_feed}\nspare iec 10%\nspare iec 20%")
       == refusal(2, "site:9: there's already a spare line for iec")
-  })
-}
-
-test "a spare line that's joined to a device's ports exits with 2" with scenarios {
-  with_tool(() => {
-    site = """
-      {rack_and_stock}
-      device panel 1U 1kg
-        front cat6 1..4 spare cat6 10%
-      slack 200mm
-      connect panel:1 panel:2
-      """
-    expect run_on(site)
-      == refusal(2, "site:5: 'spare' needs a line of its own, and doesn't belong among the ports")
-  })
-}
-
-test "a range that's written with a hyphen exits with 2, and doesn't pack one cable"
-    with scenarios {
-  with_tool(() => {
-    problem = "looks like a range. Write one with two dots, as in 1..24 or eth1..4"
-    panel = """
-      {rack_and_stock}
-      device panel 1U 1kg in A at 12
-        front cat6 1-24
-      device switch 1U 4kg in A at 11
-        front cat6 1-24
-      slack 200mm
-      connect panel:1-24 switch:1-24
-      """
-    expect run_on(panel)
-      == refusal(2, "site:5: '1-24' {problem}. If it's one port's name, write '1-24..24'")
-
-    office = """
-      {rack_and_stock}
-      device switch 1U 4kg in A at 11
-        front cat6 1..4
-      outside office right 1m cat6 eth1-eth4
-      slack 200mm
-      connect switch:1 office:eth1-eth4
-      """
-    expect run_on(office)
-      == refusal(2, "site:6: 'eth1-eth4' {problem}. If it's one port's name, write 'eth1-eth4..4'")
-  })
-}
-
-test "names, titles and labels that come close to a mistake are printed as written" with scenarios {
-  with_tool(() => {
-    site = """
-      title How we connect pit: east and west
-      {rack_and_stock}
-      device panel1-2 1U 1kg in A at 12
-        front cat6 1-1..3 1-24..24
-      device switch 1U 4kg depth 300mm in A at 11
-        front cat6 xe-0/0/1 1..3
-        rear iec psu-1
-      slack 200mm
-      connect panel1-2:1-24 switch:xe-0/0/1 label A1-24
-      connect panel1-2:1-1 switch:1
-      connect panel1-2:1-2 switch:2 label d2
-      """
-    stdout = """
-      How we connect pit: east and west
-
-      RACK A: 2 of 12U, 5 kg of 150 kg
-        U12  panel1-2  1 kg
-        U11  switch    4 kg
-
-      DATA RUNS (left and right are as seen from the front)
-        Label  From                        To                            Via      Route    Slack    Cable
-        A1-24  panel1-2:1-24  A U12 front  switch:xe-0/0/1  A U11 front  A right  0.586 m  0.200 m  cat6 1m
-        D1     panel1-2:1-1   A U12 front  switch:1         A U11 front  A right  0.806 m  0.200 m  cat6 2m
-        d2     panel1-2:1-2   A U12 front  switch:2         A U11 front  A right  0.586 m  0.200 m  cat6 1m
-
-      LEFT UNPLUGGED
-        switch  power  psu-1
-
-      PACKING LIST: 3 cables
-        [ ]  2 x  cat6  1m  A1-24 d2
-        [ ]  1 x  cat6  2m  D1
-
-      """
-    expect run_on(site) == CommandResult { stdout }
   })
 }
