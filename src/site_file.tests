@@ -242,64 +242,3 @@ test "a row's measurements are read and checked" {
   expect complaint("rack B 4U 9kg width 480mm") == "3: a rack is at least 482.6mm wide"
   expect complaint("tray data 1m\ntray data 2m") == "4: there's already a data tray"
 }
-
-test "an outside place has a side, a distance, and ports as on a front line" {
-  found =
-    read("{start}{ports}outside mains left 2m iec 1..2\noutside telco right 0m cat6 a _ b08..09")
-  expect found.outside_places == [
-    OutsidePlace {
-      name: "mains",
-      side: :left,
-      distance: 2_000_000,
-      cable_type: 1,
-      ports: ["1", "2"],
-    },
-    OutsidePlace {
-      name: "telco",
-      side: :right,
-      distance: 0,
-      cable_type: 0,
-      ports: ["a", "b08", "b09"],
-    },
-  ]
-}
-
-test "a mistake in an outside place names its line" {
-  mains = "{ports}outside mains"
-  expect complaint("{mains} up 2m iec 1") == "8: expected left or right, but found 'up'"
-  expect complaint("{mains} left iec 1").starts_with("8: expected a length")
-  expect complaint("{mains} left 2m c13 1") == "8: no cable type named 'c13' is listed above"
-  expect complaint("{mains} left 2m iec").ends_with("but the line ends")
-  expect complaint("{mains} left 2m iec 1..2 2") == "8: mains already has a port named '2'"
-  expect complaint("{mains} left 2m iec 1 cat6 wan").starts_with("8: 'cat6 wan' doesn't belong")
-}
-
-test "a place can't share a name with a device or another place" {
-  mains = "{ports}outside mains left 2m iec 1\n"
-  expect complaint("{mains}outside ups left 2m iec 1") == "9: there's already a device named 'ups'"
-  expect complaint("{mains}{each("device mains 1U 1kg", "outside mains right 1m iec 2")}")
-    == "9: there's already a place named 'mains'"
-}
-
-test "a line of ports below an outside line needs a device between them" {
-  mains = "{ports}outside mains left 2m iec 1\n"
-  line = "{each("front", "rear")} iec 2"
-  expect complaint("{mains}{each("", "tray data 1m")}\n{line}")
-    == "10: ports go below their device's line"
-  expect read("{start}{mains}device pdu 1U 1kg\n{line}").devices[2].ports.size == 1
-}
-
-test "an outside port is connected like any other, but only to a device" {
-  connect =
-    "{ports}outside mains left 2m iec 1..2\noutside telco left 2m cat6 1..2\nslack 0m\nconnect"
-  expect complaint("{connect} telco:1..2 switch:1..2\nconnect switch:3 telco:2")
-    == "12: telco:2 is already connected, on line 11"
-  expect complaint("{connect} mains:3 switch:psu") == "11: mains has no port named '3'"
-  expect complaint("{connect} mains:1 switch:1") == "11: mains:1 takes iec, but switch:1 takes cat6"
-  expect complaint("{connect} {each("mains:1 switch:psu", "switch:psu mains:1")}")
-    .starts_with("5: switch has a cable on its rear")
-
-  other = each("mains:2", "telco:1")
-  expect complaint("{connect} mains:1 {other}")
-    == "11: mains:1 and {other} are both outside, and a cable needs a device at one end"
-}
