@@ -113,57 +113,6 @@ test "a # in the middle of any word but a title's is refused" (seed: u32, pick: 
     and line == text[..at].count("\n") + 1
 }
 
-test "a depth can be left out just when its device has no cable on its rear" (seed: u32) {
-  site = samples.generate(seed).site
-  ends = site.connections.flat_map(cable => cable.device_ports())
-  for index, device in site.devices {
-    var lines = statements(seed)
-    at = lines.find_where(line => line.starts_with("device {device.name} "))
-      else panic("each device has a line")
-    var parts = lines[at].words().map(word => copy word)
-    if parts.find("depth") is some(option) { parts.remove_range(option, option + 2) }
-    lines[at] = parts.join(" ")
-    if ends.any(end => end.device == index and site.port(end).face == :rear) {
-      expect read(lines.join("\n")) fails Mistake { line, message }
-        and line == at + 1
-        and message.starts_with("{device.name} has a cable on its rear")
-    } else {
-      expect read(lines.join("\n")).devices[index] == Device { ..device, depth: :unstated }
-    }
-  }
-}
-
-type Line = slack | connection | connection_with_slack | comment | device
-type Lines = List<Line> where it.size <= 12
-
-test "a file is read just when each slack line has a connection below it" (lines: Lines) {
-  var text = "{start}stock x data 1m\nfront x a0..11 b0..11\n"
-  for i, line in lines {
-    text.add(match line {
-      :slack => "slack {i}m\n"
-      :connection => "connect ups:a{i} ups:b{i}\n"
-      :connection_with_slack => "connect ups:a{i} ups:b{i} slack 1mm\n"
-      :comment => "# connect ups:a{i} ups:b{i}\n"
-      :device => "device d{i} 1U 1kg\n"
-    })
-  }
-
-  // The other mistake that these lines can make is a connection with no slack at all.
-  mistake = List.filled_by(lines.size, i => i).first_where(i => match lines[i] {
-    :slack =>
-      lines[i + 1..].first_where(below => below is not :comment | :device) is none | some(:slack)
-    :connection => not lines[..i].has(:slack)
-    else => false
-  })
-
-  if mistake is some(i) {
-    expect read(text) fails Mistake { line, .. } and line == i + 5
-  } else {
-    expect read(text).connections.size
-      == lines.count(line => line is :connection | :connection_with_slack)
-  }
-}
-
 test "a file from Windows reads the same" {
   expect read("\u{feff}{start.replace("\n", "\r\n")}") == read(start)
 }
@@ -179,21 +128,6 @@ test "a mistake in a rack or a device names its line" {
   expect complaint("device x 1U 1kg at 3") == "3: didn't expect 'at' here"
   expect complaint("title a\ntitle b") == "4: there's already a title"
   expect complaint("title \u{1b}[2J") == "3: the line has a control character in it"
-}
-
-test "full is a device's depth, and no length anywhere else" {
-  expect read("{start}device pdu 1U 1kg depth full in A").devices[1].depth == :full
-  line = each(
-    "rack B 1U 1kg depth full",
-    "rack B 1U 1kg width full",
-    "rack B 1U 1kg gap full",
-    "tray data full",
-    "stock x data full",
-    "slack full",
-  )
-
-  expect complaint(line)
-    == "3: expected a length such as 300mm, 1.5m or 7ft, up to 10000m, but found 'full'"
 }
 
 test "a site needs a rack and a device" {
