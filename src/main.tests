@@ -1,7 +1,6 @@
-// These tests run the real main on a simulated machine.
+// These tests run the real main on a simulated machine. Those of a single rule are in rules/, and
+// those of the save in saving.tests. They share the helpers and sites at the top of this file.
 import server/scenarios { CommandResult, read_file, run_command, write_file }
-import ./packing
-import ./samples
 
 pub fn with_tool(scene: fn()) { scenarios.run(main, autostart: false, scene) }
 
@@ -49,6 +48,8 @@ pub const two_racks = """
   connect switch:1 radio:eth
   connect ups:out switch:psu
   """
+
+// What a plan says
 
 test "each rack is listed from the top down, with the heavy devices low" with scenarios {
   with_tool(() => {
@@ -112,45 +113,55 @@ test "the packing list counts each stock cable, and says which runs take it" wit
   })
 }
 
-test "a cable that can't reach stops the plan" with scenarios {
+test "a file from Windows is planned, with lengths in feet and centimeters" with scenarios {
   with_tool(() => {
-    message = """
-      the search found no layout in which every cable reaches. In its best one:
-        switch:1 to radio:eth needs 3.731 m with its slack, and the longest cat6 is 3m
+    site = """
+      rack A 4U 100kg depth 60cm
+      rack B 4U 100kg gap 1ft power right
+      stock iec power 3ft 6ft 10ft 15ft
+      stock cat6 data 7ft 10ft 14ft
+      device pdu 1U 3kg depth full in A at 1
+        rear iec _ _ out1..2
+      device switch 1U 4.5kg depth 30cm in A at 4
+        front cat6 _ p01..02
+        rear iec psu _ _ # on the left
+      device server 2U 22kg depth 75cm
+        rear iec _ psu
+        rear cat6 eth
+      slack 20cm
+      connect pdu:out1 switch:psu
+      connect pdu:out2 server:psu
+      connect server:eth switch:p02
+
       """
-    expect run_on(two_racks.replace(" 5m", "")) == refusal(1, message)
+    stdout = """
+      RACK A: 2 of 4U, 7.5 kg of 100 kg
+        U4  switch  4.5 kg
+        U1  pdu       3 kg
+
+      RACK B: 2 of 4U, 22 kg of 100 kg
+        U1-2  server  22 kg
+
+      POWER RUNS (left and right are as seen from the front)
+        Label  From                 To                     Via                          Route    Slack    Cable
+        P1     pdu:out1  A U1 rear  switch:psu  A U4 rear  A left                       1.067 m  0.200 m  iec 6ft
+        P2     pdu:out2  A U1 rear  server:psu  B U1 rear  A left, power tray, B right  3.962 m  0.200 m  iec 15ft
+
+      DATA RUNS (left and right are as seen from the front)
+        Label  From                   To                      Via                         Route    Slack    Cable
+        D1     server:eth  B U1 rear  switch:p02  A U4 front  B left, data tray, A right  3.218 m  0.200 m  cat6 14ft
+
+      PACKING LIST: 3 cables
+        [ ]  1 x  iec    6ft  P1
+        [ ]  1 x  iec   15ft  P2
+        [ ]  1 x  cat6  14ft  D1
+
+      """
+    expect run_on("\u{feff}{site.replace("\n", "\r\n")}") == CommandResult { stdout }
   })
 }
 
-test "equipment that doesn't fit exits with 1" with scenarios {
-  with_tool(() => {
-    expect run_on("rack A 3U 50kg\ndevice a 2U 1kg\ndevice b 2U 1kg")
-      == refusal(1, "the devices need 4U, and the racks have 3U")
-  })
-}
-
-test "equipment that would overload a rack, however it's shared out, exits with 1" with scenarios {
-  with_tool(() => {
-    racks = "rack A 12U 50kg\nrack B 12U 50kg\n"
-    expect run_on("{racks}device a 2U 30kg\ndevice b 2U 30kg\ndevice c 2U 30kg\n")
-      == refusal(1, "every way to share out the devices leaves a rack short of slots or overloaded")
-  })
-}
-
-test "a port that's connected twice exits with 2, and gives both lines" with scenarios {
-  with_tool(() => {
-    expect run_on("{two_panels}connect a:1 b:1\nconnect a:2..3 b:2..3\nconnect a:4 b:3\n")
-      == refusal(2, "site:11: b:3 is already connected, on line 10")
-  })
-}
-
-test "input that can't be used exits with 2" with scenarios {
-  with_tool(() => {
-    expect run_command("x") == refusal(2, `"x": no such file or folder`)
-    expect run_on("") == refusal(2, "site: there are no racks")
-    expect run_on("\nrack A 4U 50kg x") == refusal(2, "site:2: didn't expect 'x' here")
-  })
-}
+// Options
 
 test "--favor changes what the search gives up" with scenarios {
   with_tool(() => {
@@ -231,104 +242,16 @@ test "favoring cables lifts a server, and that's the plan that's saved" with sce
   })
 }
 
-test "a file from Windows is planned, with lengths in feet and centimeters" with scenarios {
+// Exit codes
+
+test "a cable that can't reach stops the plan" with scenarios {
   with_tool(() => {
-    site = """
-      rack A 4U 100kg depth 60cm
-      rack B 4U 100kg gap 1ft power right
-      stock iec power 3ft 6ft 10ft 15ft
-      stock cat6 data 7ft 10ft 14ft
-      device pdu 1U 3kg depth full in A at 1
-        rear iec _ _ out1..2
-      device switch 1U 4.5kg depth 30cm in A at 4
-        front cat6 _ p01..02
-        rear iec psu _ _ # on the left
-      device server 2U 22kg depth 75cm
-        rear iec _ psu
-        rear cat6 eth
-      slack 20cm
-      connect pdu:out1 switch:psu
-      connect pdu:out2 server:psu
-      connect server:eth switch:p02
-
+    message = """
+      the search found no layout in which every cable reaches. In its best one:
+        switch:1 to radio:eth needs 3.731 m with its slack, and the longest cat6 is 3m
       """
-    stdout = """
-      RACK A: 2 of 4U, 7.5 kg of 100 kg
-        U4  switch  4.5 kg
-        U1  pdu       3 kg
-
-      RACK B: 2 of 4U, 22 kg of 100 kg
-        U1-2  server  22 kg
-
-      POWER RUNS (left and right are as seen from the front)
-        Label  From                 To                     Via                          Route    Slack    Cable
-        P1     pdu:out1  A U1 rear  switch:psu  A U4 rear  A left                       1.067 m  0.200 m  iec 6ft
-        P2     pdu:out2  A U1 rear  server:psu  B U1 rear  A left, power tray, B right  3.962 m  0.200 m  iec 15ft
-
-      DATA RUNS (left and right are as seen from the front)
-        Label  From                   To                      Via                         Route    Slack    Cable
-        D1     server:eth  B U1 rear  switch:p02  A U4 front  B left, data tray, A right  3.218 m  0.200 m  cat6 14ft
-
-      PACKING LIST: 3 cables
-        [ ]  1 x  iec    6ft  P1
-        [ ]  1 x  iec   15ft  P2
-        [ ]  1 x  cat6  14ft  D1
-
-      """
-    expect run_on("\u{feff}{site.replace("\n", "\r\n")}") == CommandResult { stdout }
+    expect run_on(two_racks.replace(" 5m", "")) == refusal(1, message)
   })
-}
-
-// Each of these takes the place of a word in a valid file.
-const odd_words: [Str] = [
-  "",
-  "\n",
-  "#",
-  "_",
-  ":",
-  "..",
-  "0",
-  "100",
-  "100U",
-  "0kg",
-  "100000kg",
-  "0m",
-  "10000m",
-  "1..9999",
-  "R0",
-  "d0",
-  "d0:p0",
-  "in R0 at 1",
-  "front",
-  "full",
-  "power",
-  "data",
-  "iec",
-  "outside",
-  "o0",
-  "o0:p0",
-  "spare",
-  "100%",
-  "label",
-  "P1",
-  "0..99999999",
-  "é\u{fffe}<",
-]
-
-test "a damaged file is refused or planned, and never crashes" (
-  seed: u32,
-  changes: [(u16, u8); 2],
-) {
-  var pieces = samples.generate(seed).text.replace("\n", " \n ").split(' ').list()
-  for (position, word) in changes[..1 + seed % 2] {
-    pieces[position % pieces.size] = odd_words[word % odd_words.size]
-  }
-
-  damaged = site_file.read(pieces.join(" ")) catch _ { return }
-  finished = plan.make(damaged, search.Options { moves_per_device: 20 }) catch _ { return }
-  spares = packing.list(damaged.cable_types, finished.runs).sum(line => line.spares)
-  expect report.text(finished).contains("PACKING LIST: {damaged.connections.size + spares} cable")
-  for face in site.Face.all { expect drawing.draw(finished, face).ends_with("</svg>\n") }
 }
 
 test "a group that fits in no rack, or not around a fixed device, stops the plan" with scenarios {
@@ -346,5 +269,35 @@ test "a group that fits in no rack, or not around a fixed device, stops the plan
     refused = run_on(site)
     expect refused.exit_code == 1 and refused.stdout == ""
     expect refused.stderr.contains("the search found no layout in which every cable reaches")
+  })
+}
+
+test "equipment that doesn't fit exits with 1" with scenarios {
+  with_tool(() => {
+    expect run_on("rack A 3U 50kg\ndevice a 2U 1kg\ndevice b 2U 1kg")
+      == refusal(1, "the devices need 4U, and the racks have 3U")
+  })
+}
+
+test "equipment that would overload a rack, however it's shared out, exits with 1" with scenarios {
+  with_tool(() => {
+    racks = "rack A 12U 50kg\nrack B 12U 50kg\n"
+    expect run_on("{racks}device a 2U 30kg\ndevice b 2U 30kg\ndevice c 2U 30kg\n")
+      == refusal(1, "every way to share out the devices leaves a rack short of slots or overloaded")
+  })
+}
+
+test "input that can't be used exits with 2" with scenarios {
+  with_tool(() => {
+    expect run_command("x") == refusal(2, `"x": no such file or folder`)
+    expect run_on("") == refusal(2, "site: there are no racks")
+    expect run_on("\nrack A 4U 50kg x") == refusal(2, "site:2: didn't expect 'x' here")
+  })
+}
+
+test "a port that's connected twice exits with 2, and gives both lines" with scenarios {
+  with_tool(() => {
+    expect run_on("{two_panels}connect a:1 b:1\nconnect a:2..3 b:2..3\nconnect a:4 b:3\n")
+      == refusal(2, "site:11: b:3 is already connected, on line 10")
   })
 }

@@ -1,3 +1,5 @@
+// Tests of the reader as a whole. Those of a single rule, such as titles or ports, are in rules/,
+// and share the helpers at the top of this file.
 import ./samples
 
 pub const start = "rack A 12U 100kg\ndevice ups 2U 30kg\n"
@@ -28,6 +30,25 @@ pub fn statements(seed: u32) -> List<Text> {
   lines.filter(line => not line.is_empty() and not line.starts_with("title"))
 }
 
+// Whole files
+
+test "a file is read as the site that it was written from" (seed: u32) {
+  sample = samples.generate(seed)
+  expect read(sample.text) == sample.site
+  expect read(sample.text.trim_end().replace("\n", "\r\n")) == sample.site
+}
+
+test "a file from Windows reads the same" {
+  expect read("\u{feff}{start.replace("\n", "\r\n")}") == read(start)
+}
+
+test "a site needs a rack and a device" {
+  expect read("") fails Omission { message: "there are no racks" }
+  expect read("rack A 1U 1kg") fails Omission { message: "there are no devices" }
+}
+
+// Racks, devices, stock and connections
+
 test "racks and devices are read with their options" {
   found = read("""
     title  Pit 3
@@ -51,11 +72,58 @@ test "racks and devices are read with their options" {
   expect found.devices[1].pin == :in_rack(0) and found.devices[1].depth == :unstated
 }
 
-test "a file is read as the site that it was written from" (seed: u32) {
-  sample = samples.generate(seed)
-  expect read(sample.text) == sample.site
-  expect read(sample.text.trim_end().replace("\n", "\r\n")) == sample.site
+test "a row's measurements are read and checked" {
+  found = read("{start}rack B 4U 9kg width 0.8m depth 1.2m gap 2m power right\ntray data 1m")
+  expect found.racks[1] == Rack {
+    name: "B",
+    slots: 4,
+    weight_limit: 9000,
+    width: 800_000,
+    depth: 1_200_000,
+    gap: 2_000_000,
+    power_side: :right,
+  }
+
+  expect found.power_tray == 300_000 and found.data_tray == 1_000_000
+  expect complaint("rack B 4U 9kg width 480mm") == "3: a rack is at least 482.6mm wide"
+  expect complaint("tray data 1m\ntray data 2m") == "4: there's already a data tray"
 }
+
+test "a mistake in a rack or a device names its line" {
+  expect complaint("shelf A").starts_with("3: expected one of title, rack, ")
+  expect complaint("\nrack A 1U 1kg") == "4: there's already a rack named 'A'"
+  expect complaint("device ups 1U 1kg") == "3: there's already a device named 'ups'"
+  expect complaint("device a:b 1U 1kg") == "3: expected a name with no colon, but found 'a:b'"
+  expect complaint("device x") == "3: expected a height from 1U to 100U, but the line ends"
+  expect complaint("device x 1U 1kg in B") == "3: no rack named 'B' is listed above"
+  expect complaint("device x 1U 1kg in A at 0") == "3: expected a slot from 1 to 100, but found '0'"
+  expect complaint("device x 1U 1kg at 3") == "3: didn't expect 'at' here"
+}
+
+test "a mistake in the stock names its line" {
+  expect complaint("stock x fiber 1m") == "3: expected power or data, but found 'fiber'"
+  expect complaint("stock x data").ends_with("but the line ends")
+  expect complaint("stock x data 1m 100cm") == "3: 100cm is listed twice"
+  expect complaint("stock x data 0m") == "3: a cable can't be 0m long"
+}
+
+test "a connection that couldn't be made is refused" {
+  expect complaint("{ports}connect switch:1 switch:2")
+    == "8: say how much slack to leave first, as in 'slack 300mm'"
+
+  connect = "{ports}slack 0m\nconnect"
+  expect complaint("{connect} switch:1 switch") == "9: expected DEVICE:PORT, but found 'switch'"
+  expect complaint("{connect} switch:1 hub:1") == "9: no device named 'hub' is listed above"
+  expect complaint("{connect} switch:1 switch:5") == "9: switch has no port named '5'"
+  expect complaint("{connect} switch:1 switch:2..3") == "9: can't connect 1 port to 2"
+  expect complaint("{connect} switch:1 switch:psu")
+    == "9: switch:1 takes cat6, but switch:psu takes iec"
+  expect complaint("{connect} switch:1 switch:1") == "9: switch:1 is already connected, on line 9"
+  expect complaint("{connect} switch:1 switch:2\nconnect switch:3 switch:2")
+    == "10: switch:2 is already connected, on line 9"
+}
+
+// Slips on any line
 
 test "a stray word at the end of any statement is refused, by its line" (seed: u32, pick: u16) {
   var lines = samples.generate(seed).text.lines().map(line => copy line.cut('#').0)
@@ -113,44 +181,6 @@ test "a # in the middle of any word but a title's is refused" (seed: u32, pick: 
     and line == text[..at].count("\n") + 1
 }
 
-test "a file from Windows reads the same" {
-  expect read("\u{feff}{start.replace("\n", "\r\n")}") == read(start)
-}
-
-test "a mistake in a rack or a device names its line" {
-  expect complaint("shelf A").starts_with("3: expected one of title, rack, ")
-  expect complaint("\nrack A 1U 1kg") == "4: there's already a rack named 'A'"
-  expect complaint("device ups 1U 1kg") == "3: there's already a device named 'ups'"
-  expect complaint("device a:b 1U 1kg") == "3: expected a name with no colon, but found 'a:b'"
-  expect complaint("device x") == "3: expected a height from 1U to 100U, but the line ends"
-  expect complaint("device x 1U 1kg in B") == "3: no rack named 'B' is listed above"
-  expect complaint("device x 1U 1kg in A at 0") == "3: expected a slot from 1 to 100, but found '0'"
-  expect complaint("device x 1U 1kg at 3") == "3: didn't expect 'at' here"
-  expect complaint("title a\ntitle b") == "4: there's already a title"
-  expect complaint("title \u{1b}[2J") == "3: the line has a control character in it"
-}
-
-test "a site needs a rack and a device" {
-  expect read("") fails Omission { message: "there are no racks" }
-  expect read("rack A 1U 1kg") fails Omission { message: "there are no devices" }
-}
-
-test "a connection that couldn't be made is refused" {
-  expect complaint("{ports}connect switch:1 switch:2")
-    == "8: say how much slack to leave first, as in 'slack 300mm'"
-
-  connect = "{ports}slack 0m\nconnect"
-  expect complaint("{connect} switch:1 switch") == "9: expected DEVICE:PORT, but found 'switch'"
-  expect complaint("{connect} switch:1 hub:1") == "9: no device named 'hub' is listed above"
-  expect complaint("{connect} switch:1 switch:5") == "9: switch has no port named '5'"
-  expect complaint("{connect} switch:1 switch:2..3") == "9: can't connect 1 port to 2"
-  expect complaint("{connect} switch:1 switch:psu")
-    == "9: switch:1 takes cat6, but switch:psu takes iec"
-  expect complaint("{connect} switch:1 switch:1") == "9: switch:1 is already connected, on line 9"
-  expect complaint("{connect} switch:1 switch:2\nconnect switch:3 switch:2")
-    == "10: switch:2 is already connected, on line 9"
-}
-
 test "a comment can't hide what an editor shows as the next line" {
   line_break = each(line_breaks)
   expect complaint("{ports}slack 0m # uplink{line_break}connect switch:1 switch:2")
@@ -158,21 +188,4 @@ test "a comment can't hide what an editor shows as the next line" {
 
   // With nothing after it, nothing is lost.
   expect read("{start}# uplink{line_break} \n") == read(start)
-}
-
-test "a row's measurements are read and checked" {
-  found = read("{start}rack B 4U 9kg width 0.8m depth 1.2m gap 2m power right\ntray data 1m")
-  expect found.racks[1] == Rack {
-    name: "B",
-    slots: 4,
-    weight_limit: 9000,
-    width: 800_000,
-    depth: 1_200_000,
-    gap: 2_000_000,
-    power_side: :right,
-  }
-
-  expect found.power_tray == 300_000 and found.data_tray == 1_000_000
-  expect complaint("rack B 4U 9kg width 480mm") == "3: a rack is at least 482.6mm wide"
-  expect complaint("tray data 1m\ntray data 2m") == "4: there's already a data tray"
 }

@@ -75,7 +75,7 @@ const mains_feed = """
   connect mains:1 ups:in
   """
 
-test "a mistake in an outside place or a spare exits with 2, and gives its line" with scenarios {
+test "a mistake in an outside place exits with 2, and gives its line" with scenarios {
   with_tool(() => {
     generator = "outside generator right 5m iec out feed\nconnect generator:out generator:feed"
     both = "generator:out and generator:feed are both outside"
@@ -83,8 +83,6 @@ test "a mistake in an outside place or a spare exits with 2, and gives its line"
       == refusal(2, "site:9: {both}, and a cable needs a device at one end")
     expect run_on(mains_feed.replace("slack", "  rear iec 2\nslack"))
       == refusal(2, "site:6: ports go below their device's line")
-    expect run_on("{mains_feed}\nspare iec 10%\nspare iec 20%")
-      == refusal(2, "site:9: there's already a spare line for iec")
   })
 }
 

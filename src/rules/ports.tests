@@ -27,11 +27,7 @@ test "ports take their places in order, and a range connects them in pairs" {
     == ["panel:p09 switch:1 200000", "panel:p10 switch:2 200000", "panel:last switch:3 1000000"]
 }
 
-test "a mistake in the stock or the ports names its line" {
-  expect complaint("stock x fiber 1m") == "3: expected power or data, but found 'fiber'"
-  expect complaint("stock x data").ends_with("but the line ends")
-  expect complaint("stock x data 1m 100cm") == "3: 100cm is listed twice"
-  expect complaint("stock x data 0m") == "3: a cable can't be 0m long"
+test "a mistake in the ports names its line" {
   expect complaint("front cat5 a") == "3: no cable type named 'cat5' is listed above"
   expect complaint("{ports}rear cat6 4") == "8: switch already has a port named '4'"
   expect complaint("{ports}rear cat6 {each("9..5", "a..b", "5..", "5..10000", "e5..e6")}")

@@ -2,7 +2,7 @@
 // checks their counts on random sites, and ports.tests has a spare line that's joined to ports.
 import server/scenarios { CommandResult }
 import ../drawing
-import ../main { run_on, two_racks, with_tool }
+import ../main { refusal, run_on, two_racks, with_tool }
 import ../plan
 import ../report
 import ../samples
@@ -24,6 +24,13 @@ test "any other share is refused" {
     each("0%", "101%", "10", "%", "-5%", "+5%", "2.5%", "10.0%", "10%%", "99999999999999999999%")
   expect complaint("{ports}spare iec {share}")
     == "8: expected a whole share from 1% to 100%, but found '{share}'"
+}
+
+test "a second spare line for a type exits with 2" with scenarios {
+  with_tool(() => {
+    expect run_on("{two_racks}\nspare iec 10%\nspare iec 20%")
+      == refusal(2, "site:16: there's already a spare line for iec")
+  })
 }
 
 test "spares are rounded up for each line, and have a column of their own" with scenarios {

@@ -72,6 +72,11 @@ test "a title keeps its #, in the plan and in both views" with scenarios {
   })
 }
 
+test "a second title is refused, and so is one with a control character" {
+  expect complaint("title a\ntitle b") == "4: there's already a title"
+  expect complaint("title \u{1b}[2J") == "3: the line has a control character in it"
+}
+
 test "a title may be nearly a connection, or have any other statement in it" {
   title = each(
     "How we connect pit: east and west",
