@@ -4,24 +4,12 @@ import ./site {
   CableType, Connection, Depth, Device, DevicePort, End, Face, Kind, Label, OutsidePlace,
   OutsidePort, Percent, Pin, Port, Rack, Side, Site, Spot, Stock,
 }
+import ./slips
 import ./units { Length }
-import ./words { Mistake, Words }
+import ./words { Mistake, Statement, Words }
 
 // The highest number that fits in a label.
 const max_label_number = 99_999_999
-
-type Statement =
-  | title
-  | rack
-  | tray
-  | stock
-  | spare
-  | device
-  | front
-  | rear
-  | outside
-  | slack
-  | connect
 
 // The site so far, with what's needed to check the lines that follow.
 type Reader {
@@ -146,24 +134,8 @@ fn look_up(words: Words, names: Map<Text, Size>, what: Str, name: Str) -> Size {
 fn Reader.read_title(edit self, edit words: Words) {
   if not @site.title.is_empty() { fail words.mistake("there's already a title") }
   title = words.rest()
-  if joined_connection(title) is some(joined) {
-    advice = "Give it a line of its own, or else reword the title"
-    fail words.mistake("'{joined}' in the title looks like a connection. {advice}")
-  }
-
+  words.refuse(slips.joined_connection(title))
   @site.title = title
-}
-
-// Finds the start of a connect line that was joined to a title, with or without a space.
-fn joined_connection(title: Str) -> Text? {
-  parts = title.words().list()
-  for i in 2..parts.size {
-    if parts[i - 2].ends_with("connect") and parts[i - 1].has(':') and parts[i].has(':') {
-      return "connect {parts[i - 1]} {parts[i]}"
-    }
-  }
-
-  none
 }
 
 // rack NAME HEIGHT WEIGHT [width LENGTH] [depth LENGTH] [gap LENGTH] [power left|right]
@@ -282,34 +254,19 @@ fn Reader.read_outside(edit self, edit words: Words) {
   @open_device = none
 }
 
-// A port may be named spare, so it takes the whole statement to tell that two lines were joined.
-fn has_spare_line(names: [Text], type_name: Str) -> Bool {
-  any i in 2..names.size {
-    names[i - 2] == "spare" and names[i - 1] == type_name and names[i].ends_with("%")
-  }
-}
-
 // Reads CABLE_TYPE PORT... to the end of the line, and spells out the ranges.
 fn Reader.read_port_names(self, edit words: Words) -> (Size, List<Text>) {
   type_name = words.name()
   cable_type = look_up(words, @cable_types, "cable type", type_name)
+  line = slips.PortLine { type_name, racks: @racks, cable_types: @cable_types }
   var names = List<Text>()
-  loop {
+  while names.is_empty() or not words.is_done() {
     word = words.name()
-    if words.peek() is some(next) and @is_misplaced(word, next, type_name) {
-      advice = "If those are ports, split the line between them"
-      fail words.mistake("'{word} {next}' doesn't belong among the ports. {advice}")
-    }
-
-    words.check_not_dashed_range(word)
+    words.refuse(slips.at_port(line, word, words.peek()))
     names.append(words.expand(word))
-    if words.is_done() { break }
   }
 
-  if has_spare_line(names, type_name) {
-    fail words.mistake("'spare' needs a line of its own, and doesn't belong among the ports")
-  }
-
+  words.refuse(slips.joined_spare_line(line, names))
   (cable_type, names)
 }
 
@@ -320,17 +277,6 @@ fn declare_port(words: Words, edit ports: Map<(Text, Text), End>, owner: Str, na
   }
 
   ports[key] = end
-}
-
-// A port may have any name, so an option, a statement or a second cable type would pass for more
-// ports. This tells whether two words in a row on a line of ports read as the start of one.
-fn Reader.is_misplaced(self, word: Str, next: Str, own_type: Str) -> Bool {
-  // Files that are older than these two statements may have ports of those names anywhere.
-  (Statement.from_name(word) is some(statement) and statement is not :outside | :spare)
-    or word is "depth" | "at"
-    or (word == "in" and @racks.has(next))
-    or (word != own_type and @cable_types.has(word))
-    or units.read_length(next) is not none
 }
 
 // slack LENGTH

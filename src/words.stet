@@ -3,7 +3,21 @@ import unicode
 import ./units { Grams, Length, Slots }
 
 // Stops a slip of the finger in a range from using up all the memory.
-const max_port_number = 9999
+pub const max_port_number = 9999
+
+// The first word of a line.
+pub type Statement =
+  | title
+  | rack
+  | tray
+  | stock
+  | spare
+  | device
+  | front
+  | rear
+  | outside
+  | slack
+  | connect
 
 pub data Mistake { line: Int, message: Text }
 
@@ -56,6 +70,11 @@ fn hides_a_line(comment: Str) -> Bool {
 }
 
 pub fn Words.mistake(self, message: Str) -> Mistake { Mistake { line: @line, message } }
+
+// Fails with a slip's message, if one was found.
+pub fn Words.refuse(self, slip: Text?) {
+  if slip is some(message) { fail @mistake(message) }
+}
 
 pub fn Words.is_done(self) -> Bool { @taken >= @words.size }
 
@@ -123,23 +142,6 @@ pub fn Words.range(self, name: Str, max_number: u32) -> Range? {
 // Spells out a range of ports. Any other name stands for itself.
 pub fn Words.expand(self, name: Str) -> List<Text> {
   if @range(name, max_port_number) is some(range) { range.names() } else { [name] }
-}
-
-// A name such as 1-24 or eth1-eth4 was likely meant as a range, and would make just one port.
-pub fn Words.check_not_dashed_range(self, name: Str) {
-  (_, digits) = unicode.split_suffix_where(name, c => c is '0'..='9')
-  chars = name.char_list()
-  has_dash = any i in 1..chars.size { chars[i - 1] is '0'..='9' and chars[i] is '-' | '–' }
-  if name.contains("..") or not has_dash or digits.is_empty() { return }
-
-  problem = "'{name}' looks like a range. Write one with two dots, as in 1..24 or eth1..4"
-  advice = if digits.parse_digits(10) is some(number) and number <= max_port_number {
-    "write '{name}..{digits}'"
-  } else {
-    "rename the port, since a range only goes up to {max_port_number}"
-  }
-
-  fail @mistake("{problem}. If it's one port's name, {advice}")
 }
 
 // Takes all the words that are left, as one text.
