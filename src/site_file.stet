@@ -11,16 +11,18 @@ import ./words { Mistake, Statement, Words }
 // The highest number that fits in a label.
 const max_label_number = 99_999_999
 
+// What a port belongs to. Devices and outside places share one set of names.
+type Owner = device | place
+
 // The site so far, with what's needed to check the lines that follow.
 type Reader {
   site: Site = Site {},
   racks: Map<Text, Size> = Map(),
-  devices: Map<Text, Size> = Map(),
+  owners: Map<Text, Owner> = Map(),
   device_lines: List<Int> = [],
   open_device: Size? = none,  // The device that a line of ports would belong to.
-  outside_places: Map<Text, Size> = Map(),
   cable_types: Map<Text, Size> = Map(),
-  ports: Map<(Text, Text), End> = Map(),  // By the names of the device or place, and the port.
+  ports: Map<(Text, Text), End> = Map(),  // By the names of the owner and the port.
   taken_on_line: Map<End, Int> = Map(),
   trays: Set<Kind> = Set(),
   slack: Length? = none,
@@ -117,17 +119,30 @@ fn Reader.read_statement(edit self, edit words: Words) {
 // Takes a new name, and gives it the next position.
 fn declare(edit words: Words, edit names: Map<Text, Size>, what: Str) -> Text {
   name = words.name()
-  if names.has(name) {
-    fail words.mistake("there's already a {what} named '{name}'")
-  }
-
+  if names.has(name) { fail name_in_use(words, what, name) }
   position = names.size
   names[name] = position
   name
 }
 
+// Takes a new name for a device or a place.
+fn Reader.declare_owner(edit self, edit words: Words, owner: Owner) -> Text {
+  name = words.name()
+  if @owners.get(name) is some(earlier) { fail name_in_use(words, earlier.name, name) }
+  @owners[name] = owner
+  name
+}
+
 fn look_up(words: Words, names: Map<Text, Size>, what: Str, name: Str) -> Size {
-  names.get(name) else fail words.mistake("no {what} named '{name}' is listed above")
+  names.get(name) else fail unknown_name(words, what, name)
+}
+
+fn name_in_use(words: Words, what: Str, name: Str) -> Mistake {
+  words.mistake("there's already a {what} named '{name}'")
+}
+
+fn unknown_name(words: Words, what: Str, name: Str) -> Mistake {
+  words.mistake("no {what} named '{name}' is listed above")
 }
 
 // title TEXT
@@ -166,8 +181,7 @@ fn Reader.read_tray(edit self, edit words: Words) {
 
 // device NAME HEIGHT WEIGHT [depth LENGTH|full] [in RACK [at SLOT]]
 fn Reader.read_device(edit self, edit words: Words) {
-  name = declare(edit words, edit @devices, "device")
-  if @outside_places.has(name) { fail words.mistake("there's already a place named '{name}'") }
+  name = @declare_owner(edit words, :device)
   var device = Device { name, height: words.height(), weight: words.weight() }
   if words.accept("depth") { device.depth = read_depth(edit words) }
   if words.accept("in") { device.pin = @read_pin(edit words) }
@@ -236,11 +250,7 @@ fn Reader.read_ports(edit self, edit words: Words, face: Face) {
 
 // outside NAME left|right LENGTH CABLE_TYPE PORT...
 fn Reader.read_outside(edit self, edit words: Words) {
-  name = declare(edit words, edit @outside_places, "place")
-  if @devices.has(name) {
-    fail words.mistake("there's already a device named '{name}'")
-  }
-
+  name = @declare_owner(edit words, :place)
   side = words.value("left or right", Side.from_name)
   distance = words.length()
   (cable_type, names) = @read_port_names(edit words)
@@ -366,7 +376,7 @@ fn Reader.read_ends(self, edit words: Words) -> List<End> {
   word = words.word("DEVICE:PORT")
   (owner, some(ports)) =
     word.cut(':') else fail words.mistake("expected DEVICE:PORT, but found '{word}'")
-  if not @outside_places.has(owner) { _ = look_up(words, @devices, "device", owner) }
+  if not @owners.has(owner) { fail unknown_name(words, "device", owner) }
   words.expand(ports).map(name => {
     @ports.get((owner, name)) else fail words.mistake("{owner} has no port named '{name}'")
   })
