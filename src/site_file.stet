@@ -340,32 +340,35 @@ fn read_labels(edit words: Words, cables: Size) -> List<Label?> {
   })
 }
 
-// A label may clash with the number of a cable further down, so this waits for the whole file. The
-// line that gives the label is blamed, since that's the one to change.
+// A label may clash with the number of a cable further down, so this waits for the whole file.
 fn Reader.check_labels_differ(self) {
   claim succeeds == labeling.has_no_clash(@site)
 
   clash = labeling.first_clash(@site) else return
-  (blamed, other) = if @site.connections[clash.later].label is none {
-    (clash.earlier, clash.later)
-  } else {
-    (clash.later, clash.earlier)
-  }
+  (blamed, other) = @blame(clash)
+  fail Mistake { line: @line_of(@site.connections[blamed]), message: @clash_message(blamed, other) }
+}
 
+// Returns the connection to blame, and then the other. The one that gives its label is the one to
+// change, or the later if both do.
+fn Reader.blame(self, clash: labeling.Clash) -> (Size, Size) {
+  is_later_numbered = @site.connections[clash.later].label is none
+  if is_later_numbered { (clash.earlier, clash.later) } else { (clash.later, clash.earlier) }
+}
+
+fn Reader.clash_message(self, blamed: Size, other: Size) -> Text {
   labels = labeling.assign(@site)
-  cable = @site.connections[other]
-  what = if cable.label is none { "number" } else { "label" }
-  whose = "the {what} of the cable from {@site.end_name(cable.from)}, on line {@line_of(cable)}"
-  problem: Text = if labels[blamed] != labels[other] {
-    "the same in capitals as '{labels[other]}', {whose}. Choose another label"
-  } else if cable.label is none {
-    whose
+  (given, taken) = (labels[blamed], labels[other])
+  connection = @site.connections[other]
+  cable = "the cable from {@site.end_name(connection.from)}, on line {@line_of(connection)}"
+  if given != taken {
+    what = if connection.label is none { "number" } else { "label" }
+    "'{given}' is the same in capitals as '{taken}', the {what} of {cable}. Choose another label"
+  } else if connection.label is none {
+    "'{given}' is the number of {cable}"
   } else {
-    "already {whose}"
+    "'{given}' is already the label of {cable}"
   }
-
-  line = @line_of(@site.connections[blamed])
-  fail Mistake { line, message: "'{labels[blamed]}' is {problem}" }
 }
 
 fn Reader.line_of(self, connection: Connection) -> Int {
