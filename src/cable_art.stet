@@ -1,20 +1,14 @@
-// Draws the cables, the labels on their ends, and the key to their colors.
+// Draws the cables, with a tag on each end, and the key to their colors.
 import markup
-import unicode
 import ./plan { Plan }
+import ./port_art
 import ./report
-import ./sheet { label_size, tag_length }
 import ./site { Site }
-import ./svg { Point, Rect }
+import ./svg { Point }
 import ./wiring { Wire, Wiring }
 
 // style.html has this many warm colors for power, and as many cool ones for data.
 const colors_per_kind = 6
-
-const small_size = 9
-
-// With less room than this, a label doesn't say where its cable goes.
-const roomy_place = 64
 
 // Returns each cable type's class in style.html. A type with no connections doesn't use up a color.
 pub fn assign_colors(site: Site) -> List<Text> {
@@ -35,7 +29,7 @@ pub fn cable(plan: Plan, cables: Wiring, wire: Wire, colors: [Text]) -> Html {
       shapes.append(hidden_lead(lead.points))
     } else {
       shapes.push(svg.line("wire", lead.points))
-      shapes.append(tag(cables.place(plan, lead.end), run.label, names[1 - i]))
+      shapes.append(port_art.tag(cables.place(plan, lead.end), run.label, names[1 - i]))
     }
   }
 
@@ -45,47 +39,6 @@ pub fn cable(plan: Plan, cables: Wiring, wire: Wire, colors: [Text]) -> Html {
 
 fn hidden_lead(points: [Point]) -> List<Html> {
   [svg.line("wire hidden", points), svg.dot("ring", points[0])]
-}
-
-// The label on a port. It says as much as there's room for, but always has the whole of `label`.
-fn tag(place: Rect, label: Str, far_end: Str) -> List<Html> {
-  Point { x, y } = place.center()
-  label_width = svg.text_width(label, label_size)
-  if place.width() >= roomy_place {
-    area = sheet.socket(place, max(label_width, svg.text_width(far_end, small_size)) + 12)
-    destination = shorten_end(far_end, svg.columns_in(area.width() - 2, small_size))
-    return [
-      svg.rect("tag", area),
-      svg.text("pale bold middle", Point { x, y: y - 2 }, label_size, label),
-      svg.text("pale middle", Point { x, y: y + 9 }, small_size, destination),
-    ]
-  }
-
-  if place.width() >= tag_length(label) {
-    return [
-      svg.rect("tag", sheet.socket(place, max(tag_length(label), 26))),
-      svg.text("pale bold middle", Point { x, y: y + 4 }, label_size, label),
-    ]
-  }
-
-  // The label is white, so any part that's off its tag can't be read. Only a long number has to
-  // shrink, since the place is tall enough for a label that was given.
-  size = [label_size, small_size, 7].first_where(
-    size => svg.text_width(label, size) <= place.height()
-  ) else 6
-  [
-    svg.rect("tag", sheet.socket(place, 26)),
-    svg.upright_text("pale bold middle", Point { x: x + 4, y }, size, label),
-  ]
-}
-
-// Shortens DEVICE:PORT. The device's name gives way first, and then the start of the port's, since
-// its end has the number.
-fn shorten_end(end_name: Str, columns: Int) -> Text {
-  (device, some(port)) = end_name.cut(':') else panic("an end's name has a colon")
-  room = columns - unicode.display_width(":{port}")
-  if room < 1 { return unicode.truncate_start(port, columns) }
-  "{unicode.truncate(device, room)}:{port}"
 }
 
 // Returns the key, which is one row at height `y`, and its width.

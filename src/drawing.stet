@@ -4,6 +4,7 @@ import unicode
 import ./cable_art
 import ./outskirts { Outskirts }
 import ./plan { Plan }
+import ./port_art
 import ./report
 import ./route { Channel }
 import ./sheet { Sheet, rail_width }
@@ -106,7 +107,7 @@ fn draw_device(plan: Plan, view: Sheet, index: Size) -> List<Html> {
   for number, port in device.ports {
     if port.face != view.face { continue }
     place = view.place(plan, DevicePort { device: index, port: number })
-    shapes.push(svg.rect("port", sheet.socket(place, 26)))
+    shapes.push(port_art.socket(place))
     shapes.push(port_name(place, port.name))
   }
 
@@ -123,7 +124,7 @@ fn draw_outside(site: Site, outside: Outskirts) -> List<Html> {
   }
 
   for end, place in outside.ports {
-    shapes.push(svg.rect("port", sheet.socket(place, 26)))
+    shapes.push(port_art.socket(place))
     at = Point { x: place.center().x, y: place.bottom + 11 }
     name = site.outside_places[end.place].ports[end.port]
     shapes.push(svg.text("faint middle", at, outskirts.port_name_size, name))

@@ -3,6 +3,7 @@
 // Each is a box beyond its end of the row, level with the top of the racks. It has a row of ports,
 // which are just those whose cables are in this view.
 import ./cabling { Run }
+import ./port_art
 import ./sheet { Sheet, is_drawn_left }
 import ./site { OutsidePort, Site }
 import ./svg { Rect }
@@ -11,7 +12,6 @@ const box_height = 80
 const box_spacing = 28
 const box_margin = 8
 const port_height = 28
-const min_port_width = 64
 
 pub const name_size = 14
 pub const port_name_size = 9
@@ -59,8 +59,7 @@ fn port_widths(site: Site, runs: [Run]) -> Map<OutsidePort, Int> {
     }
 
     name = svg.text_width(site.outside_places[at.place].ports[at.port], port_name_size)
-    far_name = svg.text_width(site.end_name(far_end), port_name_size)
-    widths[at] = max(min_port_width, max(name, far_name) + 2 * box_margin)
+    widths[at] = max(name + 2 * box_margin, port_art.width_for_far_end(site.end_name(far_end)))
   }
 
   widths

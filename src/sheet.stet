@@ -4,6 +4,7 @@
 // their labels need, and channels are as wide as their cables need. The top of the highest slot is
 // at y = 0.
 import ./plan { Plan }
+import ./port_art
 import ./route { Channel }
 import ./site { DevicePort, Face, Side, Site }
 import ./svg { Rect }
@@ -20,26 +21,24 @@ const rack_spacing = 28
 const ports_top = 30
 
 pub const rail_width = 20
-pub const label_size = 11
-
-// How long a tag has to be, to hold a label at full size.
-pub fn tag_length(label: Str) -> Int { svg.text_width(label, label_size) + 6 }
 
 fn panel_width(site: Site, face: Face) -> Int {
   busiest = site.devices.max_by(device => device.places(face)) else panic("a site has a device")
   max(min_panel_width, busiest.places(face) * min_place_width + 2 * panel_margin)
 }
 
-// A label that's too wide for its port stands upright. So each device's row of ports is tall enough
-// for the longest of those that the technician gave.
+// Each device's row of ports is tall enough for the longest label that the technician gave and that
+// may stand upright. Its places can differ in width by a pixel, so this goes by the narrowest.
 fn port_heights(site: Site, face: Face) -> List<Int> {
   span = panel_width(site, face) - 2 * panel_margin
   var heights = List.filled(site.devices.size, min_port_height)
   for connection in site.connections {
-    length = tag_length(connection.label else continue)
+    label = connection.label else continue
     for end in connection.device_ports() {
-      if site.port(end).face == face and length > span / site.devices[end.device].places(face) {
-        heights[end.device] = max(heights[end.device], length)
+      if site.port(end).face != face { continue }
+      narrowest = span / site.devices[end.device].places(face)
+      if port_art.tag_style(label, narrowest) == :upright {
+        heights[end.device] = max(heights[end.device], port_art.tag_length(label))
       }
     }
   }
@@ -148,10 +147,4 @@ pub fn Sheet.place(self, plan: Plan, end: DevicePort) -> Rect {
     right: body.left + panel_margin + span * (place + 1) / places,
     bottom: body.top + @levels.ports_bottom(end.device),
   }
-}
-
-// The middle of a port's place, up to some width.
-pub fn socket(place: Rect, width: Int) -> Rect {
-  half = min(width, place.width() - 2) / 2
-  Rect { ..place, left: place.center().x - half, right: place.center().x + half }
 }
