@@ -1,11 +1,12 @@
 // The line that each cable follows in the drawing of one face.
+import arrays
 import ./cabling { Run }
 import ./lanes { Stretch }
 import ./outskirts { Outskirts }
 import ./plan { Plan }
 import ./route { Channel }
 import ./sheet { Levels, Sheet, is_drawn_left }
-import ./site { DevicePort, End, Face, Kind }
+import ./site { DevicePort, End, Face, Kind, OutsidePort, Site }
 import ./svg { Point, Rect }
 
 const lane_width = 6
@@ -26,44 +27,11 @@ pub data Wiring { view: Sheet, outside: Outskirts, wires: List<Wire>, trays: Map
 // A cable is shown if either of its ends is on this face.
 pub fn lay_out(plan: Plan, face: Face) -> Wiring {
   runs = plan.runs.filter(run => ends_of(run).any(((end, _)) => plan.site.port(end).face == face))
-  heights = lead_heights(plan, face, runs)
-  (lane_of, lane_counts) = channel_lanes(runs, heights)
-  view = Sheet.new(plan, face, channel => lanes_width(lane_counts.get(channel) else 0))
+  tracks = Tracks(plan, face, runs)
+  view = Sheet.new(plan, face, channel => tracks.channel_width(channel))
   outside = Outskirts(plan.site, view, runs)
-
-  var wires = List<Wire>()
-  for run in runs {
-    ends = [(run.connection.from, run.route.from), (run.connection.to, run.route.to)]
-    leads = ends.map(((end, channel)) => match end {
-      :device(at) => lead(
-        plan,
-        view,
-        at,
-        channel else panic("a device's end has a channel"),
-        lane_of.get(at) else panic("each end has a lane"),
-        height_of(heights, at),
-      )
-      :outside(at) => {
-        port = outside.port(at).center()
-        Lead { end, is_hidden: false, points: [port, Point { x: port.x, y: 0 }] }
-      }
-    })
-
-    wires.push(Wire {
-      run,
-      leads: [leads[0], leads[1]],
-      trunk: [leads[0].corner(), leads[1].corner()],
-    })
-  }
-
-  var trays = Map<Kind, Rect>(), bottom = -tray_spacing
-  for kind in Kind.all.sorted_by(kind => plan.site.tray_height(kind)) {
-    if not runs.any(run => run.route.tray == kind) { continue }
-    tray = lift_into_tray(edit wires, kind, view.width, bottom)
-    trays[kind] = tray
-    bottom = tray.top - tray_spacing
-  }
-
+  var wires = runs.map(run => straight_wire(plan, view, outside, tracks, run))
+  trays = add_trays(plan.site, edit wires, view.width)
   Wiring { view, outside, wires, trays }
 }
 
@@ -75,10 +43,32 @@ pub fn Wiring.place(self, plan: Plan, end: End) -> Rect {
   }
 }
 
+// Both ends of a run, each with its channel. An end that's outside has none.
+fn both_ends(run: Run) -> [(End, Channel?); 2] {
+  [(run.connection.from, run.route.from), (run.connection.to, run.route.to)]
+}
+
 // The ends that are on devices, with their channels.
 fn ends_of(run: Run) -> List<(DevicePort, Channel)> {
-  ends = [(run.connection.from, run.route.from), (run.connection.to, run.route.to)]
-  ends.filter_map(((end, channel)) => (try end.device_port(), try channel))
+  both_ends(run).filter_map(((end, channel)) => (try end.device_port(), try channel))
+}
+
+// The height at which each end's lead meets its channel, and the lane that it takes there. These
+// come before the sheet, since a channel is as wide as its lanes need.
+type Tracks {
+  heights: Map<DevicePort, Int>,
+  lane_of: Map<DevicePort, Size>,
+  lane_counts: Map<Channel, Size>,
+}
+
+fn Tracks.new(plan: Plan, face: Face, runs: [Run]) -> Tracks {
+  heights = lead_heights(plan, face, runs)
+  (lane_of, lane_counts) = channel_lanes(runs, heights)
+  Tracks { heights, lane_of, lane_counts }
+}
+
+fn Tracks.channel_width(self, channel: Channel) -> Int {
+  lanes_width(@lane_counts.get(channel) else 0)
 }
 
 fn height_of(heights: Map<DevicePort, Int>, end: DevicePort) -> Int {
@@ -153,8 +143,26 @@ fn channel_lanes(
   (lane_of, counts)
 }
 
+// Its trunk goes straight from one lead to the other, until `add_trays` lifts it.
+fn straight_wire(plan: Plan, view: Sheet, outside: Outskirts, tracks: Tracks, run: Run) -> Wire {
+  leads = arrays.map(both_ends(run), ((end, channel)) => match end {
+    :device(at) =>
+      device_lead(plan, view, tracks, at, channel else panic("a device's end has a channel"))
+    :outside(at) => outside_lead(outside, at)
+  })
+
+  Wire { run, leads, trunk: [leads[0].corner(), leads[1].corner()] }
+}
+
+fn outside_lead(outside: Outskirts, end: OutsidePort) -> Lead {
+  port = outside.port(end).center()
+  Lead { end: :outside(end), is_hidden: false, points: [port, Point { x: port.x, y: 0 }] }
+}
+
 // Lane 0 is the nearest to the devices.
-fn lead(plan: Plan, view: Sheet, end: DevicePort, channel: Channel, lane: Size, y: Int) -> Lead {
+fn device_lead(plan: Plan, view: Sheet, tracks: Tracks, end: DevicePort, channel: Channel) -> Lead {
+  lane = tracks.lane_of.get(end) else panic("each end has a lane")
+  y = height_of(tracks.heights, end)
   area = view.channel(channel)
   is_left = is_drawn_left(channel.side, view.face)
   inset = lane_margin + lane * lane_width
@@ -167,6 +175,19 @@ fn lead(plan: Plan, view: Sheet, end: DevicePort, channel: Channel, lane: Size, 
 
   port = view.place(plan, end).center()
   Lead { end: :device(end), is_hidden: false, points: [port, Point { x: port.x, y }, corner] }
+}
+
+// Stacks the trays that are in use above the racks, the lower first, and returns their areas.
+fn add_trays(site: Site, edit wires: [Wire], width: Int) -> Map<Kind, Rect> {
+  var trays = Map<Kind, Rect>(), bottom = -tray_spacing
+  for kind in Kind.all.sorted_by(kind => site.tray_height(kind)) {
+    if not wires.any(wire => wire.run.route.tray == kind) { continue }
+    tray = lift_into_tray(edit wires, kind, width, bottom)
+    trays[kind] = tray
+    bottom = tray.top - tray_spacing
+  }
+
+  trays
 }
 
 // Sends the trunks of one kind that leave a rack by way of their tray, and returns its area.
