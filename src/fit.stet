@@ -9,19 +9,25 @@ import ./units { weight_text }
 // After this many, backtracking hands over to tight_fit.
 const max_placements = 2_000_000
 
+// How backtracking should go about it. A fit that disregards these is still a safe one, so they
+// aren't passed on to tight_fit, and a caller that cares about them has to judge the result.
+pub data Hints {
+  order: List<Size>,                  // The loose devices. The first get the first choice of bays.
+  barred: Set<(Size, Size)> = Set(),  // Devices, each with a rack that isn't worth trying for it.
+}
+
 pub fn share_out(site: Site, room: Room) -> Shares {
   tallest_first =
     room.loose.sorted_by(device => { (-site.devices[device].height, -site.devices[device].weight) })
 
-  share_out_in_order(site, room, tallest_first)
+  share_out_with(site, room, Hints { order: tallest_first })
 }
 
-// `order` lists the loose devices, and those that come first get the first choice of bays.
-pub fn share_out_in_order(site: Site, room: Room, order: [Size]) -> Shares {
-  check_each_device(site, room)
+pub fn share_out_with(site: Site, room: Room, hints: Hints) -> Shares {
+  var packer = Packer.new(room, hints.barred)
+  check_each_device(site, room, packer)
   check_totals(site)
-  var packer = Packer.new(room)
-  match packer.place_all(site, room, order) {
+  match packer.place_all(site, room, hints.order) {
     :placed => take packer.shares
     :impossible => fail NoFit {
       reason: "every way to share out the devices leaves a rack short of slots or overloaded",
@@ -32,8 +38,7 @@ pub fn share_out_in_order(site: Site, room: Room, order: [Size]) -> Shares {
   }
 }
 
-fn check_each_device(site: Site, room: Room) {
-  empty = Packer.new(room)
+fn check_each_device(site: Site, room: Room, empty: Packer) {
   for index in room.loose {
     device = site.devices[index]
     if not (any bay in 0..room.bays.size { empty.has_room(site, room, index, bay) }) {
@@ -67,14 +72,16 @@ type Packer {
   shares: Shares,
   free_slots: List<Int>,    // For each bay.
   spare_weight: List<Int>,  // For each rack.
+  barred: Set<(Size, Size)>,
   placements: Int = 0,
 }
 
-fn Packer.new(room: Room) -> Packer {
+fn Packer.new(room: Room, barred: Set<(Size, Size)>) -> Packer {
   Packer {
     shares: room.bays.map(_ => List<Size>()),
     free_slots: room.bays.map(bay => bay.size),
     spare_weight: room.spare_weight,
+    barred,
   }
 }
 
@@ -84,7 +91,7 @@ fn Packer.has_room(self, site: Site, room: Room, index: Size, bay: Size) -> Bool
   device.height <= @free_slots[bay]
     and device.weight <= @spare_weight[rack]
     and may_go_in(site, device, rack)
-    and not room.barred.has((index, rack))
+    and not @barred.has((index, rack))
 }
 
 // Tries every bay for every device, by backtracking.

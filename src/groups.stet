@@ -125,12 +125,15 @@ fn merge(members: [Device]) -> Device? {
 
 // Returns the site with each group pinned to a rack that has the slots and strength for it. Where
 // there are several ways to do that, `rng` picks one. It fails with NoFit if it finds none.
+//
+// A rack that's too far for a group is only a hint to the fit, so a very tight one may still use
+// it. That just wastes an attempt, since the search drops any in which a cable is left short.
 pub fn pin_to_racks(site: Site, groups: [Group], edit rng: random.Rng) -> Site {
   merged = Site { racks: site.racks, devices: groups.map(group => group.merged) }
-  var room = Room(merged), pinned = copy site
-  for index, group in groups { room.barred.extend(group.too_far.map(rack => (index, rack))) }
+  var room = Room(merged), barred = Set<(Size, Size)>(), pinned = copy site
+  for index, group in groups { barred.extend(group.too_far.map(rack => (index, rack))) }
   rng.shuffle(edit room.loose)
-  for bay, share in fit.share_out_in_order(merged, room, room.loose) {
+  for bay, share in fit.share_out_with(merged, room, fit.Hints { order: room.loose, barred }) {
     for member in share.flat_map(group => groups[group].members) {
       edit device = pinned.devices[member]
       if device.pin == :anywhere { device.pin = :in_rack(room.bays[bay].rack) }

@@ -9,8 +9,6 @@ pub data Room {
   bays: List<Bay>,
   spare_weight: List<Int>,  // For each rack, in grams.
   loose: List<Size>,        // The devices that still need a place.
-  // Devices, each with a rack that backtracking needn't try it in.
-  barred: Set<(Size, Size)> = Set(),
 }
 
 // For each bay, the devices in it.
