@@ -23,18 +23,20 @@ pub type Level = top | bottom
 // Puts each device in a group, which may be of just itself. Returns none if a cable doesn't reach
 // in any racks, or if no rack could hold some group.
 pub fn find(site: Site, level: Level) -> List<Group>? {
-  row = Row(site)
+  var gauge = Gauge(site)
   var joined = graph.UnionFind.new(), too_far = site.devices.map(_ => List<Size>())
   for connection in site.connections {
-    ends = connection.device_ports()
-    [start, end] = ends else {
-      too_far[ends[0].device].append(try racks_too_far(site, row, connection, ends[0].device))
-      continue
+    match (connection.from, connection.to) {
+      (:device(start), :device(end)) => {
+        pairs = gauge.racks_in_reach(connection, (start.device, end.device), level)
+        if pairs.is_empty() { return none }
+        if pairs.all(((from, to)) => from == to) { _ = joined.union(start.device, end.device) }
+      }
+      // An outside cable joins no devices, but it may rule out some racks for the one that it has.
+      (:device(end), :outside(_)) | (:outside(_), :device(end)) =>
+        too_far[end.device].append(try gauge.racks_too_far(connection, end.device))
+      (:outside(_), :outside(_)) => panic("a connection has a device at one end")
     }
-
-    pairs = racks_in_reach(site, row, connection, (start.device, end.device), level)
-    if pairs.is_empty() { return none }
-    if pairs.all(((from, to)) => from == to) { _ = joined.union(start.device, end.device) }
   }
 
   devices = List.filled_by(site.devices.size, i => Size(i))
@@ -50,24 +52,33 @@ pub fn find(site: Site, level: Level) -> List<Group>? {
   groups
 }
 
+// Tries one cable at a time. Measuring a route takes a whole layout, but reads only the spots of
+// the cable's own devices. So just those are set for each try, and the rest of `spots` means
+// nothing.
+type Gauge { site: read Site, row: Row, spots: List<Spot> }
+
+fn Gauge.new(site: Site) -> Gauge {
+  Gauge { site, row: Row(site), spots: List.filled(site.devices.size, Spot { rack: 0, slot: 1 }) }
+}
+
+// `placed` has each of the connection's devices, with the spot to try it in.
+fn Gauge.reaches(edit self, connection: Connection, placed: [(Size, Spot)]) -> Bool {
+  for (device, spot) in placed { @spots[device] = spot }
+  score.of_connection(@site, @row, @spots, connection).shortfall == 0
+}
+
 // The pairs of racks that a connection's ends could be in. In one rack its devices are tried in the
 // same place, so a cable that doesn't reach there never will.
-fn racks_in_reach(
-  site: Site,
-  row: Row,
+fn Gauge.racks_in_reach(
+  edit self,
   connection: Connection,
   devices: (Size, Size),
   level: Level,
 ) -> List<(Size, Size)> {
   var pairs = List<(Size, Size)>()
-
-  // Only the two spots that are set below are read.
-  var spots = List.filled(site.devices.size, Spot { rack: 0, slot: 1 })
-  for from in spots_at(site, site.devices[devices.0], level) {
-    for to in spots_at(site, site.devices[devices.1], level) {
-      spots[devices.0] = from
-      spots[devices.1] = to
-      if score.of_connection(site, row, spots, connection).shortfall == 0 {
+  for from in spots_at(@site, @site.devices[devices.0], level) {
+    for to in spots_at(@site, @site.devices[devices.1], level) {
+      if @reaches(connection, [(devices.0, from), (devices.1, to)]) {
         pairs.push((from.rack, to.rack))
       }
     }
@@ -78,12 +89,9 @@ fn racks_in_reach(
 
 // The racks that a device's outside cable can't reach from, even at the top. Returns none if that's
 // all that it may go in.
-fn racks_too_far(site: Site, row: Row, connection: Connection, device: Size) -> List<Size>? {
-  tops = spots_at(site, site.devices[device], :top)
-  short = tops.filter(top => {
-    score.of_connection(site, row, List.filled(site.devices.size, top), connection).shortfall > 0
-  })
-
+fn Gauge.racks_too_far(edit self, connection: Connection, device: Size) -> List<Size>? {
+  tops = spots_at(@site, @site.devices[device], :top)
+  short = tops.filter(top => not @reaches(connection, [(device, top)]))
   if short.size == tops.size { none } else { short.map(top => top.rack) }
 }
 
