@@ -18,13 +18,11 @@ pub fn list(cable_types: [CableType], runs: [Run]) -> List<Line> {
       and run.stock < cable_types[run.connection.cable_type].stock.size
   }
 
-  // Every run's cable is on the list, just once, and in the quantity that the runs need.
+  // Every run's cable is on the list, just once.
   claim every run in runs { is_listed(result, run) }
   claim every i in 0..result.size {
     every j in 0..i { is_before(result[j], result[i]) }
   }
-
-  claim every line in result { has_right_quantity(line, runs) }
 
   // A line has the labels of its own runs, in order, and no line is there for nothing.
   claim every line in result { has_own_labels(line, runs) and not line.labels.is_empty() }
@@ -36,7 +34,8 @@ pub fn list(cable_types: [CableType], runs: [Run]) -> List<Line> {
     }
   }
 
-  // A line's spares are its type's share of its runs, rounded up, and come on top of them.
+  // A line's spares are its type's share of its runs, rounded up. Its quantity is one for each run,
+  // plus those.
   claim every line in result { has_right_spares(line, cable_types) }
   claim every line in result {
     line.quantity() == runs.count(run => is_for(line, run)) + line.spares
@@ -60,7 +59,6 @@ pub fn list(cable_types: [CableType], runs: [Run]) -> List<Line> {
 
       invariant every line in lines {
         (line.cable_type, line.stock) < (cable_type, stock)
-          and has_right_quantity(line, runs)
           and has_own_labels(line, runs)
           and has_right_spares(line, cable_types)
       }
@@ -80,10 +78,6 @@ spec fn is_for(line: Line, run: Run) -> Bool {
 
 spec fn is_listed(lines: [Line], run: Run) -> Bool {
   any line in lines { is_for(line, run) }
-}
-
-spec fn has_right_quantity(line: Line, runs: [Run]) -> Bool {
-  line.labels.size == runs.count(run => is_for(line, run))
 }
 
 spec fn has_own_labels(line: Line, runs: [Run]) -> Bool {

@@ -165,7 +165,7 @@ spec fn has_connected(site: Site, device: Size, cable_type: Size) -> Bool {
 }
 
 // Adds a row whose last cell is a list of words, which goes on in further rows if it's long.
-fn add_wrapped(edit rows: List<List<Text>>, cells: List<Text>, words: [Text]) {
+fn add_wrapped(edit rows: List<List<Text>>, cells: [Text], words: [Text]) {
   lines = wrapping.at_spaces(words.join(" "), 60.0, word => F64(unicode.display_width(word)))
   for i, line in lines {
     var row = if i == 0 { copy cells } else { List<Text>.filled(cells.size, "") }
@@ -177,25 +177,24 @@ fn add_wrapped(edit rows: List<List<Text>>, cells: List<Text>, words: [Text]) {
 fn packing_section(plan: Plan) -> Text {
   lines = packing.list(plan.site.cable_types, plan.runs)
   spares = lines.sum(line => line.spares)
+
+  // The last column before the labels is for spares, and a list with none leaves it out.
+  alignments: List<unicode.Align> = [:left, :right, :left, :right, :right]
+  columns = if spares > 0 { alignments.size } else { alignments.size - 1 }
   var rows = List<List<Text>>()
   for line in lines {
-    cable_type = plan.site.cable_types[line.cable_type]
-    length = cable_type.stock[line.stock].label
-    var cells: List<Text> = ["[ ]", "{line.quantity()} x", cable_type.name, length]
-    if spares > 0 {
-      cells.push(if line.spares > 0 { "{line.spares} spare" } else { "" })
-    }
-
-    add_wrapped(edit rows, cells, line.labels)
+    add_wrapped(edit rows, packing_cells(plan.site, line)[..columns], line.labels)
   }
 
-  var heading = "PACKING LIST: {(plan.runs.size + spares).with_noun("cable", "cables")}"
-  if spares == 0 {
-    return section(heading, rows, [:left, :right, :left, :right])
-  }
+  total = (plan.runs.size + spares).with_noun("cable", "cables")
+  note = if spares > 0 { " ({spares.with_commas()} spare)" } else { "" }
+  section("PACKING LIST: {total}{note}", rows, alignments[..columns])
+}
 
-  heading.add(" ({spares.with_commas()} spare)")
-  section(heading, rows, [:left, :right, :left, :right, :right])
+fn packing_cells(site: Site, line: packing.Line) -> List<Text> {
+  cable_type = site.cable_types[line.cable_type]
+  spares = if line.spares > 0 { "{line.spares} spare" } else { "" }
+  ["[ ]", "{line.quantity()} x", cable_type.name, cable_type.stock[line.stock].label, spares]
 }
 
 pub fn out_of_reach(site: Site, problem: OutOfReach) -> Text {
