@@ -45,7 +45,6 @@ There are no open questions about the spec.
 - Ports may be named `outside`, `spare` or `label`, anywhere on their line. But `spare`, the line's
   own type and a word that ends in `%`, in a row, are a mistake on any line of ports.
 - A port takes one cable.
-- A file with connections has to ask for its slack, even if that's `0m`. There's no default.
 - When labels clash, the line that gives the label is blamed, or the later one if both do. A number
   is never skipped to avoid a clash, since that would renumber cables that are already tagged.
 - A range of labels may go past 9999, so long as each label has at most 8 characters.

@@ -1,31 +1,14 @@
 # rackplan
 
-Plans a row of equipment racks for a site where a forgotten cable means waiting for the next flight.
-From a list of racks, devices and connections, it finds a stacking order that keeps heavy equipment
-low and cables short. It then routes each cable, draws the front and rear with every end labeled,
-and makes a packing list of stock lengths, with mains feeds, outside lines and spares.
+rackplan plans a row of equipment racks for a site where a forgotten cable means waiting for the next
+flight. You list the racks, the devices and their connections in a site file. It finds a stacking
+order that keeps heavy equipment low and cables short, routes each cable, and draws the front and
+rear with every end labeled. It then gives you a packing list of stock lengths, including any mains
+feeds, outside lines and spares.
 
-    stet build
-    tmp/main examples/mine.rack --out tmp/mine
+## Planning a site
 
-That prints the plan, and saves it in tmp/mine as plan.txt, front.svg and rear.svg. In a browser,
-pointing at a cable highlights it and names its ends.
-
-| Option | |
-|-|-|
-| `-o`, `--out FOLDER` | Save the plan and the drawings. Without it, the plan is only printed. |
-| `--favor weight`, `balance` or `cables` | What matters more when low weight and short cables conflict. The default is `balance`. |
-| `--seed N` | Search differently. The same file and options always give the same plan. |
-
-It exits with 1 if it finds no plan, 2 for a mistake in the file or the options, and 3 if it can't
-save. The example takes under a second, and six racks with 250 devices take about half a minute.
-
-A save writes the new files under hidden names, such as `.plan.txt.rackplan-new`, so it needs room for
-both plans. If they can't all be written in full, the old three stay exactly as they were, and
-nothing else is left. A kill or a power cut in the middle of a save may leave some files hidden, but
-those that show are all from one plan. The next save first puts that right, even on a full disk.
-
-## The site file
+This site has one rack and three devices. It's in examples/small.rack.
 
     rack A 12U 150kg
     stock iec power 1m 2m 3m
@@ -45,11 +28,62 @@ those that show are all from one plan. The next save first puts that right, even
     connect ups:out2 switch:psu
     connect server:eth1..2 switch:1..2
 
-The plan for that ends with:
+The `stock` lines give the lengths of cable that you can buy. Each device has a height and a weight,
+and its ports are on the lines below it. The `slack` is added to every cable that follows.
+
+Build the program, and run it on that file:
+
+    stet build
+    tmp/main examples/small.rack --out tmp/small
+
+It prints this plan:
+
+    RACK A: 5 of 12U, 54 kg of 150 kg
+      U5    switch   4 kg
+      U3-4  server  20 kg
+      U1-2  ups     30 kg
+
+    POWER RUNS (left and right are as seen from the front)
+      Label  From                 To                     Via     Route    Slack    Cable
+      P1     ups:out1  A U1 rear  server:psu  A U3 rear  A left  0.887 m  0.300 m  iec 2m
+      P2     ups:out2  A U1 rear  switch:psu  A U5 rear  A left  1.434 m  0.300 m  iec 2m
+
+    DATA RUNS (left and right are as seen from the front)
+      Label  From                    To                    Via      Route    Slack    Cable
+      D1     server:eth1  A U3 rear  switch:1  A U5 front  A right  1.801 m  0.300 m  cat6 3m
+      D2     server:eth2  A U3 rear  switch:2  A U5 front  A right  1.893 m  0.300 m  cat6 3m
 
     PACKING LIST: 4 cables
       [ ]  2 x  iec   2m  P1 P2
       [ ]  2 x  cat6  3m  D1 D2
+
+The plan says which slots each device takes, which way each cable goes, and what to pack. It's also
+saved in tmp/small as plan.txt, beside the drawings front.svg and rear.svg. If you open a drawing in a
+browser, pointing at a cable highlights it and names its ends.
+
+To plan your own site, copy that file and change it. For a fuller one, with three racks, mains feeds
+and spares, see examples/mine.rack. That takes under a second to plan, and six racks with 250 devices
+take about half a minute.
+
+| Option | Meaning |
+|-|-|
+| `-o`, `--out FOLDER` | Saves the plan and the drawings. Without it, the plan is only printed. |
+| `--favor weight`, `balance` or `cables` | Says what matters more when low weight and short cables conflict. The default is `balance`. |
+| `--seed N` | Searches differently. The same file and options always give the same plan. |
+
+The program exits with 1 if it finds no plan, with 2 for a mistake in the file or the options, and
+with 3 if it can't save.
+
+### Before you pack
+
+Only the connections and spares in the file are packed. So if there are ports that you may have
+forgotten to connect, the plan has a section called LEFT UNPLUGGED. It lists every free power port,
+every free port of an outside place, and a device's data ports of each type that it has no connection
+of. A server's `om4` ports are listed even if it has copper, but not once one of them is connected.
+
+## The site file
+
+Each line of the file is one of these. The parts in square brackets are optional.
 
 | Line | Meaning |
 |-|-|
@@ -61,33 +95,37 @@ The plan for that ends with:
 | `device NAME 2U 20kg [depth LENGTH\|full] [in RACK [at SLOT]]` | A device, which may be pinned to a rack, or to a slot for its bottom edge. Slot 1 is the lowest. It needs a `depth` if it has a cable on its rear. With `depth full`, it fits any rack, and its rear ports are at the back of that rack. |
 | `front TYPE PORT...`, `rear TYPE PORT...` | Ports of the device above, from left to right as you face them. `_` leaves an empty place. Each type of cable needs a line of its own. |
 | `outside NAME left\|right LENGTH TYPE PORT...` | A place beyond the racks, such as a wall socket, as in `outside mains left 2m iec 1..2`. The side is its end of the row, as seen from the front, and the length, which may be `0m`, is from that end of the tray to the place. Its ports are written as on a `front` line. |
-| `slack LENGTH` | The slack for the connections below it. There has to be a `connect` line below it, before the next `slack` line or the end of the file. |
+| `slack LENGTH` | The slack for the connections below it. There has to be a `connect` line below it, before the next `slack` line or the end of the file. There's no default, so every connection needs this or a slack of its own, even if that's `0m`. |
 | `connect DEVICE:PORT DEVICE:PORT [slack LENGTH] [label NAME]` | A cable between two ports of the same type. Two ranges are connected in pairs. Either end, but not both, may be on an outside place, as in `connect mains:1 ups:in`. |
 
 Options go in the order shown, and a name has to be declared above its first use. Lengths are in
-`mm`, `cm`, `m` or `ft`. `eth1..4` is a range of ports. Except in a title, `#` starts a comment,
-and is refused in the middle of a word.
+`mm`, `cm`, `m` or `ft`. Except in a title, `#` starts a comment, and is refused in the middle of a
+word.
 
-**Check the spelling of types on lines of ports.** A misspelled or undeclared type after the first
-reads as a port. `front cat6 1..4 om44 sfp` makes two more cat6 ports, named `om44` and `sfp`, so a
-fiber link there would be packed as copper.
+### Ports
 
-**Write a range with two dots.** On a `front`, `rear` or `outside` line, a port is refused if it has
-no `..`, has a digit right before a hyphen or an en dash, and ends in a digit. So `1-24`, `eth1-4`
-and `eth1-eth4` are refused, and `psu-1` isn't. Declare real names of that shape as a range, such as
-`1-1..3`, or `1-24..24` for one port, and connect them by their names. A range only goes up to 9999,
-so no port can be named `1-10000`. The rule catches nothing else: `a-d` and `1a-4a` are each one
-port, and `1 - 24` is three.
+List ports by name, or as a range with two dots, such as `eth1..4`. A range only goes up to 9999.
 
-**Give the title a line of its own.** A title is refused if it has a word that ends in `connect`, and
-the next two words each have a colon, as in `title Pit connect a:2 b:2` or `title Pitconnect a:2 b:2`.
-Any other statement on a title's line is still part of the title, so `title Pit spare cat6 10%` packs
-no spares.
+A range that's written with a dash would make just one port. So on a `front`, `rear` or `outside`
+line, a port is refused if it has no `..`, has a digit right before a hyphen or an en dash, and ends
+in a digit. That refuses `1-24`, `eth1-4` and `eth1-eth4`, but not `psu-1`. It catches nothing else:
+`a-d` and `1a-4a` are each one port, and `1 - 24` is three. If your ports really have such names,
+declare them as a range, such as `1-1..3`, or `1-24..24` for one port, and connect them by their
+names. Since ranges stop at 9999, no port can be named `1-10000`.
 
-**Give `spare` a line of its own.** A port may be named `spare`, but
+A port may have almost any name, so a misspelled or undeclared type after the first one on a line
+reads as a port. `front cat6 1..4 om44 sfp` makes two more cat6 ports, named `om44` and `sfp`, and a
+fiber link there would be packed as copper. A port may even be named `spare`, but
 `front cat6 1..4 spare cat6 10%` is refused, as two lines that were joined.
 
-## Labels
+### Titles
+
+A title takes the rest of its line, so give it a line of its own. It's refused if it has a word that
+ends in `connect`, and the next two words each have a colon, as in `title Pit connect a:2 b:2` or
+`title Pitconnect a:2 b:2`. Any other statement on that line is still part of the title, so
+`title Pit spare cat6 10%` packs no spares.
+
+### Labels
 
 Power cables are labeled P1, P2… and data cables D1, D2…, in the order of the file. To give a cable
 its own label, end its line with one. A range of ports takes a range of as many labels.
@@ -122,10 +160,14 @@ slack has to cover bends, plugs and any error in these assumptions:
 - The two trays may be at one height, hanging side by side. Both are still measured over that same
   middle, so the slack has to cover the offset.
 
-Only the connections and spares in the file are packed. The plan's LEFT UNPLUGGED section lists
-ports that you may have forgotten to connect: every free power port, every free port of an outside
-place, and a device's data ports of each type that it has no connection of. So a server's `om4` ports
-are listed even if it has copper, but not once one of them is connected.
+## Saving over an earlier plan
+
+A save writes the new files under hidden names, such as `.plan.txt.rackplan-new`, so it needs room for
+both plans. If they can't all be written in full, the old three stay exactly as they were, and
+nothing else is left. A run that finds no plan leaves the folder alone.
+
+A kill or a power cut in the middle of a save may leave some files hidden, but those that show are
+all from one plan. The next save first puts that right, even on a full disk.
 
 ## What's proved, and what's tested
 
@@ -133,7 +175,8 @@ The proofs start after your file has been read, and end before the plan is print
 don't show that a plan is found whenever there is one, that its layout is the best, or that the
 program never crashes. They assume that your racks match "How a route is measured".
 
-**Proved:**
+### Proved
+
 - Every connection has exactly one run, with a cable of the type that both ports take.
 - A device with a cable on its rear has a depth that you gave. A rack's may be the default.
 - A cable uses the channels of its devices' racks, and the tray for its kind whenever it leaves
@@ -157,30 +200,33 @@ program never crashes. They assume that your racks match "How a route is measure
 - Nothing on the disk changes until there's a plan, and a lock is taken before any file is made,
   renamed or removed.
 
-**Checked on every run,** by a check that's proved to match the rule: each device has whole slots
-of its own inside a rack, pins are kept to, and no rack is over its weight limit. No device is deeper
+### Checked on every run
+
+Each layout has to pass a check, which is proved to match these rules. Each device has whole slots of
+its own inside a rack, pins are kept to, and no rack is over its weight limit. No device is deeper
 than its rack, if you gave its depth.
 
-**Only tested:**
-- Reading the file, and refusing its mistakes. Random sites are written out as files, and each has
-  to read back the same. They have ranges, empty places, pins, slack on single connections, outside
-  places, spares, labels, and racks with no slot or weight to spare. Other random files check that
-  each `slack` line needs a connection below it, and that a title is read whole and can't hide a
-  connection on its own line or the next. Ranges of ports are rewritten with dashes, and have to be
-  refused. Ports named `outside`, `spare` or `label` are tried in a few fixed cases, and so are
-  mistakes in labels.
-- That giving a cable a label changes no layout, route or length.
-- That spares change neither the drawings nor anything that's printed above the packing list.
-- The printed text, against an independent model that starts from those sites as they were written.
-- The drawings, by reading the SVG back: each device is in its slots, each label sits on its own
-  port, and each cable keeps to channels and trays of its kind until it leaves by its place's end of
-  the row. A label that you give is whole and at full size, however crowded its port is. The sizes of
-  text are estimated, and no test renders a drawing. Each cable has the color that the key gives its
-  type, and those colors differ for up to six types of power and six of data.
-- What's saved, even by two runs at once, the options and the exit codes. A save is tried on a
-  simulated disk that fills up, fails at each step or loses power, and on a real one with a limit on
-  the size of files.
-- The search, which matches trying every layout on sites of four devices. On larger ones it may miss
+### Only tested
+
+- Your file is read as you wrote it, and its mistakes are refused. Random sites are written out as
+  files, and each has to read back the same. They have ranges, empty places, pins, slack on single
+  connections, outside places, spares, labels, and racks with no slot or weight to spare. Other random
+  files check that each `slack` line needs a connection below it, and that a title is read whole and
+  can't hide a connection on its own line or the next. Ranges of ports are rewritten with dashes, and
+  have to be refused. Ports named `outside`, `spare` or `label` are tried in a few fixed cases, and so
+  are mistakes in labels.
+- Giving a cable a label changes no layout, route or length.
+- Spares change neither the drawings nor anything that's printed above the packing list.
+- The printed text matches an independent model, which starts from those sites as they were written.
+- The drawings are checked by reading the SVG back. Each device is in its slots, each label sits on
+  its own port, and each cable keeps to channels and trays of its kind until it leaves by its place's
+  end of the row. A label that you give is whole and at full size, however crowded its port is. Each
+  cable has the color that the key gives its type, and those colors differ for up to six types of
+  power and six of data. The sizes of text are estimated, and no test renders a drawing.
+- The options, the exit codes and the saved files are as this page says, even if two runs save at
+  once. A save is tried on a simulated disk that fills up, fails at each step or loses power, and on a
+  real one with a limit on the size of files.
+- On sites of four devices, the search does as well as trying every layout. On larger ones it may miss
   the best layout, or even every layout that works, as the next section says.
 
 ## When the search can miss a plan
@@ -200,3 +246,10 @@ Their racks are all full, and some have pins or no weight to spare. Each is trie
 
 After a miss, it exits with 1 and says that it found no layout. Try another seed, or pin the devices
 on the short cables to a rack. Giving up can take ten times as long as finding a plan.
+
+## Changing the program
+
+NOTES.md has the rules that must always hold, and the smaller ones that this page leaves out. Each
+module's tests are beside it in src. The tests of one rule, such as spares or labels, are together in
+src/rules, and the scripts in test try the built program. To check a change, run
+`stet prove --thorough` and then `stet test --thorough --scripts`.

@@ -3,7 +3,8 @@
 set -e
 set -u
 
-example=$(dirname "$0")/../examples/mine.rack
+project=$(dirname "$0")/..
+example=$project/examples/mine.rack
 
 # Runs a command, saves what it prints in the files out and err, and checks its exit code.
 expect_exit() {
@@ -20,6 +21,17 @@ expect_exit() {
 expect_text() {
   grep -qF -- "$2" "$1" || { echo "expected '$2' in $1, but got: $(cat "$1")"; exit 1; }
 }
+
+# README.md shows the small example and its plan, each in full as an indented block.
+expect_exit 0 "$PROGRAM" "$project/examples/small.rack" --out small
+python3 - "$project/README.md" "$project/examples/small.rack" out <<'END'
+import sys
+import textwrap
+
+readme, *shown = (open(path, encoding="utf-8").read() for path in sys.argv[1:])
+for text in shown:
+    assert textwrap.indent(text, "    ") in readme, f"README.md doesn't show:\n{text}"
+END
 
 expect_exit 0 "$PROGRAM" "$example" --out first
 expect_text out 'PACKING LIST: 64 cables (16 spare)'
