@@ -1,5 +1,4 @@
 // The line that each cable follows in the drawing of one face.
-import arrays
 import ./cabling { Run }
 import ./lanes { Stretch }
 import ./outskirts { Outskirts }
@@ -145,13 +144,13 @@ fn channel_lanes(
 
 // Its trunk goes straight from one lead to the other, until `add_trays` lifts it.
 fn straight_wire(plan: Plan, view: Sheet, outside: Outskirts, tracks: Tracks, run: Run) -> Wire {
-  leads = arrays.map(both_ends(run), ((end, channel)) => match end {
+  leads = both_ends(run).map(((end, channel)) => match end {
     :device(at) =>
       device_lead(plan, view, tracks, at, channel else panic("a device's end has a channel"))
     :outside(at) => outside_lead(outside, at)
   })
 
-  Wire { run, leads, trunk: [leads[0].corner(), leads[1].corner()] }
+  Wire { run, leads: [leads[0], leads[1]], trunk: [leads[0].corner(), leads[1].corner()] }
 }
 
 fn outside_lead(outside: Outskirts, end: OutsidePort) -> Lead {
